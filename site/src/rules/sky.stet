@@ -1,0 +1,29 @@
+// What the planner can't move: the orbit, the distance to Earth and the turning of the Earth.
+import json { Json }
+import ./timing { minutes_per_day }
+
+// Mars is between 3 and 22 light-minutes from Earth.
+pub type LightTime = Int where 3 <= it <= 22
+pub type Period = Int where 120 <= it <= 480
+pub type Blackout = Int where 0 <= it <= 60
+
+// Each orbit takes `period` minutes, and Mars hides Earth for the last `blackout` of them.
+pub data Sky is Json { light_time: LightTime, period: Period, blackout: Blackout }
+
+// Whether the orbiter has a clear view of Earth during this minute.
+pub fn Sky.is_clear(self, minute: Int) -> Bool { minute.floor_mod(@period) < @period - @blackout }
+
+// Mars rises over a station at the same minute of each day, and stays up for eleven hours.
+pub table Station | label: Str  | rise: Int {
+  madrid          | "Madrid"    | 60
+  goldstone       | "Goldstone" | 510
+  canberra        | "Canberra"  | 900
+}
+
+pub Station is Json
+
+const minutes_in_view = 11 * 60
+
+pub fn Station.sees_mars(self, minute: Int) -> Bool {
+  (minute - @rise).floor_mod(minutes_per_day) < minutes_in_view
+}
