@@ -1,0 +1,52 @@
+// The things that a planner puts on the timeline.
+import json { Json }
+import ./recorder { Instrument }
+import ./sky { Station }
+import ./timing { Span }
+
+pub const max_rate = 500
+pub const shortest_activity = 10
+
+// Megabits per minute.
+pub type Rate = Int where 0 <= it <= max_rate
+
+// An activity in an instrument's lane is an observation, and one in a station's lane is a pass.
+pub type Lane = instrument(Instrument) | station(Station)
+
+pub Lane is Json
+
+pub fn Lane.label(self) -> Text {
+  match self {
+    :instrument(instrument) => instrument.label
+    :station(station) => station.label
+  }
+}
+
+// An observation's span is when it records at Mars. A pass's span is when the dish is booked on
+// Earth, so the orbiter has to send one light time earlier.
+pub data Activity is Json {
+  key id: Int,
+  lane: Lane,
+  name: Text,
+  span: Span,
+  rate: Rate,
+  is_canceled: Bool = false,
+} where span.minutes() >= shortest_activity and rate > 0
+
+pub fn Activity.is_pass(self) -> Bool { @lane is :station(_) }
+
+pub fn Activity.is_recording(self, instrument: Instrument, minute: Int) -> Bool {
+  @lane == :instrument(instrument) and not @is_canceled and @span.has(minute)
+}
+
+// A booked dish hears nothing while Mars is below its horizon.
+pub fn Activity.is_listening(self, minute: Int) -> Bool {
+  @lane is :station(station)
+    and not @is_canceled
+    and @span.has(minute)
+    and station.sees_mars(minute)
+}
+
+pub fn Activity.clashes_with(self, other: Activity) -> Bool {
+  @id != other.id and @lane == other.lane and @span.overlaps(other.span)
+}

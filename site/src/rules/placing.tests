@@ -1,0 +1,44 @@
+import ./helpers { observation, pass, plan_of }
+
+fn pull_middle(grip: Grip, minutes: Int) -> (Int, Int)? {
+  middle = observation(2, :camera, 300, 360)
+  plan = plan_of([
+    observation(1, :camera, 100, 200),
+    middle,
+    observation(3, :camera, 500, 700),
+    observation(4, :radar, 0, 900),
+  ])
+  span = (try pulled(plan, middle, grip, minutes)).span
+  (span.start, span.end)
+}
+
+test "a dragged activity takes the nearest free place in its lane" {
+  expect pull_middle(:whole, 25) == (325, 385)
+  expect pull_middle(:whole, 250) == (440, 500)
+  expect pull_middle(:whole, 290) == (700, 760)
+  expect pull_middle(:whole, -9999) == (0, 60)
+  expect pull_middle(:whole, 9999) == (4260, 4320)
+}
+
+test "a stretched activity stops at its neighbors and at the shortest length" {
+  expect pull_middle(:start, -30) == (270, 360)
+  expect pull_middle(:start, -500) == (200, 360)
+  expect pull_middle(:start, 500) == (350, 360)
+  expect pull_middle(:end, 500) == (300, 500)
+  expect pull_middle(:end, -500) == (300, 310)
+}
+
+test "a full lane has no place to offer" {
+  plan = plan_of([pass(1, :madrid, 50, 4300)])
+  expect pulled(plan, pass(2, :madrid, 0, 60), :whole, 0) is none
+}
+
+test "the plan accepts every place that's proposed" (pulls: List<(u8, Grip, i16)>) {
+  var plan =
+    plan_of([pass(1, :madrid, 0, 900), pass(2, :madrid, 900, 910), pass(3, :madrid, 2000, 4000)])
+  for (which, grip, minutes) in pulls {
+    moved =
+      pulled(plan, plan.activities[which % 3], grip, minutes) else panic("its old place is free")
+    expect plan.put(moved)
+  }
+}

@@ -1,0 +1,60 @@
+// A plan is all that the planner chooses. Everything else on the page is worked out from it.
+import json { Json }
+import ./activity { Activity }
+import ./recorder { Recorder }
+import ./sky { Sky }
+
+pub type Plan { pub sky: Sky, pub recorder: Recorder, pub readonly activities: List<Activity> }
+  // An instrument or a dish does one thing at a time. A canceled activity keeps its place, so that
+  // it can always be restored.
+  // allow(slow-guard): The lanes have room for only about 3,000 activities, and most plans have 30.
+  claim every later in 0..@activities.size {
+    every earlier in 0..later {
+      @activities[earlier].id != @activities[later].id
+        and not @activities[earlier].clashes_with(@activities[later])
+    }
+  }
+
+pub Plan is Json
+
+pub fn Plan.new(sky: Sky) -> Plan { Plan { sky, recorder: Recorder(), activities: [] } }
+
+pub fn Plan.activity(self, id: Int) -> Activity? { @activities.first_where(it => it.id == id) }
+
+pub fn Plan.unused_id(self) -> Int {
+  claim every activity in @activities { activity.id != result }
+
+  var id = 1
+  while @activities.any(it => it.id == id) { id += 1 }
+  id
+}
+
+// Returns an activity that's in this one's way, if there is any.
+pub fn Plan.obstacle_to(self, activity: Activity) -> Activity? {
+  @activities.first_where(it => it.clashes_with(activity))
+}
+
+// Adds an activity, or replaces the one that has its id. Returns false if another is in the way.
+pub fn Plan.put(edit self, activity: Activity) -> Bool {
+  claim result == every other in old @activities { not other.clashes_with(activity) }
+  claim if result { @activities.has(activity) } else { identical(self, old self) }
+  claim every other in old @activities { other.id == activity.id or @activities.has(other) }
+
+  if @obstacle_to(activity) is not none { return false }
+  match @activities.find_where(it => it.id == activity.id) {
+    some(at) => @activities[at] = activity
+    none => @activities.push(activity)
+  }
+
+  true
+}
+
+pub fn Plan.remove(edit self, id: Int) {
+  at = @activities.find_where(it => it.id == id) else return
+  _ = @activities.remove(at)
+}
+
+pub fn Plan.set_canceled(edit self, id: Int, is_canceled: Bool) {
+  at = @activities.find_where(it => it.id == id) else return
+  @activities[at].is_canceled = is_canceled
+}
