@@ -32,3 +32,26 @@ pub fn plan_of(activities: [Activity]) -> Plan {
   for activity in activities { expect plan.put(activity) }
   plan
 }
+
+// A generated activity. These are packed into the first day, and are fast enough to overflow, so
+// that they compete for the recorder and the link.
+pub data Sketch { lane: Lane, start: u8, length: u8, rate: u8 }
+
+pub fn sketched_plan(sky: Sky, sketches: [Sketch]) -> Plan {
+  var plan =
+    plan_of([observation(1, :radar, 0, 300, rate: 30), pass(2, :goldstone, 480, 800, rate: 25)])
+  plan.sky = sky
+  for sketch in sketches {
+    start = Int(sketch.start) * 5
+    span = Span { start, end: start + 10 + Int(sketch.length) * 2 }
+    _ = plan.put(Activity {
+      id: plan.unused_id(),
+      lane: sketch.lane,
+      name: "",
+      span,
+      rate: Int(sketch.rate) + 1,
+    })
+  }
+
+  plan
+}

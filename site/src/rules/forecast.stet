@@ -1,0 +1,88 @@
+// What happens to the whole recorder if a plan is flown.
+import ./activity { Activity, Rate }
+import ./flows
+import ./history { History }
+import ./ledger { Ledger, arrival }
+import ./plan { Plan }
+import ./recorder { Instrument }
+import ./timing { Minute, plan_minutes, whole_plan }
+
+part promises
+
+// There's a history for each of the plan's partitions, in the same order. `link` is how much the
+// radio can send during each minute.
+pub type Forecast {
+  pub readonly plan: Plan,
+  pub readonly link: List<Rate>,
+  pub readonly histories: List<History>,
+}
+  claim flows.is_link(@link, @plan)
+  claim @histories.size == @plan.recorder.partitions.size
+  claim follow_plan(@histories, @plan) and share_link(@histories, @link)
+
+pub spec fn follow_plan(histories: [History], plan: Plan) -> Bool {
+  every rank, history in histories {
+    history.capacity == plan.recorder.partitions[rank].capacity
+      and flows.is_inflow(
+        history.inflow,
+        plan.activities,
+        plan.recorder.partitions[rank].instrument,
+      )
+  }
+}
+
+// The first partition is offered the whole link, and each other what the one before it left.
+pub spec fn share_link(histories: [History], link: [Rate]) -> Bool {
+  every rank, history in histories {
+    every minute in 0..plan_minutes {
+      history.offered[minute] == offer(histories, link, rank, minute)
+    }
+  }
+}
+
+pub spec fn offer(histories: [History], link: [Rate], rank: Int, minute: Int) -> Int {
+  if rank == 0 { return link[minute] }
+  histories[rank - 1].offered[minute] - histories[rank - 1].sent_during(minute)
+}
+
+pub fn Forecast.new(plan: Plan) -> Forecast {
+  claim result.plan == plan
+
+  link = flows.link(plan)
+  var histories = List<History>()
+  for rank, partition in plan.recorder.partitions {
+    invariant histories.size == rank
+    invariant follow_plan(histories, plan) and share_link(histories, link)
+
+    offered = if histories.last() is some(previous) { previous.unused() } else { link }
+    histories.push(History(partition.capacity, flows.inflow(plan, partition.instrument), offered))
+  }
+
+  Forecast { plan, link, histories }
+}
+
+pub fn Forecast.history(self, instrument: Instrument) -> read History {
+  @histories[@plan.recorder.rank(instrument)]
+}
+
+// Where an observation's data is at `now`. A pass records nothing.
+pub fn Forecast.ledger(self, activity: Activity, now: Minute) -> Ledger {
+  :instrument(instrument) = activity.lane else return Ledger {}
+  Ledger.at(@history(instrument), activity.span, now, @plan.sky.light_time)
+}
+
+// Where all of the data is at `now`.
+pub fn Forecast.total(self, now: Minute) -> Ledger {
+  ledgers = @histories.map(history => Ledger.at(history, whole_plan, now, @plan.sky.light_time))
+  Ledger {
+    delivered: ledgers.sum(it => it.delivered),
+    in_flight: ledgers.sum(it => it.in_flight),
+    stored: ledgers.sum(it => it.stored),
+    lost: ledgers.sum(it => it.lost),
+  }
+}
+
+pub fn Forecast.arrival(self, activity: Activity) -> Minute? {
+  :instrument(instrument) = activity.lane else return none
+  arrival(@history(instrument), activity.span, @plan.sky.light_time)
+}

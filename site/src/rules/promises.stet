@@ -1,0 +1,80 @@
+// The page's rules, stated in a planner's terms and proved for the forecast of every plan.
+part of forecast
+
+// At any moment, each megabit that an observation has recorded is delivered, in flight, still
+// stored or reported lost.
+pub proof fn every_megabit_is_accounted_for(
+  forecast: Forecast,
+  observation: Activity,
+  now: Minute,
+) {
+  require forecast.plan.activities.has(observation) and not observation.is_pass()
+
+  spec rate = if observation.is_canceled { 0 } else { Int(observation.rate) }
+  spec from = min(observation.span.start, now)
+  spec to = min(observation.span.end, now)
+  claim forecast.ledger(observation, now).recorded() == rate * (to - from)
+
+  if observation.lane is :instrument(instrument) {
+    spec inflow = forecast.history(instrument).inflow
+    prove every minute in from..to { inflow[minute] == rate }
+    sum_bounds(inflow[from..to], it => Int(it), rate, rate)
+  }
+}
+
+// Data is sent only when the orbiter has a clear view, and a station will be listening when it
+// arrives. This spells out what listening means, so that it doesn't depend on the code's own test.
+pub proof fn nothing_is_sent_unheard(forecast: Forecast, history: History, minute: Minute) {
+  require forecast.histories.has(history) and minute < plan_minutes
+  require history.sent_during(minute) > 0
+
+  spec sky = forecast.plan.sky
+  spec arrives = minute + sky.light_time
+  claim minute % sky.period < sky.period - sky.blackout
+  claim any pass in forecast.plan.activities {
+    pass.lane is :station(station)
+      and not pass.is_canceled
+      and pass.span.start <= arrives < pass.span.end
+      and station.sees_mars(arrives)
+  }
+
+  if forecast.histories.find(history) is some(rank) {
+    earlier_ranks_take_their_fill(forecast, rank, minute)
+  }
+
+  prove forecast.link[minute] > 0
+  prove flows.is_link_rate(forecast.link[minute], forecast.plan, minute)
+}
+
+// The radio sends as much as the link allows, and never more, unless the recorder runs out.
+pub proof fn the_link_is_used_in_full(forecast: Forecast, minute: Minute) {
+  require minute < plan_minutes
+
+  spec stored = forecast.histories.sum(it => it.tallies[minute].stored())
+  claim forecast.histories.sum(it => it.sent_during(minute))
+    == min(stored, Int(forecast.link[minute]))
+
+  earlier_ranks_take_their_fill(forecast, forecast.histories.size, minute)
+}
+
+// A partition gets the radio only if all those above it send everything that they had.
+pub proof fn priority_is_kept(forecast: Forecast, higher: Size, lower: Size, minute: Minute) {
+  require higher < lower < forecast.histories.size and minute < plan_minutes
+  require forecast.histories[lower].sent_during(minute) > 0
+
+  spec ahead = forecast.histories[higher]
+  claim ahead.sent_during(minute) == ahead.tallies[minute].stored()
+}
+
+proof fn earlier_ranks_take_their_fill(forecast: Forecast, rank: Size, minute: Minute) {
+  require rank <= forecast.histories.size and minute < plan_minutes
+
+  spec stored = forecast.histories[..rank].sum(it => it.tallies[minute].stored())
+  spec sent = forecast.histories[..rank].sum(it => it.sent_during(minute))
+  claim stored >= 0 and sent == min(stored, Int(forecast.link[minute]))
+  claim offer(forecast.histories, forecast.link, rank, minute) == forecast.link[minute] - sent
+
+  decreases rank
+
+  if rank > 0 { earlier_ranks_take_their_fill(forecast, rank - 1, minute) }
+}
