@@ -21,6 +21,8 @@ pub fn Plan.new(sky: Sky) -> Plan { Plan { sky, recorder: Recorder(), activities
 
 pub fn Plan.activity(self, id: Int) -> Activity? { @activities.first_where(it => it.id == id) }
 
+pub fn Plan.observations(self) -> List<Activity> { @activities.filter(it => not it.is_pass()) }
+
 pub fn Plan.passes(self) -> List<Activity> { @activities.filter(it => it.is_pass()) }
 
 pub fn Plan.unused_id(self) -> Int {

@@ -1,0 +1,60 @@
+// How things end for each observation, and what a pass is worth.
+import ./activity { Activity }
+import ./forecast { Forecast }
+import ./ledger { Ledger }
+import ./timing { Minute, plan_minutes }
+
+// An observation's ledger when the plan ends, and when its data had all reached Earth.
+pub data Outcome { ledger: Ledger, arrival: Minute? }
+
+pub fn Outcome.new(forecast: Forecast, observation: Activity) -> Outcome {
+  Outcome {
+    ledger: forecast.ledger(observation, plan_minutes),
+    arrival: forecast.arrival(observation),
+  }
+}
+
+// An observation that ends differently with a pass and without it.
+pub data Setback { observation: Activity, flown: Outcome, canceled: Outcome }
+
+pub fn Setback.lost(self) -> Int { @canceled.ledger.lost - @flown.ledger.lost }
+
+pub fn Setback.left_aboard(self) -> Int { @canceled.ledger.stored - @flown.ledger.stored }
+
+// It's 0 unless the observation arrives either way, and is later without the pass.
+pub fn Setback.delay(self) -> Int {
+  (some(early), some(late)) = (@flown.arrival, @canceled.arrival) else return 0
+  max(late - early, 0)
+}
+
+// How much worse the plan ends without one pass than with it.
+pub data Cost { lost: Int, left_aboard: Int, setbacks: List<Setback> }
+
+// Returns the forecast with this pass canceled, or restored if it's canceled now.
+pub fn alternative(forecast: Forecast, pass: Activity) -> Forecast {
+  var plan = copy forecast.plan
+  plan.set_canceled(pass.id, not pass.is_canceled)
+  Forecast(plan)
+}
+
+// `other` is this pass's `alternative`.
+pub fn cost_of(pass: Activity, current: Forecast, other: Forecast) -> Cost {
+  if pass.is_canceled { compare(other, current) } else { compare(current, other) }
+}
+
+fn compare(flown: Forecast, canceled: Forecast) -> Cost {
+  (better, worse) = (flown.total(plan_minutes), canceled.total(plan_minutes))
+  pairs = flown.plan.observations().map(observation => Setback {
+    observation,
+    flown: Outcome(flown, observation),
+    canceled: Outcome(canceled, observation),
+  })
+
+  Cost {
+    lost: worse.lost - better.lost,
+    left_aboard: worse.stored - better.stored,
+    setbacks: pairs
+      .filter(it => it.flown != it.canceled)
+      .sorted_by(it => (-it.lost(), -it.left_aboard(), -it.delay())),
+  }
+}
