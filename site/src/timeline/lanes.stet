@@ -1,0 +1,50 @@
+// The rows that hold observations and passes.
+import ../rules/activity { Lane }
+import ../rules/recorder { Partition }
+import ../rules/sky { Station }
+import ../rules/timing { whole_plan }
+import ../words
+import ../workspace
+import ./bar { Bar }
+import ./track { Band, Track }
+
+live sky = workspace.plan.sky
+live blackouts = whole_plan.runs_where(minute => not @sky.is_clear(minute))
+
+// Earth notices each blackout one light time after it happens.
+live silences = whole_plan.runs_where(
+  minute => minute >= @sky.light_time and not @sky.is_clear(minute - @sky.light_time)
+)
+
+pub view InstrumentLane(partition: Partition, rank: Int) {
+  instrument = partition.instrument
+
+  <Track
+    class="instrument tone-{instrument.name}"
+    role="group"
+    aria-label="{instrument.label} lane"
+  >
+    view heading() {
+      <strong>{instrument.label}</strong>
+      <small>"Priority {rank + 1}"</small>
+      <small>"Holds {words.megabits(partition.capacity)}"</small>
+    }
+    for i, span in @blackouts key i { <Band span={span} class="blackout"/> }
+    <Bars lane={:instrument(instrument)}/>
+  </Track>
+}
+
+pub view StationLane(station: Station) {
+  live below_horizon = whole_plan.runs_where(minute => not station.sees_mars(minute))
+
+  <Track class="station tone-earth" role="group" aria-label="{station.label} lane">
+    view heading() { <strong>{station.label}</strong> }
+    for i, span in @silences key i { <Band span={span} class="blackout"/> }
+    for i, span in @below_horizon key i { <Band span={span} class="below-horizon"/> }
+    <Bars lane={:station(station)}/>
+  </Track>
+}
+
+view Bars(lane: Lane) {
+  for activity in workspace.plan.activities if activity.lane == lane { <Bar activity={activity}/> }
+}

@@ -1,0 +1,15 @@
+import ../rules/timing { minutes_per_day, plan_minutes }
+import ../words
+import ./track { Track, percent }
+
+pub view Ruler() {
+  <Track class="ruler">
+    view heading() { <small>"Mission time"</small> }
+    for minute in 0..plan_minutes by 360 {
+      is_midnight = minute % minutes_per_day == 0
+      <span class="tick" class.midnight={is_midnight} style.left="{percent(minute)}%">
+        if is_midnight { "Day {words.day_of(minute)}" } else { {words.time_of_day(minute)} }
+      </span>
+    }
+  </Track>
+}

@@ -1,0 +1,19 @@
+// The planning strip: Mars at the top, Earth at the bottom, and time running to the right.
+import ../rules/sky { Station }
+import ../workspace
+import ./lanes { InstrumentLane, StationLane }
+import ./ruler { Ruler }
+
+pub view Timeline() {
+  <section class="timeline" aria-label="Timeline">
+    <div class="scroller" id="scroller">
+      <div class="strip">
+        <Ruler/>
+        for rank, partition in workspace.plan.recorder.partitions {
+          <InstrumentLane partition={partition} rank={rank}/>
+        }
+        for station in Station.all { <StationLane station={station}/> }
+      </div>
+    </div>
+  </section>
+}
