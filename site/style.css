@@ -15,7 +15,9 @@
   --delivered: #6fdc9a;
   --in-flight: #f2f5ff;
   --stored: #8794b5;
-  --blackout: #c2603a24;
+  --unused: #39435c;
+  --overflow: repeating-linear-gradient(135deg, #ff5d73a0 0 2px, #ff5d7330 2px 5px);
+  --blackout: #c2603a1f;
   --below-horizon: repeating-linear-gradient(135deg, #090c14 0 5px, #1a2030 5px 6px);
 }
 

@@ -86,3 +86,7 @@ pub fn Forecast.arrival(self, activity: Activity) -> Minute? {
   :instrument(instrument) = activity.lane else return none
   arrival(@history(instrument), activity.span, @plan.sky.light_time)
 }
+
+pub fn Forecast.sent_during(self, minute: Int) -> Int {
+  @histories.sum(it => it.sent_during(minute))
+}

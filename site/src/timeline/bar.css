@@ -9,6 +9,7 @@
   box-shadow: 0 0 0 1px var(--card);
 }
 
+.bar.pass { border: 1.5px solid var(--tone); background: transparent; }
 .bar.canceled { border: 1.5px dashed var(--tone); background: transparent; }
 
 .name {
@@ -21,4 +22,6 @@
   pointer-events: none;
 }
 
+.name.inside { font-weight: 600; }
+.bar:not(.pass, .canceled) + .name.inside { color: var(--background); }
 .canceled + .name { color: var(--muted-foreground); text-decoration: line-through; }

@@ -1,27 +1,35 @@
 import ../rules/activity { Activity }
 import ../rules/placing
+import ../rules/timing { Span }
 import ../words
 import ../workspace
 import ./track { percent }
 
-// Most bars are too short for a name, so that goes in the gap before the next one.
 pub view Bar(activity: Activity) {
-  span = activity.span
-  gap = placing.room_around(workspace.plan, activity).end - span.end
-
   <button
     class="bar plain"
+    class.pass={activity.is_pass()}
     class.canceled={activity.is_canceled}
-    style.left="{percent(span.start)}%"
-    style.width="{percent(span.minutes())}%"
+    style.left="{percent(activity.span.start)}%"
+    style.width="{percent(activity.span.minutes())}%"
     id="bar-{activity.id}"
-    aria-label="{activity.name}, {words.period(span)}"
-  ></button>
+    aria-label="{activity.name}, {words.period(activity.span)}"
+  />
+  <Name activity={activity}/>
+}
+
+// A name goes in the gap after its bar, unless there's more room inside.
+view Name(activity: Activity) {
+  gap = Span { start: activity.span.end, end: placing.room_around(workspace.plan, activity).end }
+  is_inside = activity.span.minutes() > gap.minutes()
+  room = if is_inside { activity.span } else { gap }
+
   <span
     class="name"
+    class.inside={is_inside}
     aria-hidden="true"
-    style.left="{percent(span.end)}%"
-    style.max-width="{percent(gap)}%"
+    style.left="{percent(room.start)}%"
+    style.max-width="{percent(room.minutes())}%"
   >
     {activity.name}
   </span>

@@ -1,4 +1,5 @@
-.instrument { height: 5rem; }
+.instrument { height: 5.25rem; --chart-height: 3rem; }
 .station { height: 2.25rem; }
 .blackout { background: var(--blackout); }
 .below-horizon { background: var(--below-horizon); }
+.receiving { --band-top: 0.45rem; height: 1.25rem; background: var(--tone); opacity: 0.4; }

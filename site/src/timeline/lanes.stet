@@ -1,11 +1,13 @@
 // The rows that hold observations and passes.
 import ../rules/activity { Lane }
+import ../rules/events
 import ../rules/recorder { Partition }
 import ../rules/sky { Station }
 import ../rules/timing { whole_plan }
 import ../words
 import ../workspace
 import ./bar { Bar }
+import ./fill { Fill }
 import ./track { Band, Track }
 
 live sky = workspace.plan.sky
@@ -30,17 +32,21 @@ pub view InstrumentLane(partition: Partition, rank: Int) {
       <small>"Holds {words.megabits(partition.capacity)}"</small>
     }
     for i, span in @blackouts key i { <Band span={span} class="blackout"/> }
+    <Fill instrument={instrument}/>
     <Bars lane={:instrument(instrument)}/>
   </Track>
 }
 
 pub view StationLane(station: Station) {
   live below_horizon = whole_plan.runs_where(minute => not station.sees_mars(minute))
+  live passes = workspace.plan.activities.filter(it => it.lane == :station(station))
+  live receiving = @passes.flat_map(pass => events.reception(workspace.forecast, pass).spans)
 
   <Track class="station tone-earth" role="group" aria-label="{station.label} lane">
     view heading() { <strong>{station.label}</strong> }
     for i, span in @silences key i { <Band span={span} class="blackout"/> }
     for i, span in @below_horizon key i { <Band span={span} class="below-horizon"/> }
+    for i, span in @receiving key i { <Band span={span} class="receiving"/> }
     <Bars lane={:station(station)}/>
   </Track>
 }

@@ -2,6 +2,7 @@
 import ../rules/sky { Station }
 import ../workspace
 import ./lanes { InstrumentLane, StationLane }
+import ./radio { Beams, Radio }
 import ./ruler { Ruler }
 
 pub view Timeline() {
@@ -12,6 +13,8 @@ pub view Timeline() {
         for rank, partition in workspace.plan.recorder.partitions {
           <InstrumentLane partition={partition} rank={rank}/>
         }
+        <Radio/>
+        <Beams/>
         for station in Station.all { <StationLane station={station}/> }
       </div>
     </div>

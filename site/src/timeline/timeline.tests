@@ -1,23 +1,46 @@
 import test_tabs { css, open_tab }
+import ../helpers { drawn_spans, in_lane }
 
 with test_tabs
 
 test "each activity is drawn in its own lane, at its own time" {
   tab = open_tab("/")
-  expect tab.texts(css("[aria-label='Madrid lane'] .name")) == ["DSS-54", "DSS-55"]
+  expect tab.texts(in_lane("Madrid", ".name")) == ["DSS-54", "DSS-55"]
   expect tab.name_of(css("#bar-3")) == "Gale crater, Day 1 23:00 to Day 2 01:30"
-
-  track = tab.bounding_box(css("[aria-label='Goldstone lane'] .track"))
-  bar = tab.bounding_box("DSS-14, Day 2 10:00 to 16:00")
-  expect ((bar.x - track.x) / track.width * 72.0).to_fixed(1) == "34.0"
-  expect (bar.width / track.width * 72.0).to_fixed(1) == "6.0"
+  expect drawn_spans(tab, in_lane("Goldstone", ".bar")) == [(2040, 2400)]
 }
 
 test "a blackout shows on Earth one light time after it does at Mars" {
   tab = open_tab("/")
-  (lane, expected) = each(("Camera", "160"), ("Madrid", "174"))
-  track = tab.bounding_box(css("[aria-label='{lane} lane'] .track"))
-  bands = tab.bounding_boxes(css("[aria-label='{lane} lane'] .blackout"))
-  expect bands.size == 20
-  expect ((bands[0].x - track.x) / track.width * 4320.0).to_fixed(0) == expected
+  expect drawn_spans(tab, in_lane("Camera", ".blackout"))[..2] == [(160, 210), (370, 420)]
+  expect drawn_spans(tab, in_lane("Madrid", ".blackout"))[..2] == [(174, 224), (384, 434)]
+  expect drawn_spans(tab, in_lane("Madrid", ".below-horizon"))[..2] == [(0, 60), (720, 1500)]
+  expect drawn_spans(tab, in_lane("Madrid", ".receiving"))[..2] == [(300, 384), (434, 594)]
+  expect tab.attribute(css(".beam:first-of-type"), "points") == "286,1 370,1 384,0 300,0"
+}
+
+test "an overflow is marked from when its partition is full" {
+  // Gale crater leaves 4,000 Mb of room, which Valles Marineris fills in 100 of its 180 minutes.
+  tab = open_tab("/")
+  expect tab.texts(in_lane("Camera", ".overflow")) == ["3,200 Mb lost"]
+  expect drawn_spans(tab, in_lane("Camera", ".overflow")) == [(1900, 1980)]
+  expect tab.count(in_lane("Weather", ".overflow")) == 0
+}
+
+test "an arrival is marked when the last of the data lands" {
+  // By 08:13 the radio has had 157 minutes at 40 Mb, which is 6,280 Mb. The weather takes 1,476 of
+  // those, so that's the first minute to leave enough for Jezero delta's 4,800.
+  tab = open_tab("/")
+  (left, right) = drawn_spans(tab, in_lane("Camera", ".arrival"))[0]
+  expect (left + right) / 2 == 8 * 60 + 13 + 14
+  expect tab.count(css(".arrival")) == 18
+}
+
+test "the radio sends the weather first, and fills the rest of the link from the camera" {
+  // The weather has 858 Mb at minute 286, and gains 3 for each 40 that it sends.
+  tab = open_tab("/")
+  weather = tab.attribute(css(".sent.tone-weather"), "points") else ""
+  camera = tab.attribute(css(".sent.tone-camera"), "points") else ""
+  expect weather.starts_with("286,0 286,40 309,40 309,7 310,7 310,3 370,3 370,0 ")
+  expect camera.starts_with("286,0 286,40 370,40 370,0 ")
 }

@@ -21,3 +21,15 @@
 .heading :global(small) { color: var(--muted-foreground); font-size: 0.6875rem; }
 .track { position: relative; overflow: clip; }
 .band { position: absolute; top: var(--band-top, 0); bottom: 0; }
+
+.chart {
+  position: absolute;
+  bottom: 0;
+  width: 100%;
+  height: var(--chart-height, 100%);
+  overflow: visible;
+  transform: scaleY(-1);
+  pointer-events: none;
+}
+
+.chart :global(*) { vector-effect: non-scaling-stroke; }

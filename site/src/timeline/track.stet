@@ -23,3 +23,16 @@ pub view Band(span: Span, children: view(), ...div) {
     children()
   </div>
 }
+
+// A drawing that's stretched over a track. Across is minutes, and up is from 0 to `height`.
+pub view Chart(height: Int, children: view(), ...svg) {
+  <svg
+    class="chart"
+    viewBox="0 0 {plan_minutes} {max(height, 1)}"
+    preserveAspectRatio="none"
+    aria-hidden="true"
+    ...
+  >
+    children()
+  </svg>
+}

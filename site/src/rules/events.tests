@@ -1,0 +1,33 @@
+import ./helpers { Sketch, observation, pass, plan_of, sketched_plan }
+import ./sky { Sky }
+import ./timing { plan_minutes }
+
+test "an overflow pauses while a pass keeps up with it" {
+  // The 3,000 Mb partition is full at minute 30, and the orbiter sends from 60 to 80.
+  forecast = Forecast(plan_of([
+    observation(1, :weather, 0, 90, rate: 100),
+    pass(2, :madrid, 70, 90, rate: 100),
+  ]))
+  expect overflows(forecast).map(it => (it.span.start, it.span.end, it.lost))
+    == [(30, 60, 3000), (80, 90, 1000)]
+}
+
+test "of two passes that overlap, only the faster is credited" {
+  (slow, fast) = (pass(2, :madrid, 500, 560, rate: 30), pass(3, :goldstone, 540, 590, rate: 50))
+  forecast = Forecast(plan_of([observation(1, :camera, 0, 20, rate: 100), slow, fast]))
+  expect reception(forecast, slow)
+    == Reception { received: 1200, possible: 1200, spans: [Span { start: 500, end: 540 }] }
+  expect reception(forecast, fast)
+    == Reception { received: 800, possible: 2500, spans: [Span { start: 540, end: 556 }] }
+}
+
+test "the overflows add up to what's lost, and the passes to what's delivered" (
+  sky: Sky,
+  sketches: [Sketch; 12],
+) {
+  forecast = Forecast(sketched_plan(sky, sketches))
+  total = forecast.total(plan_minutes)
+  expect overflows(forecast).sum(it => it.lost) == total.lost
+  expect forecast.plan.passes().sum(it => reception(forecast, it).received) == total.delivered
+  expect total.in_flight == 0
+}

@@ -1,0 +1,37 @@
+.limit { stroke: var(--tone); stroke-opacity: 0.3; stroke-dasharray: 1 4; }
+.layer { fill: var(--tone); fill-opacity: 0.36; stroke: var(--tone); stroke-opacity: 0.55; }
+.layer.odd { fill-opacity: 0.18; }
+
+.overflow {
+  --band-top: calc(100% - var(--chart-height) - 2px);
+  min-width: 2px;
+  border-top: 3px solid var(--lost);
+  background: var(--overflow);
+}
+
+.overflow span {
+  position: absolute;
+  top: 0;
+  left: calc(100% + 3px);
+  z-index: 2;
+  padding-inline: 0.3rem;
+  border-radius: 3px;
+  background: var(--lost);
+  color: var(--background);
+  font-size: 0.6875rem;
+  font-weight: 700;
+  white-space: nowrap;
+}
+
+.overflow.late span { left: auto; right: calc(100% + 3px); }
+
+.arrival {
+  position: absolute;
+  bottom: 2px;
+  width: 8px;
+  height: 8px;
+  margin-left: -4px;
+  rotate: 45deg;
+  background: var(--tone);
+  box-shadow: 0 0 0 1.5px var(--card);
+}
