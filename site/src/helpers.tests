@@ -1,4 +1,4 @@
-import test_tabs { BrowserTab, css }
+import test_tabs { BrowserTab, css, wait }
 
 // Picks out something in one lane of the timeline.
 pub fn in_lane(lane: Str, selector: Str) -> Text { css("[aria-label='{lane} lane'] {selector}") }
@@ -12,3 +12,14 @@ pub fn drawn_spans(tab: BrowserTab, target: Str) -> List<(Int, Int)> {
 }
 
 fn minutes(fraction: F64) -> Int { (fraction * 4320.0).round().to_int_clamped(-9999, 9999) }
+
+// Presses on something, and moves the pointer some minutes along the timeline without letting go.
+pub fn pull(tab: BrowserTab, target: Str, minutes_later: Int, onto: Str) {
+  box = tab.bounding_box(target)
+  track = tab.bounding_box(in_lane(onto, ".track"))
+  tab.point_at(target, box.width / 2.0, box.height / 2.0)
+  tab.pointer_down()
+  x = box.x + box.width / 2.0 - track.x + F64(minutes_later) / 4320.0 * track.width
+  tab.point_at(in_lane(onto, ".track"), x, 15.0)
+  wait(50ms)
+}

@@ -1,4 +1,4 @@
-// The plans that someone can start from. The places and dishes are real, and the numbers are not.
+// The plans that someone can start from. The places are real, and the numbers are not.
 import ./rules/activity { Activity, Lane, Rate }
 import ./rules/plan { Plan }
 import ./rules/sky { Sky }
@@ -47,12 +47,12 @@ fn observations() -> List<Activity> {
 
 fn passes() -> List<Activity> {
   [
-    entry(:station(:madrid), "DSS-54", at(1, 5), 300, 40),
-    entry(:station(:canberra), "DSS-34", at(1, 17), 300, 40),
-    entry(:station(:goldstone), "DSS-14", at(2, 10), 360, 80),
-    entry(:station(:canberra), "DSS-35", at(2, 20), 270, 40),
-    entry(:station(:madrid), "DSS-55", at(3, 6), 300, 40),
-    entry(:station(:canberra), "DSS-43", at(3, 18), 270, 80),
+    entry(:station(:madrid), "Pass 1", at(1, 5), 300, 40),
+    entry(:station(:canberra), "Pass 2", at(1, 17), 300, 40),
+    entry(:station(:goldstone), "Pass 3", at(2, 10), 360, 80),
+    entry(:station(:canberra), "Pass 4", at(2, 20), 270, 40),
+    entry(:station(:madrid), "Pass 5", at(3, 6), 300, 40),
+    entry(:station(:canberra), "Pass 6", at(3, 18), 270, 80),
   ]
 }
 

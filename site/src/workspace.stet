@@ -1,8 +1,73 @@
-// The plan that's being worked on.
+// The plan that's being worked on, which is saved at each change, and what's selected in it.
+import storage
+import extra/undo
+import ./rules/activity { Activity }
 import ./rules/events
 import ./rules/forecast { Forecast }
+import ./rules/plan { Plan }
 import ./scenarios { Scenario }
 
-pub var plan = Scenario.busy.plan()
+live saved = storage.slot("plan", Scenario.busy.plan(), on.outside_change: forget_history())
+var history = undo.History<Plan>.new()
+
+// While something is being dragged, this is the plan as it would be if that were let go.
+var draft: Plan? = none
+
+var selected_id: Int? = none
+
+pub live settled = @saved.value
+pub live plan = @draft else @settled
 pub live forecast = Forecast(@plan)
 pub live overflows = events.overflows(@forecast)
+pub live selected = if @selected_id is some(id) { @plan.activity(id) } else { none }
+pub live can_undo = @history.can_undo()
+pub live can_redo = @history.can_redo()
+pub live is_unreadable = @saved.is_unreadable
+
+pub fn select(id: Int?) { @selected_id = id }
+
+pub fn is_selected(activity: Activity) -> Bool { @selected_id == activity.id }
+
+// Makes `next` the plan, as one step for Undo.
+pub fn commit(next: Plan) {
+  if next != @settled {
+    @history.record(@settled)
+    @saved.set(next)
+  }
+
+  @draft = none
+}
+
+pub fn change(make_change: fn(edit Plan)) {
+  preview(make_change)
+  keep_preview()
+}
+
+// Shows a change to the settled plan without saving it, in place of any earlier preview.
+pub fn preview(make_change: fn(edit Plan)) {
+  var next = copy @settled
+  make_change(edit next)
+  @draft = next
+}
+
+pub fn keep_preview() { commit(@plan) }
+
+pub fn drop_preview() { @draft = none }
+
+pub fn step_back() {
+  var next = copy @settled
+  if @history.undo(edit next) { @saved.set(next) }
+  @draft = none
+}
+
+pub fn step_forward() {
+  var next = copy @settled
+  if @history.redo(edit next) { @saved.set(next) }
+  @draft = none
+}
+
+// Another tab has changed the plan, and Undo mustn't erase its work.
+fn forget_history() {
+  @history.clear()
+  @draft = none
+}

@@ -7,12 +7,22 @@
   border-radius: 4px;
   background: var(--tone);
   box-shadow: 0 0 0 1px var(--card);
+  cursor: grab;
+  touch-action: none;
 }
 
+.bar:hover { filter: brightness(1.15); }
+.bar[aria-pressed="true"] { z-index: 1; box-shadow: 0 0 0 2px var(--card), 0 0 0 3.5px white; }
+.bar.held { cursor: grabbing; }
 .bar.pass { border: 1.5px solid var(--tone); background: transparent; }
 .bar.canceled { border: 1.5px dashed var(--tone); background: transparent; }
 
+.grip { position: absolute; inset-block: -2px; width: min(9px, 25% + 3px); cursor: ew-resize; }
+.grip.left { left: -4px; }
+.grip.right { right: -4px; }
+
 .name {
+  z-index: 1;
   overflow: hidden;
   font-size: 0.6875rem;
   line-height: 1.25rem;

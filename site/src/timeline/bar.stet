@@ -3,6 +3,7 @@ import ../rules/placing
 import ../rules/timing { Span }
 import ../words
 import ../workspace
+import ./pulling
 import ./track { percent }
 
 pub view Bar(activity: Activity) {
@@ -14,7 +15,15 @@ pub view Bar(activity: Activity) {
     style.width="{percent(activity.span.minutes())}%"
     id="bar-{activity.id}"
     aria-label="{activity.name}, {words.period(activity.span)}"
-  />
+    aria-pressed={workspace.is_selected(activity)}
+    class.held={pulling.held_id == activity.id}
+    on.click={workspace.select(activity.id)}
+    on.keydown={pulling.press_key(activity.id, event)}
+    on.pointerdown={if event.target_is_self { pulling.press(activity.id, :whole, event) }}
+  >
+    <span class="grip left" on.pointerdown={pulling.press(activity.id, :start, event)}/>
+    <span class="grip right" on.pointerdown={pulling.press(activity.id, :end, event)}/>
+  </button>
   <Name activity={activity}/>
 }
 

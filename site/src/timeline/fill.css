@@ -1,6 +1,7 @@
 .limit { stroke: var(--tone); stroke-opacity: 0.3; stroke-dasharray: 1 4; }
 .layer { fill: var(--tone); fill-opacity: 0.36; stroke: var(--tone); stroke-opacity: 0.55; }
 .layer.odd { fill-opacity: 0.18; }
+.layer.selected { fill-opacity: 0.85; stroke: white; stroke-opacity: 1; }
 
 .overflow {
   --band-top: calc(100% - var(--chart-height) - 2px);

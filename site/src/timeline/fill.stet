@@ -20,6 +20,7 @@ pub view Fill(instrument: Instrument) {
       <polygon
         class="layer"
         class.odd={position % 2 == 1}
+        class.selected={workspace.is_selected(observation)}
         points={shapes.layer(history, observation.span)}
       />
     }

@@ -42,7 +42,12 @@ pub view StationLane(station: Station) {
   live passes = workspace.plan.activities.filter(it => it.lane == :station(station))
   live receiving = @passes.flat_map(pass => events.reception(workspace.forecast, pass).spans)
 
-  <Track class="station tone-earth" role="group" aria-label="{station.label} lane">
+  <Track
+    class="station tone-earth"
+    id="lane-{station.name}"
+    role="group"
+    aria-label="{station.label} lane"
+  >
     view heading() { <strong>{station.label}</strong> }
     for i, span in @silences key i { <Band span={span} class="blackout"/> }
     for i, span in @below_horizon key i { <Band span={span} class="below-horizon"/> }

@@ -1,4 +1,5 @@
-import ../rules/timing { minutes_per_day, plan_minutes }
+import page
+import ../rules/timing { Minute, minutes_per_day, plan_minutes }
 import ../words
 import ./track { Track, percent }
 
@@ -12,4 +13,10 @@ pub view Ruler() {
       </span>
     }
   </Track>
+}
+
+// Returns the moment that's drawn at this distance from the window's left edge.
+pub fn minute_at(client_x: F64) -> Minute {
+  ruler = page.rect(".ruler .track") else panic("the ruler is always drawn")
+  ((client_x - ruler.x) / ruler.width * F64(plan_minutes)).round().to_int_clamped(0, plan_minutes)
 }

@@ -5,7 +5,7 @@ with test_tabs
 
 test "each activity is drawn in its own lane, at its own time" {
   tab = open_tab("/")
-  expect tab.texts(in_lane("Madrid", ".name")) == ["DSS-54", "DSS-55"]
+  expect tab.texts(in_lane("Madrid", ".name")) == ["Pass 1", "Pass 5"]
   expect tab.name_of(css("#bar-3")) == "Gale crater, Day 1 23:00 to Day 2 01:30"
   expect drawn_spans(tab, in_lane("Goldstone", ".bar")) == [(2040, 2400)]
 }

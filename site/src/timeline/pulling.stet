@@ -1,0 +1,90 @@
+// Moving and stretching activities, with a pointer or the arrow keys.
+import page
+import extra/sortable/dragging
+import ../rules/placing { Grip }
+import ../rules/plan { Plan }
+import ../rules/sky { Station }
+import ../workspace
+import ./ruler
+
+const step_minutes = 10
+
+type Hold { id: Int, grip: Grip, grabbed_at: Int }
+
+var held: Hold? = none
+
+live drag = dragging.drag<Hold>(
+  on.lift: lift(value),
+  on.follow: follow(),
+  on.drop: drop(),
+  on.cancel: cancel(),
+)
+
+pub live held_id = @held?.id
+
+pub fn press(id: Int, grip: Grip, event: PointerEvent) {
+  @drag.begin(
+    Hold { id, grip, grabbed_at: ruler.minute_at(event.client_x) },
+    event.handle,
+    on_handle: true,
+  )
+}
+
+fn lift(hold: Hold) {
+  @held = hold
+  workspace.select(hold.id)
+  follow()
+}
+
+fn follow() {
+  hold = @held else return
+  distance = ruler.minute_at(@drag.pointer.x) - hold.grabbed_at
+  steps = (distance + step_minutes / 2).floor_div(step_minutes)
+  station = station_at(@drag.pointer.y)
+  workspace.preview(plan => pull(edit plan, hold.id, hold.grip, steps, station))
+}
+
+fn drop() {
+  hold = @held.take() else return
+  workspace.keep_preview()
+  Window.focus("bar-{hold.id}")
+}
+
+pub fn cancel() {
+  @drag.stop()
+  if @held.take() is not none { workspace.drop_preview() }
+}
+
+// The arrows move an activity, and with Shift they change its length.
+pub fn press_key(id: Int, event: KeyEvent) {
+  if event.alt or event.ctrl or event.meta { return }
+  steps = match event.key {
+    "ArrowLeft" => -1
+    "ArrowRight" => 1
+    else => return
+  }
+
+  event.prevent_default()
+  workspace.select(id)
+  workspace.change(
+    plan => pull(edit plan, id, if event.shift { :end } else { :whole }, steps, none)
+  )
+}
+
+// A pass that's held by its middle also moves to the station that it's over.
+fn pull(edit plan: Plan, id: Int, grip: Grip, steps: Int, over: Station?) {
+  var activity = plan.activity(id) else return
+  if activity.is_pass() and grip == :whole and over is some(station) {
+    activity.lane = :station(station)
+  }
+
+  if placing.pulled(plan, activity, grip, steps * step_minutes) is some(moved) {
+    _ = plan.put(moved)
+  }
+}
+
+fn station_at(client_y: F64) -> Station? {
+  Station.all.first_where(station => {
+    page.rect("#lane-{station.name}") is some(lane) and lane.y <= client_y < lane.y + lane.height
+  })
+}

@@ -1,0 +1,65 @@
+import test_tabs { css, open_blank_tab, open_tab }
+import ../helpers { in_lane }
+
+with test_tabs
+
+test "the forecast follows a drag, which is then one step to undo" {
+  tab = open_tab("/")
+  helpers.pull(tab, css("#bar-4"), 480, "Camera")
+  expect tab.count(in_lane("Camera", ".overflow")) == 0 and tab.is_disabled("Undo")
+  tab.pointer_up()
+  expect tab.name_of(css("#bar-4")) == "Valles Marineris, Day 2 14:00 to 17:00"
+  tab.click("Undo")
+  expect tab.count(in_lane("Camera", ".overflow")) == 1 and tab.is_disabled("Undo")
+}
+
+test "Escape abandons a drag" {
+  tab = open_tab("/")
+  helpers.pull(tab, css("#bar-4"), 480, "Camera")
+  expect tab.name_of(css("#bar-4")) == "Valles Marineris, Day 2 14:00 to 17:00"
+  tab.press("escape")
+  tab.pointer_up()
+  expect tab.name_of(css("#bar-4")) == "Valles Marineris, Day 2 06:00 to 09:00"
+  expect tab.is_disabled("Undo")
+}
+
+test "an edge stretches a bar as far as its neighbor" {
+  tab = open_tab("/")
+  helpers.pull(tab, css("#bar-4 .grip.left"), -600, "Camera")
+  tab.pointer_up()
+  helpers.pull(tab, css("#bar-4 .grip.right"), 60, "Camera")
+  tab.pointer_up()
+  expect tab.name_of(css("#bar-4")) == "Valles Marineris, Day 2 01:30 to 10:00"
+}
+
+test "a pass can be dragged to another station, and an observation can't" {
+  tab = open_tab("/")
+  helpers.pull(tab, css("#bar-21"), -480, "Madrid")
+  tab.pointer_up()
+  helpers.pull(tab, css("#bar-1"), 60, "Madrid")
+  tab.pointer_up()
+  expect tab.texts(in_lane("Madrid", ".name")) == ["Pass 1", "Pass 3", "Pass 5"]
+  expect tab.name_of(css("#bar-21")) == "Pass 3, Day 2 02:00 to 08:00"
+}
+
+test "the arrows move a bar, and stretch it with Shift" {
+  tab = open_tab("/")
+  tab.press_in(css("#bar-1"), "left")
+  tab.press("shift+right")
+  tab.press("shift+right")
+  expect tab.name_of(css("#bar-1")) == "Jezero delta, Day 1 00:50 to 03:10"
+}
+
+test "a finger's drag counts unless it's interrupted" {
+  tab = open_blank_tab()
+  tab.add_touch_screen()
+  tab.visit("/")
+  tab.finger_down(css("#bar-21"), 25.0, 8.0)
+  for x in [250.0, 260.0] { tab.finger_move(in_lane("Madrid", ".track"), x, 15.0) }
+  expect tab.count(in_lane("Madrid", ".bar")) == 3
+
+  is_interrupted = each(true, false)
+  if is_interrupted { tab.cancel_touch() } else { tab.finger_up() }
+  expect tab.count(in_lane("Madrid", ".bar")) == if is_interrupted { 2 } else { 3 }
+  expect tab.is_disabled("Undo") == is_interrupted
+}
