@@ -9,6 +9,9 @@
   --background: #090c14;
   --card: #111623;
   --popover: #1a2132;
+  --muted: #171d2d;
+  --secondary: #232b3f;
+  --accent: #2d3750;
   --border: #242c40;
 
   --lost: #ff5d73;
@@ -28,3 +31,38 @@
 .tone-earth { --tone: #c9d5ee; }
 
 body { font-variant-numeric: tabular-nums; }
+main :where(h2, h3, p), h1 { margin: 0; }
+
+.panel {
+  display: grid;
+  grid-template-columns: minmax(0, 1fr);
+  align-content: start;
+  gap: 0.6rem;
+  padding: 0.85rem 1rem;
+  border: 1px solid var(--border);
+  border-radius: var(--panel-radius);
+  background: var(--card);
+}
+
+.eyebrow {
+  color: var(--muted-foreground);
+  font-size: 0.6875rem;
+  font-weight: 600;
+  letter-spacing: 0.08em;
+  text-transform: uppercase;
+}
+
+.ruled { margin-top: 0.25rem; padding-top: 0.75rem; border-top: 1px solid var(--border); }
+.toned { color: var(--tone); }
+.good { color: var(--delivered); }
+.bad { color: var(--lost); }
+
+.headline strong { font-size: 1.125rem; }
+:is(.headline, .lines) small { display: block; color: var(--muted-foreground); font-size: 0.8125rem; }
+
+/* A list whose rows have a name at the left and a figure at the right. */
+.lines { display: grid; gap: 0.35rem; margin: 0; padding: 0; font-size: 0.8125rem; list-style: none; }
+.lines:empty { display: none; }
+.lines li { display: flex; align-items: baseline; justify-content: space-between; gap: 0.75rem; }
+.lines li > :last-child { text-align: right; }
+.lines .link { overflow-wrap: anywhere; white-space: normal; text-align: left; }

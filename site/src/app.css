@@ -1,1 +1,7 @@
 .app { max-width: 120rem; margin-inline: auto; padding: 0 1rem 2rem; }
+
+main { display: grid; grid-template-columns: minmax(0, 1fr); align-items: start; gap: 0.75rem; }
+
+@media (min-width: 70rem) {
+  main { grid-template-columns: minmax(0, 1fr) 20.5rem; }
+}

@@ -1,12 +1,18 @@
+import widgets/toasts
 import widgets/tooltips
 import ./commands
 import ./masthead { Masthead }
+import ./panels/sidebar { Sidebar }
 import ./timeline/timeline { Timeline }
 
 view Page() {
   <div class="app dark" on.keydown={commands.press(event)}>
     <Masthead/>
-    <main><Timeline/></main>
+    <main>
+      <Timeline/>
+      <Sidebar/>
+    </main>
+    <toasts.ToastList/>
     <tooltips.Tooltips/>
   </div>
 }

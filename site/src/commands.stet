@@ -1,13 +1,16 @@
 // The keyboard's shortcuts.
 import widgets/shortcuts { Command }
+import ./editing
 import ./timeline/pulling
 import ./workspace
 
-pub type Action = undo | redo | deselect
+pub type Action = undo | redo | cancel | delete | deselect
 
 pub const commands: List<Command<Action>> = [
   Command { id: :undo, label: "Undo", keys: "mod+z" },
   Command { id: :redo, label: "Redo", keys: "mod+shift+z" },
+  Command { id: :cancel, label: "Cancel or restore what's selected", keys: "x" },
+  Command { id: :delete, label: "Delete what's selected", keys: "delete" },
   Command { id: :deselect, label: "Let go of the selection, or abandon a drag", keys: "escape" },
 ]
 
@@ -21,6 +24,8 @@ pub fn press(event: KeyEvent) {
   match chosen {
     :undo => workspace.step_back()
     :redo => workspace.step_forward()
+    :cancel => editing.cancel_or_restore(workspace.selected else return)
+    :delete => editing.delete(workspace.selected?.id else return)
     :deselect => workspace.select(none)
   }
 }

@@ -1,4 +1,6 @@
 // How times and amounts are written on the page.
+import ./rules/activity { Lane }
+import ./rules/outcome { Outcome }
 import ./rules/timing { Span, minutes_per_day, plan_days }
 
 pub fn megabits(amount: Int) -> Text { "{amount.with_commas()} Mb" }
@@ -12,6 +14,14 @@ pub fn time_of_day(minute: Int) -> Text {
 }
 
 pub fn moment(minute: Int) -> Text { "Day {day_of(minute)} {time_of_day(minute)}" }
+
+// Reads a time such as "14:30", "9:05" or "9" on the given day.
+pub fn read_moment(day: Int, time: Str) -> Int? {
+  (before, after) = time.trim().cut(':')
+  (hours, minutes) = (try before.parse_digits(10), try (after else "0").parse_digits(10))
+  if hours >= 24 or minutes >= 60 { return none }
+  (day - 1) * minutes_per_day + Int(hours) * 60 + Int(minutes)
+}
 
 pub fn period(span: Span) -> Text {
   end = if day_of(span.start) == day_of(span.end) {
@@ -31,6 +41,23 @@ pub fn duration(minutes: Int) -> Text {
   }
 }
 
+// Says when an observation arrives, or else why it doesn't.
+pub fn arrival(outcome: Outcome) -> Text {
+  if outcome.arrival is some(minute) { return moment(minute) }
+  if outcome.ledger.stored > 0 { return "After day {plan_days}" }
+  if outcome.ledger.lost > 0 { "Never" } else { "Canceled" }
+}
+
+// Names a lane's color in style.css.
+pub fn tone(lane: Lane) -> Literal {
+  match lane {
+    :instrument(instrument) => instrument.name
+    :station(_) => "earth"
+  }
+}
+
+expect read_moment(2, " 9:05") == 1985 and read_moment(1, "9") == 540
+expect read_moment(1, each("24:00", "1:60", "-1:00", "1:", "", "noon")) is none
 expect megabits(12_400) == "12,400 Mb"
 
 expect [0, 1439, 1440, 4320].map(moment)

@@ -26,6 +26,12 @@ pub live is_unreadable = @saved.is_unreadable
 
 pub fn select(id: Int?) { @selected_id = id }
 
+// Selects an activity from a list, and takes the person to its bar.
+pub fn point_out(id: Int) {
+  select(id)
+  Window.focus("bar-{id}")
+}
+
 pub fn is_selected(activity: Activity) -> Bool { @selected_id == activity.id }
 
 // Makes `next` the plan, as one step for Undo.

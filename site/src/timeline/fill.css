@@ -29,6 +29,7 @@
 .arrival {
   position: absolute;
   bottom: 2px;
+  z-index: 1;
   width: 8px;
   height: 8px;
   margin-left: -4px;

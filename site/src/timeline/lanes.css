@@ -3,3 +3,4 @@
 .blackout { background: var(--blackout); }
 .below-horizon { background: var(--below-horizon); }
 .receiving { --band-top: 0.45rem; height: 1.25rem; background: var(--tone); opacity: 0.4; }
+.bars { position: absolute; inset: 0; }

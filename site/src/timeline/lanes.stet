@@ -1,4 +1,5 @@
 // The rows that hold observations and passes.
+import ../editing
 import ../rules/activity { Lane }
 import ../rules/events
 import ../rules/recorder { Partition }
@@ -8,6 +9,7 @@ import ../words
 import ../workspace
 import ./bar { Bar }
 import ./fill { Fill }
+import ./ruler
 import ./track { Band, Track }
 
 live sky = workspace.plan.sky
@@ -57,5 +59,14 @@ pub view StationLane(station: Station) {
 }
 
 view Bars(lane: Lane) {
-  for activity in workspace.plan.activities if activity.lane == lane { <Bar activity={activity}/> }
+  <div
+    class="bars"
+    on.dblclick={
+      if event.target_is_self { editing.add(lane, ruler.minute_at(event.client_x) / 10 * 10) }
+    }
+  >
+    for activity in workspace.plan.activities if activity.lane == lane {
+      <Bar activity={activity}/>
+    }
+  </div>
 }

@@ -7,4 +7,4 @@
 }
 
 .scroller { overflow-x: auto; isolation: isolate; }
-.strip { position: relative; min-width: 52rem; user-select: none; }
+.strip { position: relative; min-width: 46rem; user-select: none; }

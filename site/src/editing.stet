@@ -1,0 +1,89 @@
+// Adding, changing and deleting single activities. Whatever is refused is explained in a toast.
+import widgets/toasts
+import ./rules/activity { Activity, Lane, max_rate, shortest_activity }
+import ./rules/placing
+import ./rules/plan { Plan }
+import ./rules/timing { Span, plan_minutes }
+import ./words
+import ./workspace
+
+const usual_observation_minutes = 120
+const usual_pass_minutes = 240
+const usual_pass_rate = 40
+
+// Adds an activity as near to `start` as there's room.
+pub fn add(lane: Lane, start: Int) {
+  placed = placing.pulled(workspace.settled, new_activity(workspace.settled, lane), :whole, start)
+    else return refuse("There's no room left in the {lane.label()} lane.")
+  put(placed)
+  workspace.select(placed.id)
+  Window.focus("bar-{placed.id}")
+}
+
+fn new_activity(plan: Plan, lane: Lane) -> Activity {
+  (noun, minutes, rate) = match lane {
+    :instrument(instrument) => ("Observation", usual_observation_minutes, instrument.usual_rate)
+    :station(_) => ("Pass", usual_pass_minutes, usual_pass_rate)
+  }
+
+  var number = 1
+  while plan.activities.any(it => it.name == "{noun} {number}") { number += 1 }
+  Activity {
+    id: plan.unused_id(),
+    lane,
+    name: "{noun} {number}",
+    span: Span { start: 0, end: minutes },
+    rate,
+  }
+}
+
+pub fn put(activity: Activity) {
+  if workspace.settled.obstacle_to(activity) is some(other) {
+    return refuse("That would overlap {other.name}, {words.period(other.span)}.")
+  }
+
+  workspace.change(plan => _ = plan.put(activity))
+}
+
+pub fn rename(activity: Activity, name: Str) {
+  if name.is_blank() { return refuse("A name can't be blank.") }
+  put(Activity { ..activity, name: name.trim() })
+}
+
+pub fn set_start(activity: Activity, day: Int, time: Str) {
+  start = words.read_moment(day, time) else return refuse("Write a time from 00:00 to 23:59.")
+  reschedule(activity, start, activity.span.minutes())
+}
+
+pub fn set_length(activity: Activity, typed: Str) {
+  if typed.trim().to_int() is some(minutes) and minutes >= shortest_activity {
+    reschedule(activity, activity.span.start, minutes)
+  } else {
+    refuse("Write a length of at least {shortest_activity} whole minutes.")
+  }
+}
+
+pub fn set_rate(activity: Activity, typed: Str) {
+  if typed.trim().to_int() is some(rate) and 1 <= rate <= max_rate {
+    put(Activity { ..activity, rate })
+  } else {
+    refuse("Write a whole number from 1 to {max_rate}.")
+  }
+}
+
+fn reschedule(activity: Activity, start: Int, minutes: Int) {
+  span = Span.lasting(start, minutes)
+    else return refuse("That would run past {words.moment(plan_minutes)}.")
+  put(Activity { ..activity, span })
+}
+
+pub fn cancel_or_restore(activity: Activity) {
+  workspace.change(plan => plan.set_canceled(activity.id, not activity.is_canceled))
+}
+
+pub fn delete(id: Int) {
+  workspace.change(plan => plan.remove(id))
+  workspace.select(none)
+}
+
+fn refuse(reason: Str) { toasts.show(reason, kind: :warning) }

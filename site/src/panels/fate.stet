@@ -1,0 +1,27 @@
+import ../rules/activity { Activity }
+import ../rules/outcome { Outcome }
+import ../words
+import ../workspace
+import ./ledger_bar { LedgerBar }
+
+// What becomes of one observation.
+pub view Fate(observation: Activity) {
+  ending = Outcome(workspace.forecast, observation)
+
+  <h3 class="eyebrow ruled">"Reaches Earth"</h3>
+  <p class="headline">
+    <strong>{words.arrival(ending)}</strong><small>{explanation(observation, ending)}</small>
+  </p>
+  <LedgerBar ledger={ending.ledger}/>
+}
+
+fn explanation(observation: Activity, ending: Outcome) -> Text {
+  if ending.arrival is some(arrival) {
+    subject = if ending.ledger.lost > 0 { "What isn't lost" } else { "All of it" }
+    return "{subject} is home {words.duration(arrival - observation.span.start)} after recording starts."
+  }
+
+  if observation.is_canceled { return "It records nothing." }
+  if ending.ledger.stored > 0 { return "It needs more time on a pass before the plan ends." }
+  "Its partition has no room for any of it."
+}

@@ -1,0 +1,80 @@
+// The selected activity: its settings, and what comes of it.
+import icons { Icon }
+import ../editing
+import ../rules/activity { Activity }
+import ../rules/sky { Station }
+import ../rules/timing { plan_days }
+import ../words
+import ../workspace
+import ./fate { Fate }
+
+pub view Inspector(activity: Activity) {
+  noun = if activity.is_pass() { "pass" } else { "observation" }
+
+  <div id="inspector" class="tone-{words.tone(activity.lane)}">
+    <header>
+      <h3 class="eyebrow toned">"{activity.lane.label()} {noun}"</h3>
+      <button
+        class="ghost icon small end"
+        aria-label="Delete"
+        data-tip="Delete"
+        on.click={editing.delete(activity.id)}
+      >
+        <Icon name={icons.trash_2}/>
+      </button>
+      <button class="ghost icon small" aria-label="Close details" on.click={workspace.select(none)}>
+        <Icon name={icons.x}/>
+      </button>
+    </header>
+    <Fields activity={activity}/>
+    if not activity.is_pass() { <Fate observation={activity}/> }
+    <button on.click={editing.cancel_or_restore(activity)}>
+      if activity.is_canceled { "Restore this {noun}" } else { "Cancel this {noun}" }
+    </button>
+  </div>
+}
+
+view Fields(activity: Activity) {
+  start = activity.span.start
+  (day, time) = (words.day_of(start), words.time_of_day(start))
+
+  <div class="fields">
+    <label class="name" class.whole-row={not activity.is_pass()}>
+      "Name" <input value={activity.name} on.change={editing.rename(activity, value)}/>
+    </label>
+    if activity.lane is :station(station) {
+      <label class="name">
+        "Station"
+        <select
+          value={station}
+          on.change={editing.put(Activity { ..activity, lane: :station(value) })}
+        >
+          for choice in Station.all { <option value={choice.name}>{choice.label}</option> }
+        </select>
+      </label>
+    }
+    <label>
+      "Day"
+      <select value={day} on.change={editing.set_start(activity, value, time)}>
+        for choice in 1..=plan_days { <option value="{choice}">"{choice}"</option> }
+      </select>
+    </label>
+    <label>"Start" <input value={time} on.change={editing.set_start(activity, day, value)}/></label>
+    <label>
+      "Minutes"
+      <input
+        inputmode="numeric"
+        value="{activity.span.minutes()}"
+        on.change={editing.set_length(activity, value)}
+      />
+    </label>
+    <label>
+      "Mb/min"
+      <input
+        inputmode="numeric"
+        value="{activity.rate}"
+        on.change={editing.set_rate(activity, value)}
+      />
+    </label>
+  </div>
+}

@@ -1,0 +1,92 @@
+import test_tabs { BrowserTab, css, open_tab, wait }
+import ../helpers { in_lane }
+
+with test_tabs
+
+fn enter(tab: BrowserTab, field: Str, text: Str) {
+  tab.type(field, text)
+  tab.press("enter")
+}
+
+test "the summary accounts for the whole plan, and leads to each overflow" {
+  // The four instruments record 33,600, 15,600, 11,700 and 6,660 Mb.
+  tab = open_tab("/")
+  expect tab.texts(css("#summary .verdict > *")) == ["3,827 Mb lost", "67,560 Mb recorded"]
+  expect tab.texts(css("#summary dd")) == ["63,733 Mb", "0 Mb", "0 Mb", "3,827 Mb"]
+  expect tab.texts(css("#overflows small")) == ["Day 2 03:48 to 04:30", "Day 2 07:40 to 09:00"]
+  expect tab.texts(css("#overflows .bad")) == ["627 Mb", "3,200 Mb"]
+
+  tab.click(css("#overflows button", text: "Valles Marineris"))
+  expect tab.texts(css("#inspector dd")) == ["4,000 Mb", "0 Mb", "0 Mb", "3,200 Mb"]
+  expect tab.texts(css("#inspector .headline > *"))
+    == ["Day 2 13:27", "What isn't lost is home 7 h 27 min after recording starts."]
+}
+
+test "an observation can be set by typing" {
+  tab = open_tab("/")
+  tab.click(css("#bar-1"))
+  enter(tab, "Name", " Phobos ")
+  tab.type("Day", "3")
+  enter(tab, "Minutes", "45")
+  enter(tab, "Start", "23:07")
+  enter(tab, "Mb/min", "100")
+  expect tab.name_of(css("#bar-1")) == "Phobos, Day 3 23:07 to 23:52"
+  expect tab.texts(css("#inspector dd")) == ["0 Mb", "0 Mb", "4,500 Mb", "0 Mb"]
+  expect tab.texts(css("#inspector .headline strong")) == ["After day 3"]
+}
+
+test "an entry that can't be used is explained, and put back" {
+  mistakes = [
+    ("Start", "10:00", "That would overlap Olympus Mons, Day 1 11:00 to 13:30."),
+    ("Start", "soon", "Write a time from 00:00 to 23:59."),
+    ("Minutes", "4261", "That would run past Day 3 24:00."),
+    ("Minutes", "9", "Write a length of at least 10 whole minutes."),
+    ("Mb/min", "0", "Write a whole number from 1 to 500."),
+    ("Mb/min", "501", "Write a whole number from 1 to 500."),
+    ("Name", "  ", "A name can't be blank."),
+  ]
+  tab = open_tab("/")
+  tab.click(css("#bar-1"))
+  for (field, text, reason) in mistakes {
+    before = tab.value(field)
+    enter(tab, field, text)
+    expect tab.is_visible(reason) and tab.value(field) == before and tab.is_disabled("Undo")
+    wait(10s)
+  }
+}
+
+test "a half-typed name goes to its own activity when another is selected" {
+  tab = open_tab("/")
+  tab.click(css("#bar-1"))
+  tab.type("Name", "Next to x")
+  tab.click(css("#bar-2"))
+  expect tab.texts(in_lane("Camera", ".name"))[..2] == ["Next to x", "Olympus Mons"]
+  expect tab.value("Name") == "Olympus Mons"
+}
+
+test "canceling or deleting an observation frees its room in the recorder" {
+  tab = open_tab("/")
+  tab.click(css("#bar-3"))
+  match each(0..4) {
+    0 => tab.click("Cancel this observation")
+    1 => tab.press("x")
+    2 => tab.click("Delete")
+    else => tab.press("delete")
+  }
+
+  expect tab.texts(css("#summary strong")) == ["627 Mb lost"]
+  tab.click("Undo")
+  expect tab.texts(css("#summary strong")) == ["3,827 Mb lost"]
+}
+
+test "a double click adds a pass there, which can be set to bring everything home" {
+  tab = open_tab("/")
+  tab.double_click(in_lane("Canberra", ".bars"))
+  expect tab.is_focused("Pass 7, Day 2 12:00 to 16:00")
+  tab.type("Station", "Madrid")
+  enter(tab, "Start", "1")
+  enter(tab, "Mb/min", "80")
+  expect tab.texts(css("#summary strong")) == ["It all gets home"]
+  tab.press("escape")
+  expect tab.is_visible("No partition overflows.")
+}

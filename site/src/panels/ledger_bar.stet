@@ -1,0 +1,37 @@
+import ../rules/ledger { Ledger }
+import ../words
+
+table Place | label: Str {
+  delivered | "Delivered"
+  in_flight | "In flight"
+  stored    | "Still stored"
+  lost      | "Lost"
+}
+
+fn Place.amount_in(self, ledger: Ledger) -> Int {
+  match self {
+    :delivered => ledger.delivered
+    :in_flight => ledger.in_flight
+    :stored => ledger.stored
+    :lost => ledger.lost
+  }
+}
+
+// Shows how some data is split between the four places where it can be.
+pub view LedgerBar(ledger: Ledger) {
+  <div class="ledger">
+    <div class="shares" aria-hidden="true">
+      for place in Place.all if place.amount_in(ledger) > 0 {
+        <span class="place-{place.name}" style.flex-grow={place.amount_in(ledger)}/>
+      }
+    </div>
+    <dl>
+      for place in Place.all {
+        <div class="place-{place.name}" class.nothing={place.amount_in(ledger) == 0}>
+          <dt>{place.label}</dt>
+          <dd>{words.megabits(place.amount_in(ledger))}</dd>
+        </div>
+      }
+    </dl>
+  </div>
+}

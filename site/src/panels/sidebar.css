@@ -1,0 +1,3 @@
+aside { display: grid; grid-template-columns: minmax(0, 1fr); align-content: start; gap: 0.75rem; }
+.hints { display: grid; gap: 0.5rem; margin: 0; padding: 0; color: var(--muted-foreground); list-style: none; }
+.hints b { color: var(--foreground); font-weight: 600; }

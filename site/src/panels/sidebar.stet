@@ -1,0 +1,24 @@
+import ../workspace
+import ./inspector { Inspector }
+import ./summary { Overflows, Summary }
+
+pub view Sidebar() {
+  <aside>
+    <Summary/>
+    <section class="panel"><Details/></section>
+  </aside>
+}
+
+view Details() {
+  if workspace.selected is some(activity) {
+    <Inspector activity={activity} key={activity.id}/>
+  } else {
+    <Overflows/>
+    <h3 class="eyebrow ruled">"Can you get it all home?"</h3>
+    <ul class="hints">
+      <li><b>"Drag a bar"</b> " to move it, or its ends to stretch it."</li>
+      <li><b>"Double-click a lane"</b> " to add an observation or a pass."</li>
+      <li><b>"Select an observation"</b> " to see when it reaches Earth."</li>
+    </ul>
+  }
+}
