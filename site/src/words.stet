@@ -1,6 +1,6 @@
 // How times and amounts are written on the page.
 import ./rules/activity { Lane }
-import ./rules/outcome { Outcome }
+import ./rules/outcome { Cost, Outcome, Setback }
 import ./rules/timing { Span, minutes_per_day, plan_days }
 
 pub fn megabits(amount: Int) -> Text { "{amount.with_commas()} Mb" }
@@ -46,6 +46,21 @@ pub fn arrival(outcome: Outcome) -> Text {
   if outcome.arrival is some(minute) { return moment(minute) }
   if outcome.ledger.stored > 0 { return "After day {plan_days}" }
   if outcome.ledger.lost > 0 { "Never" } else { "Canceled" }
+}
+
+pub fn cost(total: Cost) -> Text {
+  harm(total.lost, total.left_aboard) else if total.setbacks.is_empty() { "Nothing" } else { "Only delays" }
+}
+
+pub fn setback(change: Setback) -> Text {
+  harm(change.lost(), change.left_aboard()) else "{duration(change.delay())} later"
+}
+
+fn harm(lost: Int, left_aboard: Int) -> Text? {
+  var parts = List<Text>()
+  if lost > 0 { parts.push("{megabits(lost)} lost") }
+  if left_aboard > 0 { parts.push("{megabits(left_aboard)} left aboard") }
+  if parts.is_empty() { none } else { parts.join(", ") }
 }
 
 // Names a lane's color in style.css.

@@ -1,9 +1,10 @@
 // The plan that's being worked on, which is saved at each change, and what's selected in it.
-import storage
 import extra/undo
+import storage
 import ./rules/activity { Activity }
 import ./rules/events
 import ./rules/forecast { Forecast }
+import ./rules/outcome { Cost }
 import ./rules/plan { Plan }
 import ./scenarios { Scenario }
 
@@ -23,6 +24,15 @@ pub live selected = if @selected_id is some(id) { @plan.activity(id) } else { no
 pub live can_undo = @history.can_undo()
 pub live can_redo = @history.can_redo()
 pub live is_unreadable = @saved.is_unreadable
+
+// The forecast if the selected pass were canceled, or restored if it's canceled now.
+pub live alternative: Forecast? = if @selected is some(pass) and pass.is_pass() {
+  outcome.alternative(@forecast, pass)
+} else { none }
+
+pub live selected_cost: Cost? = if @selected is some(pass) and @alternative is some(other) {
+  outcome.cost_of(pass, @forecast, other)
+} else { none }
 
 pub fn select(id: Int?) { @selected_id = id }
 

@@ -7,6 +7,7 @@ import ../rules/timing { plan_days }
 import ../words
 import ../workspace
 import ./fate { Fate }
+import ./worth { Worth }
 
 pub view Inspector(activity: Activity) {
   noun = if activity.is_pass() { "pass" } else { "observation" }
@@ -27,10 +28,10 @@ pub view Inspector(activity: Activity) {
       </button>
     </header>
     <Fields activity={activity}/>
-    if not activity.is_pass() { <Fate observation={activity}/> }
     <button on.click={editing.cancel_or_restore(activity)}>
       if activity.is_canceled { "Restore this {noun}" } else { "Cancel this {noun}" }
     </button>
+    if activity.is_pass() { <Worth pass={activity}/> } else { <Fate observation={activity}/> }
   </div>
 }
 

@@ -19,6 +19,7 @@ view Details() {
       <li><b>"Drag a bar"</b> " to move it, or its ends to stretch it."</li>
       <li><b>"Double-click a lane"</b> " to add an observation or a pass."</li>
       <li><b>"Select an observation"</b> " to see when it reaches Earth."</li>
+      <li><b>"Select a pass"</b> " to see what canceling it would cost."</li>
     </ul>
   }
 }

@@ -2,13 +2,11 @@
 .layer { fill: var(--tone); fill-opacity: 0.36; stroke: var(--tone); stroke-opacity: 0.55; }
 .layer.odd { fill-opacity: 0.18; }
 .layer.selected { fill-opacity: 0.85; stroke: white; stroke-opacity: 1; }
+.what-if { fill: none; stroke: white; stroke-opacity: 0.75; stroke-dasharray: 4 3; }
 
-.overflow {
-  --band-top: calc(100% - var(--chart-height) - 2px);
-  min-width: 2px;
-  border-top: 3px solid var(--lost);
-  background: var(--overflow);
-}
+.overflow, .threat { --band-top: calc(100% - var(--chart-height) - 2px); min-width: 2px; }
+.overflow { border-top: 3px solid var(--lost); background: var(--overflow); }
+.threat { border: 1.5px dashed var(--lost); background: #ff5d7330; }
 
 .overflow span {
   position: absolute;
@@ -37,3 +35,5 @@
   background: var(--tone);
   box-shadow: 0 0 0 1.5px var(--card);
 }
+
+.arrival.selected { scale: 1.4; background: white; }

@@ -1,7 +1,7 @@
 // How full a partition is over time, where it overflows, and when its observations arrive.
 import ../rules/activity { Activity }
 import ../rules/recorder { Instrument }
-import ../rules/timing { plan_minutes }
+import ../rules/timing { plan_minutes, whole_plan }
 import ../words
 import ../workspace
 import ./shapes
@@ -25,6 +25,7 @@ pub view Fill(instrument: Instrument) {
       />
     }
   </Chart>
+  <WhatIf instrument={instrument}/>
   for overflow in workspace.overflows if overflow.instrument == instrument key overflow.span.start {
     <Band span={overflow.span} class="overflow" class.late={percent(overflow.span.end) > 88.0}>
       <span>"{words.megabits(overflow.lost)} lost"</span>
@@ -33,11 +34,23 @@ pub view Fill(instrument: Instrument) {
   for observation in @observations { <Arrival observation={observation}/> }
 }
 
+// The partition's level if the selected pass were canceled or restored, and where it would lose more.
+view WhatIf(instrument: Instrument) {
+  alternative = workspace.alternative else return
+  actual = workspace.forecast.history(instrument)
+  other = alternative.history(instrument)
+  <Chart height={other.capacity}><polyline class="what-if" points={shapes.level(other)}/></Chart>
+  for i, span in whole_plan.runs_where(it => other.lost_during(it) > actual.lost_during(it)) key i {
+    <Band span={span} class="threat"/>
+  }
+}
+
 view Arrival(observation: Activity) {
   arrival = workspace.forecast.arrival(observation) else return
 
   <span
     class="arrival"
+    class.selected={workspace.is_selected(observation)}
     style.left="{percent(arrival)}%"
     data-tip="{observation.name} reaches Earth on {words.moment(arrival)}"
   ></span>

@@ -16,6 +16,11 @@ pub fn layer(history: History, recorded: Span) -> Text {
   svg_points(top + bottom.reversed())
 }
 
+// Traces how much a partition holds.
+pub fn level(history: History) -> Text {
+  svg_points(corners(whole_plan, now => history.tallies[now].stored()))
+}
+
 // Outlines a rate that's steady during each minute.
 pub fn steps(rate_during: fn(Int) -> Int) -> Text {
   var points = List<Point>(), previous = 0

@@ -1,0 +1,47 @@
+import ../rules/activity { Activity }
+import ../rules/events { Reception }
+import ../rules/outcome { Setback }
+import ../words
+import ../workspace
+
+// What a pass brings home, and what would happen without it.
+pub view Worth(pass: Activity) {
+  cost = workspace.selected_cost else return
+
+  if not pass.is_canceled {
+    <p class="muted" id="reception">{describe(events.reception(workspace.forecast, pass))}</p>
+  }
+  <h3 class="eyebrow ruled">
+    if pass.is_canceled { "Canceling it has cost" } else { "Canceling it would cost" }
+  </h3>
+  <p class="headline">
+    <strong class.bad={cost.lost > 0}>{words.cost(cost)}</strong>
+    if not cost.setbacks.is_empty() {
+      <small>
+        "The dashed lines show the recorder {if pass.is_canceled { "with" } else { "without" }} it."
+      </small>
+    }
+  </p>
+  <ul class="lines" id="setbacks">
+    for setback in cost.setbacks key setback.observation.id { <Line setback={setback}/> }
+  </ul>
+}
+
+fn describe(reception: Reception) -> Text {
+  if reception.possible == 0 {
+    return "It receives nothing. It needs Mars above its horizon, the orbiter in view, and no other pass using the radio."
+  }
+
+  "It receives {reception.received.with_commas()} of a possible {words.megabits(reception.possible)}."
+}
+
+view Line(setback: Setback) {
+  observation = setback.observation
+
+  <li class="tone-{words.tone(observation.lane)}">
+    <button class="link toned" on.click={workspace.point_out(observation.id)}>
+      {observation.name}
+    </button>
+    <span class.bad={setback.lost() > 0}>{words.setback(setback)}</span>
+  </li>
+}

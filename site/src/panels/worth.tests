@@ -1,0 +1,50 @@
+import test_tabs { css, open_tab }
+import ../helpers { drawn_spans, in_lane }
+
+with test_tabs
+
+test "canceling a pass costs what the page said it would" {
+  // Without pass 2, Olympus Mons's 6,000 Mb stay aboard and push out as much newer data. The
+  // backlog also makes the radar wait, which costs it 522 Mb a day later.
+  tab = open_tab("/")
+  tab.click(css("#bar-20"))
+  expect tab.texts(css("#inspector .headline strong")) == ["6,522 Mb lost"]
+  expect tab.texts(css("#setbacks li > *"))[..4]
+    == ["Valles Marineris", "4,000 Mb lost", "Gale crater", "2,000 Mb lost"]
+
+  tab.click("Cancel this pass")
+  expect tab.texts(css("#summary strong")) == ["10,349 Mb lost"]
+  expect tab.is_visible("Canceling it has cost")
+  expect tab.texts(css("#inspector .headline strong")) == ["6,522 Mb lost"]
+
+  tab.click("Restore this pass")
+  expect tab.texts(css("#summary strong")) == ["3,827 Mb lost"]
+}
+
+test "the charts show where a partition would overflow without the selected pass" {
+  tab = open_tab("/")
+  tab.click(css("#bar-20"))
+  expect drawn_spans(tab, in_lane("Camera", ".threat")) == [(1480, 1530), (1800, 1900)]
+  expect (tab.attribute(in_lane("Camera", ".what-if"), "points") else "").contains(
+    " 810,6000 1380,6000 1480,10000 "
+  )
+  tab.click("Close details")
+  expect tab.count(css(".what-if, .threat")) == 0
+}
+
+test "without the last pass, three observations never leave" {
+  // Two blackouts leave 176 of its 270 minutes.
+  tab = open_tab("/")
+  tab.click(css("#bar-24"))
+  expect tab.texts(css("#reception")) == ["It receives 10,500 of a possible 14,080 Mb."]
+  expect tab.texts(css("#inspector .headline strong")) == ["10,500 Mb left aboard"]
+  expect tab.texts(css("#setbacks button")) == ["Hellas dunes", "Syrtis Major", "Korolev ice"]
+}
+
+test "a pass that faces away from Mars is worth nothing" {
+  tab = open_tab("/")
+  tab.click(css("#bar-24"))
+  tab.type("Station", "Madrid")
+  expect tab.has_text(css("#reception"), "It receives nothing.")
+  expect tab.texts(css("#inspector .headline")) == ["Nothing"]
+}
