@@ -33,16 +33,22 @@
 body { font-variant-numeric: tabular-nums; }
 main :where(h2, h3, p), h1 { margin: 0; }
 
-.panel {
+.panel, [role="tabpanel"] {
   display: grid;
   grid-template-columns: minmax(0, 1fr);
   align-content: start;
   gap: 0.6rem;
+}
+
+.panel {
   padding: 0.85rem 1rem;
   border: 1px solid var(--border);
   border-radius: var(--panel-radius);
   background: var(--card);
 }
+
+.panel.tabbed { padding-top: 0.25rem; }
+[role="tabpanel"] { padding-top: 0.25rem; }
 
 .eyebrow {
   color: var(--muted-foreground);

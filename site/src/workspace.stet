@@ -8,6 +8,12 @@ import ./rules/outcome { Cost }
 import ./rules/plan { Plan }
 import ./scenarios { Scenario }
 
+pub table Panel | label: Str {
+  details | "Details"
+  recorder | "Recorder"
+  orbit | "Orbit"
+}
+
 live saved = storage.slot("plan", Scenario.busy.plan(), on.outside_change: forget_history())
 var history = undo.History<Plan>.new()
 
@@ -15,6 +21,7 @@ var history = undo.History<Plan>.new()
 var draft: Plan? = none
 
 var selected_id: Int? = none
+pub var panel = Panel.details
 
 pub live settled = @saved.value
 pub live plan = @draft else @settled
@@ -34,7 +41,12 @@ pub live selected_cost: Cost? = if @selected is some(pass) and @alternative is s
   outcome.cost_of(pass, @forecast, other)
 } else { none }
 
-pub fn select(id: Int?) { @selected_id = id }
+pub fn show_panel(chosen: Panel) { @panel = chosen }
+
+pub fn select(id: Int?) {
+  @selected_id = id
+  if id is not none { @panel = :details }
+}
 
 // Selects an activity from a list, and takes the person to its bar.
 pub fn point_out(id: Int) {

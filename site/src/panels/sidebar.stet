@@ -1,11 +1,31 @@
-import ../workspace
+import widgets/tabs
+import ../workspace { Panel }
 import ./inspector { Inspector }
+import ./orbit_panel { OrbitPanel }
+import ./recorder_panel { RecorderPanel }
 import ./summary { Overflows, Summary }
 
 pub view Sidebar() {
   <aside>
     <Summary/>
-    <section class="panel"><Details/></section>
+    <section class="panel tabbed">
+      <tabs.Tabs
+        id="panels"
+        aria-label="Panels"
+        items={Panel.all}
+        selected={workspace.panel}
+        on.select={workspace.show_panel(value)}
+      >
+        view label(panel) { {panel.label} }
+      </tabs.Tabs>
+      <tabs.Panel id="panels">
+        match workspace.panel {
+          :details => <Details/>
+          :recorder => <RecorderPanel/>
+          :orbit => <OrbitPanel/>
+        }
+      </tabs.Panel>
+    </section>
   </aside>
 }
 

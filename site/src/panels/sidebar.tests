@@ -1,0 +1,59 @@
+import test_tabs { css, open_tab }
+import ../helpers { in_lane }
+
+with test_tabs
+
+test "the recorder's panel says how full each partition gets" {
+  // The dust storm watch has recorded for 706 minutes when pass 3 begins to drain it.
+  tab = open_tab("/")
+  tab.click("Recorder")
+  expect tab.texts(css(".usage small")) == [
+    "Peaks at 2,118 Mb",
+    "Fills up, and loses 3,200 Mb",
+    "Peaks at 4,183 Mb",
+    "Fills up, and loses 627 Mb",
+  ]
+  tab.click(css("#bar-1"))
+  expect tab.value("Name") == "Jezero delta"
+}
+
+test "giving the camera more room saves that much of its data" {
+  tab = open_tab("/")
+  tab.click("Recorder")
+  width = tab.bounding_box(css("#shares")).width
+  tab.point_at("Camera's share", 8.0, 10.0)
+  tab.pointer_down()
+  for share in [13_500.0, 14_500.0] { tab.point_at(css("#shares"), width * share / 24_000.0, 10.0) }
+  tab.pointer_up()
+  expect tab.texts(css(".usage span")) == ["3,000 Mb", "11,500 Mb", "4,500 Mb", "5,000 Mb"]
+  expect tab.texts(in_lane("Camera", ".overflow")) == ["1,700 Mb lost"]
+
+  tab.click("Undo")
+  expect tab.is_disabled("Undo")
+  for _ in 0..7 { tab.press_in("Weather's share", "left") }
+  expect tab.texts(css(".usage span")) == ["0 Mb", "13,000 Mb", "6,000 Mb", "5,000 Mb"]
+  tab.click(css("#bar-16"))
+  expect tab.texts(css("#inspector .headline strong")) == ["Never"]
+}
+
+test "putting the radar first moves its overflow to the spectrometer" {
+  tab = open_tab("/")
+  tab.click("Recorder")
+  tab.press_in(css(".priorities li:last-child button"), "space")
+  for key in ["up", "up", "up", "space"] { tab.press(key) }
+  expect tab.texts(css(".instrument strong")) == ["Radar", "Weather", "Camera", "Spectrometer"]
+  expect tab.count(in_lane("Radar", ".overflow")) == 0
+  expect tab.texts(in_lane("Spectrometer", ".overflow")) == ["660 Mb lost"]
+}
+
+test "the orbit's sliders change the forecast, and are saved" {
+  tab = open_tab("/")
+  tab.click("Orbit")
+  tab.type("One orbit", "480")
+  expect tab.count(in_lane("Camera", ".blackout")) == 9
+  tab.type("Time behind Mars", "0")
+  expect tab.texts(css("#summary strong")) == ["3,200 Mb lost"]
+  tab.type("Light time to Earth", "22")
+  tab.reload()
+  expect tab.is_visible("22 min to Earth") and tab.count(css(".blackout")) == 0
+}
