@@ -3,5 +3,6 @@
 main { display: grid; grid-template-columns: minmax(0, 1fr); align-items: start; gap: 0.75rem; }
 
 @media (min-width: 70rem) {
-  main { grid-template-columns: minmax(0, 1fr) 20.5rem; }
+  main { grid-template-columns: minmax(0, 1fr) 20.5rem; grid-template-rows: auto auto 1fr; }
+  main > :global(aside) { grid-area: 1 / 2 / -1 / 3; }
 }

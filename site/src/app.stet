@@ -3,12 +3,14 @@ import widgets/tooltips
 import ./commands
 import ./masthead { Masthead }
 import ./panels/sidebar { Sidebar }
+import ./replay/replay { Replay }
 import ./timeline/timeline { Timeline }
 
 view Page() {
   <div class="app dark" on.keydown={commands.press(event)}>
     <Masthead/>
     <main>
+      <Replay/>
       <Timeline/>
       <Sidebar/>
     </main>

@@ -1,12 +1,14 @@
 // The keyboard's shortcuts.
 import widgets/shortcuts { Command }
 import ./editing
+import ./replay/playhead
 import ./timeline/pulling
 import ./workspace
 
-pub type Action = undo | redo | cancel | delete | deselect
+pub type Action = play | undo | redo | cancel | delete | deselect
 
 pub const commands: List<Command<Action>> = [
+  Command { id: :play, label: "Play or pause", keys: "p" },
   Command { id: :undo, label: "Undo", keys: "mod+z" },
   Command { id: :redo, label: "Redo", keys: "mod+shift+z" },
   Command { id: :cancel, label: "Cancel or restore what's selected", keys: "x" },
@@ -22,6 +24,7 @@ pub fn press(event: KeyEvent) {
   // A drag mustn't go on over a plan that has changed under it.
   pulling.cancel()
   match chosen {
+    :play => playhead.play_or_pause()
     :undo => workspace.step_back()
     :redo => workspace.step_forward()
     :cancel => editing.cancel_or_restore(workspace.selected else return)

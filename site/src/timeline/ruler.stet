@@ -1,18 +1,24 @@
 import page
+import ../replay/playhead
 import ../rules/timing { Minute, minutes_per_day, plan_minutes }
 import ../words
 import ./track { Track, percent }
 
 pub view Ruler() {
   <Track class="ruler">
-    view heading() { <small>"Mission time"</small> }
+    view heading() { <b id="clock">{words.moment(playhead.now)}</b> }
     for minute in 0..plan_minutes by 360 {
       is_midnight = minute % minutes_per_day == 0
       <span class="tick" class.midnight={is_midnight} style.left="{percent(minute)}%">
         if is_midnight { "Day {words.day_of(minute)}" } else { {words.time_of_day(minute)} }
       </span>
     }
+    <input type="range" aria-label="Playhead" aria-valuetext={words.moment(playhead.now)} min="0" max={plan_minutes} value={playhead.now} on.input={playhead.move_to(value)}/>
   </Track>
+}
+
+pub view Playhead() {
+  <div class="over-tracks"><div class="playhead" style.left="{percent(playhead.now)}%"/></div>
 }
 
 // Returns the moment that's drawn at this distance from the window's left edge.

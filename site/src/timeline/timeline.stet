@@ -3,10 +3,12 @@ import ../rules/sky { Station }
 import ../workspace
 import ./lanes { InstrumentLane, StationLane }
 import ./radio { Beams, Radio }
-import ./ruler { Ruler }
+import ./ruler { Playhead, Ruler }
+import ./toolbar { Toolbar }
 
 pub view Timeline() {
   <section class="timeline" aria-label="Timeline">
+    <Toolbar/>
     <div class="scroller" id="scroller">
       <div class="strip">
         <Ruler/>
@@ -16,6 +18,7 @@ pub view Timeline() {
         <Radio/>
         <Beams/>
         for station in Station.all { <StationLane station={station}/> }
+        <Playhead/>
       </div>
     </div>
   </section>

@@ -1,0 +1,63 @@
+import test_tabs { css, open_tab, wait }
+import ../helpers
+
+with test_tabs
+
+test "data is in flight before any has been delivered" {
+  // The orbiter has been sending 40 Mb a minute for exactly one light time.
+  tab = open_tab("/")
+  tab.type("Playhead", "300")
+  expect tab.texts(css("#replay dd")) == ["0 Mb", "560 Mb", "7,540 Mb", "0 Mb"]
+  expect tab.texts(css(".gauge span")) == ["340 Mb", "4,800 Mb", "2,400 Mb", "0 Mb"]
+}
+
+test "halfway through an overflow, half of it has been lost" {
+  tab = open_tab("/")
+  tab.type("Playhead", "1940")
+  expect tab.texts(css("#replay dd")) == ["18,000 Mb", "0 Mb", "21,043 Mb", "2,227 Mb"]
+  expect tab.texts(css(".gauge span")) == ["1,860 Mb", "Full", "4,183 Mb", "Full"]
+}
+
+test "the caption says why the radio is silent" {
+  captions = [
+    (285, "No station will be listening in 14 min"),
+    (286, "Sending weather data to Madrid"),
+    (369, "Sending camera data to Madrid"),
+    (370, "Mars is blocking the signal"),
+    (4140, "There's nothing to send to Canberra"),
+    (4320, "The plan has ended"),
+  ]
+  tab = open_tab("/")
+  for (minute, expected) in captions {
+    tab.type("Playhead", "{minute}")
+    expect tab.texts(css("figcaption")) == [expected]
+  }
+}
+
+test "playing keeps its speed, stops at the end, and then starts over" {
+  tab = open_tab("/")
+  tab.set_frame_rate(4)
+  tab.type("Playhead", "4200")
+  tab.click("Play")
+  wait(1900ms)
+  expect tab.is_visible("Pause")
+  wait(600ms)
+  expect tab.texts(css("#clock")) == ["Day 3 24:00"] and tab.is_visible("Play")
+
+  tab.type("Speed", "10 min/s")
+  tab.click("Play")
+  wait(1300ms)
+  tab.press("p")
+  wait(5s)
+  expect tab.texts(css("#clock")) == ["Day 1 00:13"]
+}
+
+test "a press on the ruler moves the playhead there" {
+  tab = open_tab("/")
+  tab.point_at("Playhead", tab.bounding_box("Playhead").width / 4.0, 10.0)
+  tab.pointer_down()
+  tab.pointer_up()
+
+  // A pixel is about five minutes.
+  expect (helpers.drawn_spans(tab, css(".playhead"))[0].0 - 1080).abs() <= 5
+}
