@@ -2,9 +2,9 @@
 import ../rules/timing { Minute, plan_minutes }
 
 pub table Speed | label: Str | minutes_per_second: F64 {
-  slow | "10 min/s" | 10.0
-  usual | "1 h/s" | 60.0
-  fast | "4 h/s" | 240.0
+  slow          | "10 min/s" | 10.0
+  usual         | "1 h/s"    | 60.0
+  fast          | "4 h/s"    | 240.0
 }
 
 // This has fractions of a minute so that the scene moves smoothly. It starts in the middle of the

@@ -5,6 +5,7 @@ import ../words
 import ../workspace
 import ./caption { caption }
 import ./playhead
+import ./scene { Scene }
 
 pub view Replay() {
   <section class="panel" id="replay">
@@ -13,6 +14,7 @@ pub view Replay() {
       for partition in workspace.plan.recorder.partitions { <Gauge partition={partition}/> }
     </div>
     <figure>
+      <Scene/>
       <figcaption>{caption(workspace.forecast, playhead.now)}</figcaption>
     </figure>
     <div class="side">

@@ -61,3 +61,10 @@ test "a press on the ruler moves the playhead there" {
   // A pixel is about five minutes.
   expect (helpers.drawn_spans(tab, css(".playhead"))[0].0 - 1080).abs() <= 5
 }
+
+test "the scene shows the waves that are still on their way when the orbiter goes behind Mars" {
+  tab = open_tab("/")
+  tab.type("Playhead", "380")
+  expect tab.count(css(".wave")) == 4 and tab.count(css(".wave.tone-camera")) == 4
+  expect tab.texts(css(".dish.listening")) == ["M"]
+}
