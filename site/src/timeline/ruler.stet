@@ -3,11 +3,19 @@ import ../replay/playhead
 import ../rules/timing { Minute, minutes_per_day, plan_minutes }
 import ../words
 import ./track { Track, percent }
+import ./zoom
+
+table tick_minutes(scale: Int) -> Int {
+  1 => 360
+  2 => 180
+  4 => 120
+  else => 60
+}
 
 pub view Ruler() {
   <Track class="ruler">
     view heading() { <b id="clock">{words.moment(playhead.now)}</b> }
-    for minute in 0..plan_minutes by 360 {
+    for minute in 0..plan_minutes by tick_minutes(zoom.scale) {
       is_midnight = minute % minutes_per_day == 0
       <span class="tick" class.midnight={is_midnight} style.left="{percent(minute)}%">
         if is_midnight { "Day {words.day_of(minute)}" } else { {words.time_of_day(minute)} }

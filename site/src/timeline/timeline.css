@@ -6,5 +6,5 @@
   overflow: hidden;
 }
 
-.scroller { overflow-x: auto; isolation: isolate; }
-.strip { position: relative; min-width: 46rem; user-select: none; }
+.scroller { overflow-x: auto; scroll-padding-left: var(--heading-width); isolation: isolate; }
+.strip { position: relative; width: calc(max(100%, 44rem) * var(--scale)); user-select: none; }

@@ -5,12 +5,13 @@ import ./lanes { InstrumentLane, StationLane }
 import ./radio { Beams, Radio }
 import ./ruler { Playhead, Ruler }
 import ./toolbar { Toolbar }
+import ./zoom
 
 pub view Timeline() {
   <section class="timeline" aria-label="Timeline">
     <Toolbar/>
     <div class="scroller" id="scroller">
-      <div class="strip">
+      <div class="strip" style.--scale={zoom.scale}>
         <Ruler/>
         for rank, partition in workspace.plan.recorder.partitions {
           <InstrumentLane partition={partition} rank={rank}/>

@@ -1,0 +1,35 @@
+import test_tabs { BrowserTab, css, open_tab, wait }
+import ../helpers
+
+with test_tabs
+
+fn is_in_view(tab: BrowserTab, selector: Str) -> Bool {
+  tab.bounding_box(css(selector)).overlaps(tab.bounding_box(css("#scroller")))
+}
+
+test "adding twice puts the second activity beside the first" {
+  tab = open_tab("/")
+  tab.type("Playhead", "4320")
+  for _ in 0..2 {
+    tab.click("Add")
+    tab.click("Radar observation")
+  }
+
+  expect tab.is_visible("Observation 1, Day 3 22:00 to 24:00")
+  expect tab.is_focused("Observation 2, Day 3 20:00 to 22:00")
+}
+
+test "zooming closes in on the selection, and a drag still goes by the ruler" {
+  tab = open_tab("/")
+  tab.click(css("#bar-6"))
+  for _ in 0..3 { tab.click("Zoom in") }
+  expect is_in_view(tab, "#bar-6") and not is_in_view(tab, "#bar-5")
+
+  helpers.pull(tab, css("#bar-6"), 30, "Camera")
+  tab.pointer_up()
+  expect tab.name_of(css("#bar-6")) == "Hellas dunes, Day 3 11:30 to 13:30"
+
+  tab.click("Play")
+  wait(300ms)
+  expect is_in_view(tab, ".playhead")
+}

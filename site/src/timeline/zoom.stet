@@ -1,0 +1,49 @@
+// How much of the plan is in view. The strip is simply made wider, and scrolls.
+import page
+import ../replay/playhead
+import ../rules/timing { plan_minutes }
+import ../workspace
+
+pub const max_scale = 8
+
+pub var scale = 1
+
+// It closes in on what's selected, or else on the playhead.
+pub action multiply(factor: F64) {
+  restart if running
+
+  @scale = (F64(@scale) * factor).to_int_clamped(1, max_scale)
+  await next_draw()
+  bring_to(0.4, workspace.selected?.span.start else playhead.now)
+}
+
+// Turns the page whenever the playhead plays out of view.
+task follow_playhead {
+  run while playhead.is_playing
+
+  loop {
+    if place_in_view(playhead.now) is some(place) and not (0.0 <= place.x <= place.width) {
+      bring_to(0.05, playhead.now)
+    }
+
+    await sleep(200ms)
+  }
+}
+
+// In pixels, from the right edge of the headings, which stay put.
+type Place { x: F64, width: F64, scrolled: F64 }
+
+fn place_in_view(minute: Int) -> Place? {
+  (frame, heading) = (try page.rect("#scroller"), try page.rect(".ruler .heading"))
+  track = try page.rect(".ruler .track")
+  scrolled = frame.x + heading.width - track.x
+  x = track.width * F64(minute) / F64(plan_minutes) - scrolled
+  Place { x, width: frame.width - heading.width, scrolled }
+}
+
+// Scrolls until a moment is this fraction of the way across the view.
+fn bring_to(fraction: F64, minute: Int) {
+  place = place_in_view(minute) else return
+  left = place.scrolled + place.x - place.width * fraction
+  Window.scroll("scroller", left.round().to_int() else return, 0)
+}
