@@ -4,6 +4,7 @@ import ./commands
 import ./masthead { Masthead }
 import ./panels/sidebar { Sidebar }
 import ./replay/replay { Replay }
+import ./tables/tables { Tables }
 import ./timeline/timeline { Timeline }
 
 view Page() {
@@ -13,6 +14,7 @@ view Page() {
       <Replay/>
       <Timeline/>
       <Sidebar/>
+      <Tables/>
     </main>
     <toasts.ToastList/>
     <tooltips.Tooltips/>

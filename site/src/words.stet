@@ -49,7 +49,8 @@ pub fn arrival(outcome: Outcome) -> Text {
 }
 
 pub fn cost(total: Cost) -> Text {
-  harm(total.lost, total.left_aboard) else if total.setbacks.is_empty() { "Nothing" } else { "Only delays" }
+  harm(total.lost, total.left_aboard)
+    else if total.setbacks.is_empty() { "Nothing" } else { "Only delays" }
 }
 
 pub fn setback(change: Setback) -> Text {

@@ -1,6 +1,6 @@
 // The plan that's being worked on, which is saved at each change, and what's selected in it.
-import extra/undo
 import storage
+import extra/undo
 import ./rules/activity { Activity }
 import ./rules/events
 import ./rules/forecast { Forecast }
@@ -9,9 +9,9 @@ import ./rules/plan { Plan }
 import ./scenarios { Scenario }
 
 pub table Panel | label: Str {
-  details | "Details"
-  recorder | "Recorder"
-  orbit | "Orbit"
+  details       | "Details"
+  recorder      | "Recorder"
+  orbit         | "Orbit"
 }
 
 live saved = storage.slot("plan", Scenario.busy.plan(), on.outside_change: forget_history())
@@ -35,11 +35,15 @@ pub live is_unreadable = @saved.is_unreadable
 // The forecast if the selected pass were canceled, or restored if it's canceled now.
 pub live alternative: Forecast? = if @selected is some(pass) and pass.is_pass() {
   outcome.alternative(@forecast, pass)
-} else { none }
+} else {
+  none
+}
 
 pub live selected_cost: Cost? = if @selected is some(pass) and @alternative is some(other) {
   outcome.cost_of(pass, @forecast, other)
-} else { none }
+} else {
+  none
+}
 
 pub fn show_panel(chosen: Panel) { @panel = chosen }
 

@@ -1,7 +1,7 @@
 // The order in which the partitions are drained, and how the recorder is shared between them.
+import page
 import extra/panes/divider { Divider }
 import extra/sortable { Sortable }
-import page
 import ../rules/recorder { Partition, recorder_size }
 import ../rules/timing { plan_minutes }
 import ../words
@@ -17,10 +17,14 @@ pub view RecorderPanel() {
   <div id="shares">
     for rank, partition in @partitions {
       <span class="share tone-{partition.instrument.name}" style.flex-grow={partition.capacity}/>
-      if @partitions.get(rank + 1) is some(next) { <Boundary rank={rank} before={partition} after={next}/> }
+      if @partitions.get(rank + 1) is some(next) {
+        <Boundary rank={rank} before={partition} after={next}/>
+      }
     }
   </div>
-  <p class="muted">"The recorder holds {words.megabits(recorder_size)}. Drag a divider to move room between instruments."</p>
+  <p class="muted">
+    "The recorder holds {words.megabits(recorder_size)}. Drag a divider to move room between instruments."
+  </p>
   <h3 class="eyebrow ruled">"Priority"</h3>
   <Sortable
     items={@partitions}
@@ -61,11 +65,16 @@ view Usage(partition: Partition) {
   tallies = workspace.forecast.history(partition.instrument).tallies
   peak = tallies.map(it => it.stored()).max() else 0
   lost = tallies[plan_minutes].lost
+
   <div class="usage tone-{partition.instrument.name}">
     <strong class="toned">{partition.instrument.label}</strong>
     <span>{words.megabits(partition.capacity)}</span>
     <small class.bad={lost > 0}>
-      if lost > 0 { "Fills up, and loses {words.megabits(lost)}" } else { "Peaks at {words.megabits(peak)}" }
+      if lost > 0 {
+        "Fills up, and loses {words.megabits(lost)}"
+      } else {
+        "Peaks at {words.megabits(peak)}"
+      }
     </small>
   </div>
 }

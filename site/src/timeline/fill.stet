@@ -34,11 +34,13 @@ pub view Fill(instrument: Instrument) {
   for observation in @observations { <Arrival observation={observation}/> }
 }
 
-// The partition's level if the selected pass were canceled or restored, and where it would lose more.
+// The partition's level if the selected pass were canceled or restored, and where it would lose
+// more.
 view WhatIf(instrument: Instrument) {
   alternative = workspace.alternative else return
   actual = workspace.forecast.history(instrument)
   other = alternative.history(instrument)
+
   <Chart height={other.capacity}><polyline class="what-if" points={shapes.level(other)}/></Chart>
   for i, span in whole_plan.runs_where(it => other.lost_during(it) > actual.lost_during(it)) key i {
     <Band span={span} class="threat"/>

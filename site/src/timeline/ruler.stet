@@ -6,9 +6,9 @@ import ./track { Track, percent }
 import ./zoom
 
 table tick_minutes(scale: Int) -> Int {
-  1 => 360
-  2 => 180
-  4 => 120
+  1    => 360
+  2    => 180
+  4    => 120
   else => 60
 }
 
@@ -21,7 +21,15 @@ pub view Ruler() {
         if is_midnight { "Day {words.day_of(minute)}" } else { {words.time_of_day(minute)} }
       </span>
     }
-    <input type="range" aria-label="Playhead" aria-valuetext={words.moment(playhead.now)} min="0" max={plan_minutes} value={playhead.now} on.input={playhead.move_to(value)}/>
+    <input
+      type="range"
+      aria-label="Playhead"
+      aria-valuetext={words.moment(playhead.now)}
+      min="0"
+      max={plan_minutes}
+      value={playhead.now}
+      on.input={playhead.move_to(value)}
+    />
   </Track>
 }
 

@@ -1,0 +1,49 @@
+import test_tabs { BrowserTab, css, open_tab }
+
+with test_tabs
+
+fn row(tab: BrowserTab, number: Int) -> List<Text> {
+  tab.texts(css("tbody tr:nth-child({number}) > *"))
+}
+
+fn column(tab: BrowserTab, number: Int) -> List<Text> {
+  tab.texts(css("tbody tr > :nth-child({number})"))
+}
+
+test "every observation has an arrival time, and they can be sorted by it" {
+  tab = open_tab("/")
+  expect column(tab, 7).count(it => it.starts_with("Day ")) == 18
+  tab.click(css("th button", text: "Reaches Earth"))
+  expect row(tab, 1)
+    == ["Jezero delta", "Camera", "Day 1 01:00", "4,800 Mb", "0 Mb", "0 Mb", "Day 1 08:27"]
+
+  tab.click(css("#bar-24"))
+  tab.press("x")
+  expect row(tab, 16)
+    == ["Hellas dunes", "Camera", "Day 3 11:00", "4,800 Mb", "0 Mb", "4,800 Mb", "After day 3"]
+  expect column(tab, 5).filter(it => it != "0 Mb") == ["3,200 Mb", "627 Mb"]
+}
+
+// These figures come from a separate program that queues the sample one megabit at a time.
+test "every pass has a cost" {
+  tab = open_tab("/")
+  tab.click("What each pass is worth")
+  expect column(tab, 4)
+    == ["9,760 Mb", "8,240 Mb", "20,800 Mb", "8,560 Mb", "5,873 Mb", "10,500 Mb"]
+  expect column(tab, 5) == [
+    "8,042 Mb lost", "6,522 Mb lost", "12,433 Mb lost, 900 Mb left aboard", "1,753 Mb lost",
+    "600 Mb lost, 1,693 Mb left aboard", "10,500 Mb left aboard",
+  ]
+
+  tab.click(css("tbody button", text: "Pass 3"))
+  expect tab.texts(css("#setbacks span")).has("29 h 40 min later")
+  tab.click("Cancel this pass")
+  expect row(tab, 3) == [
+    "Pass 3",
+    "Goldstone",
+    "Day 2 10:00",
+    "Canceled",
+    "12,433 Mb lost, 900 Mb left aboard",
+    "29 h 40 min",
+  ]
+}
