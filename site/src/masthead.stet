@@ -1,33 +1,43 @@
 import icons { Icon }
+import uploads
+import widgets/menus
+import ./help { Help }
+import ./plan_files
+import ./scenarios { Scenario }
 import ./workspace
 
 pub view Masthead() {
+  var shows_help = false
+
   <header>
     <h1><Icon name={icons.satellite}/>"Orbiter Recorder Timeline"</h1>
+    <p class="tagline">"A Mars orbiter gathers data faster than it can send it home."</p>
     <div class="row">
-      <button
-        class="ghost icon"
-        aria-label="Undo"
-        data-tip="Undo"
-        disabled={not workspace.can_undo}
-        on.click={workspace.step_back()}
-      >
-        <Icon name={icons.undo_2}/>
-      </button>
-      <button
-        class="ghost icon"
-        aria-label="Redo"
-        data-tip="Redo"
-        disabled={not workspace.can_redo}
-        on.click={workspace.step_forward()}
-      >
-        <Icon name={icons.redo_2}/>
-      </button>
+      <Tool label="Undo" icon={icons.undo_2} disabled={not workspace.can_undo} on.click={workspace.step_back()}/>
+      <Tool label="Redo" icon={icons.redo_2} disabled={not workspace.can_redo} on.click={workspace.step_forward()}/>
+      <PlanButtons/>
+      <Tool label="Help" icon={icons.circle_question_mark} on.click={@shows_help = true}/>
     </div>
   </header>
   if workspace.is_unreadable {
-    <p class="alert warning" role="alert">
-      "Your saved plan couldn't be read, so this is the sample."
-    </p>
+    <p class="alert warning" role="alert">"Your saved plan couldn't be read, so this is the sample."</p>
   }
+  if @shows_help { <Help on.close={@shows_help = false}/> }
+}
+
+view PlanButtons() {
+  <menus.Menu class="ghost">
+    view label() { "Start from" <Icon name={icons.chevron_down}/> }
+    for scenario in Scenario.all {
+      <menus.MenuItem on.click={plan_files.start_from(scenario.plan())}>{scenario.label}</menus.MenuItem>
+    }
+  </menus.Menu>
+  <uploads.FileButton class="ghost icon" aria-label="Open a plan" data-tip="Open a plan" accept=".json" multiple={false} on.files={for file in value { plan_files.open(file) }}>
+    <Icon name={icons.folder_open}/>
+  </uploads.FileButton>
+  <Tool label="Download this plan" icon={icons.download} on.click={plan_files.download()}/>
+}
+
+view Tool(label: Str, icon: icons.Drawing, ...button) {
+  <button class="ghost icon" aria-label={label} data-tip={label} ...><Icon name={icon}/></button>
 }

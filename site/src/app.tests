@@ -1,0 +1,49 @@
+import test_tabs { css, open_tab, role }
+
+with test_tabs
+
+test "a blank plan says what to do, and Undo brings back the old one" {
+  tab = open_tab("/")
+  tab.click("Start from")
+  tab.click("A blank plan")
+  expect tab.texts(css("#summary strong")) == ["No data yet"] and tab.count(css(".bar")) == 0
+  expect tab.is_visible("There are no observations. Double-click an instrument's lane to add one.")
+  tab.click("What each pass is worth")
+  expect tab.is_visible("There are no passes. Double-click a station's lane to add one.")
+
+  tab.click("Add")
+  tab.click("Camera observation")
+  expect tab.texts(css("#summary strong")) == ["4,800 Mb left aboard"]
+  for _ in 0..2 { tab.click("Undo") }
+  expect tab.texts(css("#summary strong")) == ["3,827 Mb lost"]
+}
+
+test "a downloaded plan can be opened again" {
+  tab = open_tab("/")
+  tab.click("Start from")
+  tab.click("Mars at its farthest")
+  tab.click("Download this plan")
+  tab.click("Undo")
+  expect tab.is_visible("14 min to Earth")
+
+  tab.add_file("plan.json", "application/json", tab.downloads()[0].body)
+  tab.type(css("input[type=file]"), "plan.json")
+  expect tab.is_visible("22 min to Earth") and tab.is_visible("Up to 40 Mb/min")
+}
+
+test "a file that isn't a plan changes nothing" {
+  tab = open_tab("/")
+  tab.add_file("other.json", "application/json", "[1, 2]".bytes)
+  tab.type(css("input[type=file]"), "other.json")
+  expect tab.is_visible("That file isn't a valid plan.") and tab.is_disabled("Undo")
+}
+
+test "the shortcuts rest while the help is open" {
+  tab = open_tab("/")
+  tab.click(css("#bar-1"))
+  tab.click("Help")
+  expect tab.has_text(role(:dialog), "Delete what's selected")
+  tab.press("delete")
+  tab.click("Close")
+  expect tab.is_disabled("Undo") and not tab.is_visible(role(:dialog))
+}

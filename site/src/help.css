@@ -1,0 +1,3 @@
+.help { width: 36rem; }
+h2 { outline: none; }
+ol { display: grid; gap: 0.5rem; }
