@@ -6,13 +6,15 @@
 :root {
   --font-size: 14px;
   --panel-radius: 10px;
-  --background: #090c14;
-  --card: #111623;
-  --popover: #1a2132;
-  --muted: #171d2d;
-  --secondary: #232b3f;
-  --accent: #2d3750;
-  --border: #242c40;
+
+  /* The page is always dark on a screen, so the light colors are only for paper. */
+  --background: light-dark(white, #090c14);
+  --card: light-dark(white, #111623);
+  --popover: light-dark(white, #1a2132);
+  --muted: light-dark(#eceef3, #171d2d);
+  --secondary: light-dark(#eceef3, #232b3f);
+  --accent: light-dark(#eceef3, #2d3750);
+  --border: light-dark(#eceef3, #242c40);
 
   --lost: #ff5d73;
   --delivered: #6fdc9a;

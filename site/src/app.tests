@@ -8,7 +8,7 @@ test "a blank plan says what to do, and Undo brings back the old one" {
   tab.click("A blank plan")
   expect tab.texts(css("#summary strong")) == ["No data yet"] and tab.count(css(".bar")) == 0
   expect tab.is_visible("There are no observations. Double-click an instrument's lane to add one.")
-  tab.click("What each pass is worth")
+  tab.click("Pass costs")
   expect tab.is_visible("There are no passes. Double-click a station's lane to add one.")
 
   tab.click("Add")
@@ -46,4 +46,14 @@ test "the shortcuts rest while the help is open" {
   tab.press("delete")
   tab.click("Close")
   expect tab.is_disabled("Undo") and not tab.is_visible(role(:dialog))
+}
+
+test "the page fits a phone" {
+  tab = open_tab("/")
+  tab.resize(360, 740)
+  tab.click(css("#bar-19"))
+  for panel in ["Details", "Recorder", "Orbit", "Pass costs"] {
+    tab.click(panel)
+    expect not tab.overflows_horizontally(css("html"))
+  }
 }

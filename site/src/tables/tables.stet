@@ -3,8 +3,8 @@ import ./arrivals { Arrivals }
 import ./passes { Passes }
 
 table Report | label: Str {
-  arrivals   | "When each observation arrives"
-  passes     | "What each pass is worth"
+  arrivals   | "Arrival times"
+  passes     | "Pass costs"
 }
 
 pub view Tables() {

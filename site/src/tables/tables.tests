@@ -27,7 +27,7 @@ test "every observation has an arrival time, and they can be sorted by it" {
 // These figures come from a separate program that queues the sample one megabit at a time.
 test "every pass has a cost" {
   tab = open_tab("/")
-  tab.click("What each pass is worth")
+  tab.click("Pass costs")
   expect column(tab, 4)
     == ["9,760 Mb", "8,240 Mb", "20,800 Mb", "8,560 Mb", "5,873 Mb", "10,500 Mb"]
   expect column(tab, 5) == [

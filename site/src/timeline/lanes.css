@@ -4,3 +4,7 @@
 .below-horizon { background: var(--below-horizon); }
 .receiving { --band-top: 0.45rem; height: 1.25rem; background: var(--tone); opacity: 0.4; }
 .bars { position: absolute; inset: 0; }
+
+@media (max-height: 52rem) {
+  .instrument { height: 4.25rem; --chart-height: 2.1rem; }
+}

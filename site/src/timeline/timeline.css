@@ -8,3 +8,7 @@
 
 .scroller { overflow-x: auto; scroll-padding-left: var(--heading-width); isolation: isolate; }
 .strip { position: relative; width: calc(max(100%, 44rem) * var(--scale)); user-select: none; }
+
+@media (max-width: 28rem) {
+  .timeline { --heading-width: 6.75rem; }
+}

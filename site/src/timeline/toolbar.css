@@ -26,3 +26,8 @@ select { width: auto; min-height: 0; height: 1.75rem; padding-block: 0; border-c
   .legend { order: 1; width: 100%; }
   .zoom { margin-left: auto; }
 }
+
+@media (max-width: 28rem) {
+  .toolbar { display: grid; grid-template-columns: auto 1fr auto; }
+  .legend { grid-column: span 2; order: 0; }
+}
