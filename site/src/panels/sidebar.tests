@@ -26,7 +26,7 @@ test "giving the camera more room saves that much of its data" {
   for share in [13_500.0, 14_500.0] { tab.point_at(css("#shares"), width * share / 24_000.0, 10.0) }
   tab.pointer_up()
   expect tab.texts(css(".usage span")) == ["3,000 Mb", "11,500 Mb", "4,500 Mb", "5,000 Mb"]
-  expect tab.texts(in_lane("Camera", ".overflow")) == ["1,700 Mb lost"]
+  expect tab.texts(in_lane("Camera", ".loss")) == ["1,700 Mb lost"]
 
   tab.click("Undo")
   expect tab.is_disabled("Undo")
@@ -43,7 +43,7 @@ test "putting the radar first moves its overflow to the spectrometer" {
   for key in ["up", "up", "up", "space"] { tab.press(key) }
   expect tab.texts(css(".instrument strong")) == ["Radar", "Weather", "Camera", "Spectrometer"]
   expect tab.count(in_lane("Radar", ".overflow")) == 0
-  expect tab.texts(in_lane("Spectrometer", ".overflow")) == ["660 Mb lost"]
+  expect tab.texts(in_lane("Spectrometer", ".loss")) == ["660 Mb lost"]
 }
 
 test "the orbit's sliders change the forecast, and are saved" {

@@ -8,10 +8,10 @@
 .overflow { border-top: 3px solid var(--lost); background: var(--overflow); }
 .threat { border: 1.5px dashed var(--lost); background: #ff5d7330; }
 
-.overflow span {
+.loss {
   position: absolute;
-  top: 0;
-  left: calc(100% + 3px);
+  top: calc(100% - var(--chart-height) + 1px);
+  left: min(var(--left) + 3px, 100% - 5.5rem);
   z-index: 2;
   padding-inline: 0.3rem;
   border-radius: 3px;
@@ -20,9 +20,8 @@
   font-size: 0.6875rem;
   font-weight: 700;
   white-space: nowrap;
+  pointer-events: none;
 }
-
-.overflow.late span { left: auto; right: calc(100% + 3px); }
 
 .arrival {
   position: absolute;

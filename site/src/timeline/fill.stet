@@ -6,6 +6,10 @@ import ../words
 import ../workspace
 import ./shapes
 import ./track { Band, Chart, percent }
+import ./zoom
+
+// About how much of the timeline a loss's label covers, before any zoom.
+const label_minutes = 480
 
 pub view Fill(instrument: Instrument) {
   live observations = workspace.plan.activities
@@ -26,12 +30,19 @@ pub view Fill(instrument: Instrument) {
     }
   </Chart>
   <WhatIf instrument={instrument}/>
-  for overflow in workspace.overflows if overflow.instrument == instrument key overflow.span.start {
-    <Band span={overflow.span} class="overflow" class.late={percent(overflow.span.end) > 88.0}>
-      <span>"{words.megabits(overflow.lost)} lost"</span>
-    </Band>
-  }
+  <Losses instrument={instrument}/>
   for observation in @observations { <Arrival observation={observation}/> }
+}
+
+view Losses(instrument: Instrument) {
+  live overflows = workspace.overflows.filter(it => it.instrument == instrument)
+
+  for i, overflow in @overflows key i { <Band span={overflow.span} class="overflow"/> }
+  for i, label in shapes.loss_labels(@overflows, label_minutes / zoom.scale) key i {
+    <span class="loss" style.--left="{percent(label.minute)}%">
+      "{words.megabits(label.lost)} lost"
+    </span>
+  }
 }
 
 // The partition's level if the selected pass were canceled or restored, and where it would lose

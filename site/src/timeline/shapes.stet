@@ -1,4 +1,5 @@
 // The outlines that the charts draw, as SVG points. Across is minutes, and up is megabits.
+import ../rules/events { Overflow }
 import ../rules/history { History }
 import ../rules/timing { Span, plan_minutes, whole_plan }
 
@@ -9,6 +10,7 @@ type Point = (Int, Int)
 pub fn layer(history: History, recorded: Span) -> Text {
   tallies = history.tallies
   (first, last) = (tallies[recorded.start].kept, tallies[recorded.end].kept)
+  if first == last { return "" }
   all_sent = tallies.partition_point(tally => tally.sent < last)
   aboard = Span { start: recorded.start, end: Int(all_sent).clamp(recorded.start, plan_minutes) }
   top = corners(aboard, now => max(min(tallies[now].kept, last) - tallies[now].sent, 0))
@@ -31,6 +33,25 @@ pub fn steps(rate_during: fn(Int) -> Int) -> Text {
   }
 
   svg_points(points)
+}
+
+pub data LossLabel { minute: Int, lost: Int }
+
+// A label follows its overflow. Where two labels would cover each other, one gives their total.
+pub fn loss_labels(overflows: [Overflow], label_minutes: Int) -> List<LossLabel> {
+  var labels = List<LossLabel>()
+  for overflow in overflows {
+    var lost = overflow.lost
+    left_edge = min(overflow.span.end, plan_minutes - label_minutes)
+    if labels.last() is some(previous) and left_edge < previous.minute + label_minutes {
+      lost += previous.lost
+      _ = labels.pop()
+    }
+
+    labels.push(LossLabel { minute: overflow.span.end, lost })
+  }
+
+  labels
 }
 
 // Returns a line's ends and the points where it bends, which are few.

@@ -18,3 +18,13 @@ test "a layer that's never sent runs to the end of the plan" {
 test "steps come back down at the end of the plan" {
   expect steps(minute => if minute >= 4000 { 7 } else { 0 }) == "4000,0 4000,7 4320,7 4320,0"
 }
+
+test "overflows that are close together share a label" {
+  plan = plan_of([
+    observation(1, :weather, 0, 40, rate: 100),
+    observation(2, :weather, 50, 60),
+    observation(3, :weather, 500, 520),
+  ])
+  labels = loss_labels(events.overflows(Forecast(plan)), 100)
+  expect labels == [LossLabel { minute: 60, lost: 1100 }, LossLabel { minute: 520, lost: 200 }]
+}

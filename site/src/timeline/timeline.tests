@@ -22,7 +22,7 @@ test "a blackout shows on Earth one light time after it does at Mars" {
 test "an overflow is marked from when its partition is full" {
   // Gale crater leaves 4,000 Mb of room, which Valles Marineris fills in 100 of its 180 minutes.
   tab = open_tab("/")
-  expect tab.texts(in_lane("Camera", ".overflow")) == ["3,200 Mb lost"]
+  expect tab.texts(in_lane("Camera", ".loss")) == ["3,200 Mb lost"]
   expect drawn_spans(tab, in_lane("Camera", ".overflow")) == [(1900, 1980)]
   expect tab.count(in_lane("Weather", ".overflow")) == 0
 }
