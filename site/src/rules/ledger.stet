@@ -1,7 +1,7 @@
 // Where the data from one stretch of recording is, at a given moment.
 import ./history { History }
 import ./sky { LightTime }
-import ./timing { Minute, Span, plan_minutes }
+import ./timing { Minute, Span, plan_minutes, whole_plan }
 
 pub data Ledger { delivered: Int = 0, in_flight: Int = 0, stored: Int = 0, lost: Int = 0 }
 
@@ -41,7 +41,36 @@ pub fn arrival(history: History, span: Span, light_time: LightTime) -> Minute? {
   Minute.of(all_sent + light_time)
 }
 
-// Within a partition, none of the newer data leaves while any of the older is still aboard.
+// A partition's ledger reports what really happened in it, and nothing is delivered until a whole
+// light time after it was sent.
+pub proof fn agrees_with_history(history: History, now: Minute, light_time: LightTime) {
+  spec whole = Ledger.at(history, whole_plan, now, light_time)
+  claim whole.stored == history.tallies[now].stored() and whole.lost == history.tallies[now].lost
+  claim whole.delivered == if now < light_time { 0 } else { history.tallies[now - light_time].sent }
+
+  totals_grow(history, max(now - light_time, 0), now)
+}
+
+// However a recording is cut into observations, their ledgers add up to its own.
+pub proof fn parts_add_up(
+  history: History,
+  older: Span,
+  newer: Span,
+  now: Minute,
+  light_time: LightTime,
+) {
+  require older.end == newer.start
+
+  spec first = Ledger.at(history, older, now, light_time)
+  spec second = Ledger.at(history, newer, now, light_time)
+  spec both = Ledger.at(history, Span { start: older.start, end: newer.end }, now, light_time)
+  claim both.delivered == first.delivered + second.delivered
+  claim both.in_flight == first.in_flight + second.in_flight
+  claim both.stored == first.stored + second.stored and both.lost == first.lost + second.lost
+}
+
+// Within a partition, none of the newer data leaves while any of the older is still aboard, and
+// none lands while any of the older is in flight.
 pub proof fn oldest_goes_first(
   history: History,
   older: Span,
@@ -50,9 +79,11 @@ pub proof fn oldest_goes_first(
   light_time: LightTime,
 ) {
   require older.end <= newer.start
-  claim if Ledger.at(history, newer, now, light_time).sent() > 0 {
-    Ledger.at(history, older, now, light_time).stored == 0
-  }
+
+  spec first = Ledger.at(history, older, now, light_time)
+  spec second = Ledger.at(history, newer, now, light_time)
+  claim if second.sent() > 0 { first.stored == 0 }
+  claim if second.delivered > 0 { first.in_flight == 0 }
 
   totals_grow(history, min(older.end, now), min(newer.start, now))
 }

@@ -66,6 +66,22 @@ pub proof fn priority_is_kept(forecast: Forecast, higher: Size, lower: Size, min
   claim ahead.sent_during(minute) == ahead.tallies[minute].stored()
 }
 
+// An observation never reaches Earth ahead of an earlier one by the same instrument.
+pub proof fn nothing_overtakes(forecast: Forecast, earlier: Activity, later: Activity) {
+  require earlier.lane == later.lane and earlier.span.end <= later.span.start
+  claim if forecast.arrival(later) is some(moment) {
+    forecast.ledger(earlier, moment).stored == 0 and forecast.ledger(earlier, moment).in_flight == 0
+  }
+
+  if later.lane is :instrument(instrument) and forecast.arrival(later) is some(moment) {
+    spec history = forecast.history(instrument)
+    ledger.arrival_is_exact(history, later.span, moment, forecast.plan.sky.light_time)
+    ledger.oldest_goes_first(
+      history, earlier.span, later.span, moment, forecast.plan.sky.light_time,
+    )
+  }
+}
+
 proof fn earlier_ranks_take_their_fill(forecast: Forecast, rank: Size, minute: Minute) {
   require rank <= forecast.histories.size and minute < plan_minutes
 
