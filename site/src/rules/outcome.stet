@@ -30,6 +30,8 @@ pub fn Setback.delay(self) -> Int {
 // How much worse the plan ends without one pass than with it.
 pub data Cost { lost: Int, left_aboard: Int, setbacks: List<Setback> }
 
+pub fn Cost.longest_delay(self) -> Int { @setbacks.map(it => it.delay()).max() else 0 }
+
 // Returns the forecast with this pass canceled, or restored if it's canceled now.
 pub fn alternative(forecast: Forecast, pass: Activity) -> Forecast {
   var plan = copy forecast.plan

@@ -3,26 +3,15 @@ import extra/data_table { column }
 import ../rules/activity { Activity }
 import ../rules/events
 import ../rules/forecast { Forecast }
-import ../rules/outcome
+import ../rules/outcome { Cost }
 import ../words
 import ../workspace
 
-data Row {
-  id: Int,
-  name: Text,
-  station: Text,
-  start: Int,
-  is_canceled: Bool,
-  received: Int,
-  undelivered: Int,
-  cost_text: Text,
-  delay: Int,
-}
+data Row { id: Int, name: Text, station: Text, start: Int, is_canceled: Bool, received: Int }
 
 pub Row is fields.Fields
 
 fn Row.new(forecast: Forecast, pass: Activity) -> Row {
-  cost = outcome.cost_of(pass, forecast, outcome.alternative(forecast, pass))
   Row {
     id: pass.id,
     name: pass.name,
@@ -30,14 +19,17 @@ fn Row.new(forecast: Forecast, pass: Activity) -> Row {
     start: pass.span.start,
     is_canceled: pass.is_canceled,
     received: events.reception(forecast, pass).received,
-    undelivered: cost.lost + cost.left_aboard,
-    cost_text: words.cost(cost),
-    delay: cost.setbacks.map(it => it.delay()).max() else 0,
   }
 }
 
+fn Row.cost(self, forecast: Forecast) -> Cost? {
+  pass = try forecast.plan.activity(@id)
+  outcome.cost_of(pass, forecast, outcome.alternative(forecast, pass))
+}
+
+// Each cost needs a forecast of its own. So they wait until a drag is over, and are worked out only
+// for the page of rows that's showing.
 pub view Passes() {
-  // Each row needs a forecast of its own, so these wait until a drag is over.
   live forecast = Forecast(workspace.settled)
   live rows = @forecast.plan.passes().map(it => Row(@forecast, it))
   live columns = [
@@ -45,10 +37,11 @@ pub view Passes() {
     column("station", "Ground station"),
     column("start", "Starts"),
     column("received", "Receives"),
-    column("undelivered", "Cost of canceling"),
-    column("delay", "Longest delay if canceled"),
+    column("cost", "Cost of canceling", numeric: true, has_data: false),
+    column("delay", "Longest delay if canceled", numeric: true, has_data: false),
   ]
   live table = data_table.table(@rows, row => "{row.id}", @columns, default_sort: "start")
+  live costs = Map.of(@table.page, row => (row.record.id, row.record.cost(@forecast)))
 
   <data_table.Table
     table={@table}
@@ -56,13 +49,14 @@ pub view Passes() {
     empty="There are no passes. Double-click a station's lane to add one."
   >
     view cell(row, field) {
+      some(some(cost)) = @costs.get(row.id) else return
       match field {
         "name" => <button class="link" on.click={workspace.point_out(row.id)}>{row.name}</button>
         "station" => "{row.station}"
         "start" => "{words.moment(row.start)}"
         "received" => if row.is_canceled { "Canceled" } else { {words.megabits(row.received)} }
-        "undelivered" => <b>{row.cost_text}</b>
-        else => if row.delay > 0 { {words.duration(row.delay)} } else { "–" }
+        "cost" => <b>{words.cost(cost)}</b>
+        else => if cost.longest_delay() > 0 { {words.duration(cost.longest_delay())} } else { "–" }
       }
     }
   </data_table.Table>

@@ -1,4 +1,6 @@
+import json
 import test_tabs { BrowserTab, css, open_tab }
+import ../rules/helpers { observation, pass, plan_of }
 
 with test_tabs
 
@@ -46,4 +48,15 @@ test "every pass has a cost" {
     "12,433 Mb lost, 900 Mb left aboard",
     "29 h 40 min",
   ]
+}
+
+test "the passes on a second page have their costs too" {
+  // Only the last pass comes after the observation.
+  passes = List.filled_by(26, n => pass(n, :madrid, 60 + n * 20, 70 + n * 20))
+  tab = open_tab("/")
+  tab.store(:local, "plan", json.encode(plan_of(passes + [observation(99, :radar, 540, 550)])))
+  tab.click("Pass costs")
+  expect column(tab, 5) == List.filled(25, "Nothing")
+  tab.click("Next page")
+  expect column(tab, 5) == ["100 Mb left aboard"]
 }
