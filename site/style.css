@@ -12,8 +12,8 @@
   --card: light-dark(white, #111623);
   --popover: light-dark(white, #1a2132);
   --muted: light-dark(#eceef3, #171d2d);
-  --secondary: light-dark(#eceef3, #232b3f);
-  --accent: light-dark(#eceef3, #2d3750);
+  --secondary: light-dark(#eceef3, #1f2739);
+  --accent: light-dark(#eceef3, #272f45);
   --border: light-dark(#eceef3, #242c40);
 
   --lost: #ff5d73;

@@ -16,10 +16,13 @@ pub const commands: List<Command<Action>> = [
   Command { id: :deselect, label: "Let go of the selection, or abandon a drag", keys: "escape" },
 ]
 
+// A Mac's key that says "delete" is Backspace.
+const backspace = Command<Action> { id: :delete, label: "", keys: "backspace" }
+
 var listener = shortcuts.Listener()
 
 pub fn press(event: KeyEvent) {
-  chosen = @listener.press(event, commands) else return
+  chosen = @listener.press(event, commands + [backspace]) else return
 
   // A drag mustn't go on over a plan that has changed under it.
   pulling.cancel()

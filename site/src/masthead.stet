@@ -13,14 +13,26 @@ pub view Masthead() {
     <h1><Icon name={icons.satellite}/>"Orbiter Recorder Timeline"</h1>
     <p class="tagline">"A Mars orbiter gathers data faster than it can send it home."</p>
     <div class="row">
-      <Tool label="Undo" icon={icons.undo_2} disabled={not workspace.can_undo} on.click={workspace.step_back()}/>
-      <Tool label="Redo" icon={icons.redo_2} disabled={not workspace.can_redo} on.click={workspace.step_forward()}/>
+      <Tool
+        label="Undo"
+        icon={icons.undo_2}
+        disabled={not workspace.can_undo}
+        on.click={workspace.step_back()}
+      />
+      <Tool
+        label="Redo"
+        icon={icons.redo_2}
+        disabled={not workspace.can_redo}
+        on.click={workspace.step_forward()}
+      />
       <PlanButtons/>
       <Tool label="Help" icon={icons.circle_question_mark} on.click={@shows_help = true}/>
     </div>
   </header>
   if workspace.is_unreadable {
-    <p class="alert warning" role="alert">"Your saved plan couldn't be read, so this is the sample."</p>
+    <p class="alert warning" role="alert">
+      "Your saved plan couldn't be read, so this is the sample."
+    </p>
   }
   if @shows_help { <Help on.close={@shows_help = false}/> }
 }
@@ -29,10 +41,19 @@ view PlanButtons() {
   <menus.Menu class="ghost">
     view label() { "Start from" <Icon name={icons.chevron_down}/> }
     for scenario in Scenario.all {
-      <menus.MenuItem on.click={plan_files.start_from(scenario.plan())}>{scenario.label}</menus.MenuItem>
+      <menus.MenuItem on.click={plan_files.start_from(scenario.plan())}>
+        {scenario.label}
+      </menus.MenuItem>
     }
   </menus.Menu>
-  <uploads.FileButton class="ghost icon" aria-label="Open a plan" data-tip="Open a plan" accept=".json" multiple={false} on.files={for file in value { plan_files.open(file) }}>
+  <uploads.FileButton
+    class="ghost icon"
+    aria-label="Open a plan"
+    data-tip="Open a plan"
+    accept=".json"
+    multiple={false}
+    on.files={for file in value { plan_files.open(file) }}
+  >
     <Icon name={icons.folder_open}/>
   </uploads.FileButton>
   <Tool label="Download this plan" icon={icons.download} on.click={plan_files.download()}/>

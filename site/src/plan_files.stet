@@ -21,4 +21,6 @@ pub action open(file: File) {
   }
 }
 
-pub fn download() { Files.download(File([json.encode(workspace.settled)], "orbiter-plan.json")) }
+pub fn download() {
+  Files.download(File([json.encode(workspace.settled)], "orbiter-plan.json"))
+}

@@ -66,17 +66,13 @@ test "a half-typed name goes to its own activity when another is selected" {
 
 test "canceling or deleting an observation frees its room in the recorder" {
   tab = open_tab("/")
-  tab.click(css("#bar-3"))
-  match each(0..4) {
-    0 => tab.click("Cancel this observation")
-    1 => tab.press("x")
-    2 => tab.click("Delete")
-    else => tab.press("delete")
+  for way in ["Cancel this observation", "Delete", "x", "delete", "backspace"] {
+    tab.click(css("#bar-3"))
+    if way is "x" | "delete" | "backspace" { tab.press(way) } else { tab.click(way) }
+    expect tab.texts(css("#summary strong")) == ["627 Mb lost"]
+    tab.click("Undo")
+    expect tab.texts(css("#summary strong")) == ["3,827 Mb lost"]
   }
-
-  expect tab.texts(css("#summary strong")) == ["627 Mb lost"]
-  tab.click("Undo")
-  expect tab.texts(css("#summary strong")) == ["3,827 Mb lost"]
 }
 
 test "a double click adds a pass there, which can be set to bring everything home" {

@@ -63,3 +63,23 @@ test "a finger's drag counts unless it's interrupted" {
   expect tab.count(in_lane("Madrid", ".bar")) == if is_interrupted { 2 } else { 3 }
   expect tab.is_disabled("Undo") == is_interrupted
 }
+
+test "a bar that's deleted in the middle of a drag stays deleted" {
+  tab = open_tab("/")
+  helpers.pull(tab, css("#bar-4"), 480, "Camera")
+  tab.press("delete")
+  tab.point_at(in_lane("Camera", ".track"), 200.0, 15.0)
+  tab.pointer_up()
+  expect tab.count(css("#bar-4")) == 0
+  tab.click("Undo")
+  expect tab.name_of(css("#bar-4")) == "Valles Marineris, Day 2 06:00 to 09:00"
+}
+
+test "a half-typed name isn't lost when its bar is dragged" {
+  tab = open_tab("/")
+  tab.click(css("#bar-4"))
+  tab.type("Name", "Canyon")
+  helpers.pull(tab, css("#bar-4"), 480, "Camera")
+  tab.pointer_up()
+  expect tab.name_of(css("#bar-4")) == "Canyon, Day 2 14:00 to 17:00"
+}

@@ -3,6 +3,7 @@ import page
 import ../replay/playhead
 import ../rules/timing { plan_minutes }
 import ../workspace
+import ./pulling
 
 pub const max_scale = 8
 
@@ -17,9 +18,9 @@ pub action multiply(factor: F64) {
   bring_to(0.4, workspace.selected?.span.start else playhead.now)
 }
 
-// Turns the page whenever the playhead plays out of view.
+// Turns the page whenever the playhead plays out of view, unless that would disturb a drag.
 task follow_playhead {
-  run while playhead.is_playing
+  run while playhead.is_playing and pulling.held_id is none
 
   loop {
     if place_in_view(playhead.now) is some(place) and not (0.0 <= place.x <= place.width) {
