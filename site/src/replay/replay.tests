@@ -68,3 +68,19 @@ test "the scene shows the waves that are still on their way when the orbiter goe
   expect tab.count(css(".wave")) == 4 and tab.count(css(".wave.tone-camera")) == 4
   expect tab.texts(css(".dish.listening")) == ["M"]
 }
+
+test "the gauges and the ledger's bar are to scale" {
+  tab = open_tab("/")
+  tab.type("Playhead", "1940")
+  selectors = [
+    ".tone-weather .tank div",
+    ".tone-weather .tank",
+    "#replay span.place-lost",
+    "#replay span.place-delivered",
+  ]
+  widths = selectors.map(it => tab.bounding_box(css(it)).width)
+
+  // These are 1,860 Mb against 3,000, and 2,227 against 18,000.
+  expect (widths[0] / widths[1]).to_fixed(2) == "0.62"
+  expect (widths[2] / widths[3]).to_fixed(2) == "0.12"
+}

@@ -44,3 +44,19 @@ test "the radio sends the weather first, and fills the rest of the link from the
   expect weather.starts_with("286,0 286,40 309,40 309,7 310,7 310,3 370,3 370,0 ")
   expect camera.starts_with("286,0 286,40 370,40 370,0 ")
 }
+
+test "a partition's chart is as tall as its share, and picks out the selected observation" {
+  tab = open_tab("/")
+  tab.click(css("#bar-4"))
+  expect tab.attribute(in_lane("Camera", ".chart"), "viewBox") == "0 0 4320 10000"
+  layer = tab.attribute(css(".layer.selected"), "points") else ""
+  expect layer.starts_with("1800,6000 1900,10000 ")
+}
+
+test "the link that the last pass can't fill is drawn as spare" {
+  tab = open_tab("/")
+  possible = tab.attribute(css(".possible"), "points") else ""
+  sent = tab.attribute(css(".sent.tone-radar"), "points") else ""
+  expect possible.ends_with(" 4150,80 4150,0 4200,0 4200,80 4216,80 4216,0")
+  expect sent.ends_with(" 4121,80 4121,20 4122,20 4122,0")
+}
