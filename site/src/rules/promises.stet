@@ -82,6 +82,24 @@ pub proof fn nothing_overtakes(forecast: Forecast, earlier: Activity, later: Act
   }
 }
 
+// An observation's figures come from its own partition and the plan's light time, so all that's
+// proved in ledger.stet is true of them.
+pub proof fn ledgers_follow_the_plan(
+  forecast: Forecast,
+  observation: Activity,
+  rank: Size,
+  now: Minute,
+) {
+  require rank < forecast.histories.size
+  require observation.lane is :instrument(instrument)
+    and forecast.plan.recorder.rank(instrument) == rank
+
+  spec history = forecast.histories[rank]
+  spec light_time = forecast.plan.sky.light_time
+  claim forecast.ledger(observation, now) == Ledger.at(history, observation.span, now, light_time)
+  claim forecast.arrival(observation) == arrival(history, observation.span, light_time)
+}
+
 proof fn earlier_ranks_take_their_fill(forecast: Forecast, rank: Size, minute: Minute) {
   require rank <= forecast.histories.size and minute < plan_minutes
 
