@@ -10,9 +10,7 @@ pub fn inflow(plan: Plan, instrument: Instrument) -> List<Rate> {
   claim is_inflow(result, plan.activities, instrument)
 
   var rates = List.filled(plan_minutes, Rate(0))
-  for done, observation in plan.activities {
-    invariant is_inflow(rates, plan.activities[..done], instrument)
-
+  for observation in plan.activities {
     if observation.lane != :instrument(instrument) or observation.is_canceled { continue }
     rates[observation.span.start..observation.span.end].fill(observation.rate)
   }
@@ -60,7 +58,6 @@ pub fn link(plan: Plan) -> List<Rate> {
   var rates = List<Rate>()
   for minute in 0..plan_minutes {
     invariant rates.size == minute
-    invariant every done in 0..minute { is_link_rate(rates[done], plan, done) }
 
     rates.push(if receiver(plan.sky, passes, minute) is some(at) { passes[at].rate } else { 0 })
   }

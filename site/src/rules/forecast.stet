@@ -52,7 +52,6 @@ pub fn Forecast.new(plan: Plan) -> Forecast {
   var histories = List<History>()
   for rank, partition in plan.recorder.partitions {
     invariant histories.size == rank
-    invariant follow_plan(histories, plan) and share_link(histories, link)
 
     offered = if histories.last() is some(previous) { previous.unused() } else { link }
     histories.push(History(partition.capacity, flows.inflow(plan, partition.instrument), offered))

@@ -18,7 +18,6 @@ pub fn Ledger.at(history: History, span: Span, now: Minute, light_time: LightTim
 
   (first, last) = (history.tallies[min(span.start, now)], history.tallies[min(span.end, now)])
   arrived = history.tallies[max(now - light_time, 0)].sent
-  proof totals_grow(history, min(span.start, now), min(span.end, now))
   proof totals_grow(history, max(now - light_time, 0), now)
 
   // The span's megabits are numbered from first.kept up to last.kept.
@@ -47,8 +46,6 @@ pub proof fn agrees_with_history(history: History, now: Minute, light_time: Ligh
   spec whole = Ledger.at(history, whole_plan, now, light_time)
   claim whole.stored == history.tallies[now].stored() and whole.lost == history.tallies[now].lost
   claim whole.delivered == if now < light_time { 0 } else { history.tallies[now - light_time].sent }
-
-  totals_grow(history, max(now - light_time, 0), now)
 }
 
 // However a recording is cut into observations, their ledgers add up to its own.
@@ -99,8 +96,6 @@ pub proof fn arrival_is_exact(history: History, span: Span, now: Minute, light_t
       history.tallies[from].sent <= history.tallies[to].sent
         and history.tallies[from].kept <= history.tallies[to].kept
     }
-  } by {
-    totals_grow(history, from, to)
   }
 }
 

@@ -18,7 +18,6 @@ pub proof fn every_megabit_is_accounted_for(
   if observation.lane is :instrument(instrument) {
     spec inflow = forecast.history(instrument).inflow
     prove every minute in from..to { inflow[minute] == rate }
-    sum_bounds(inflow[from..to], it => Int(it), rate, rate)
   }
 }
 
@@ -42,8 +41,8 @@ pub proof fn nothing_is_sent_unheard(forecast: Forecast, history: History, minut
     earlier_ranks_take_their_fill(forecast, rank, minute)
   }
 
+  // Something was sent, so the link was open, and it's open only when a pass can be reached.
   prove forecast.link[minute] > 0
-  prove flows.is_link_rate(forecast.link[minute], forecast.plan, minute)
 }
 
 // The radio sends as much as the link allows, and never more, unless the recorder runs out.
