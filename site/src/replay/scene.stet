@@ -11,9 +11,13 @@ const width = 620.0
 const height = 160.0
 const stars = scatter_stars()
 
+// They run past both sides, which a wide window shows.
 fn scatter_stars() -> List<Point> {
   var rng = random.new(4)
-  List.filled_by(70, _ => Point { x: rng.float() * width, y: rng.float() * (height - 30.0) })
+  List.filled_by(130, _ => Point {
+    x: (rng.float() * 2.0 - 0.5) * width,
+    y: rng.float() * (height - 30.0),
+  })
 }
 
 pub view Scene() {

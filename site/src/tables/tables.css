@@ -1,2 +1,3 @@
-/* A table's rows are painted with the page's background color. */
-section { --background: var(--card); }
+/* A table would otherwise paint the page's background over the panel's. */
+section :global(:is(tr, th)) { --row-background: var(--card); background: var(--card); }
+section :global(tbody tr:hover) { --row-background: var(--muted); }
