@@ -48,5 +48,12 @@ pub fn Activity.is_listening(self, minute: Int) -> Bool {
 }
 
 pub fn Activity.clashes_with(self, other: Activity) -> Bool {
+  // Nothing is refused unless another activity has its lane for at least one of its minutes.
+  claim if result {
+    @id != other.id
+      and @lane == other.lane
+      and max(@span.start, other.span.start) < min(@span.end, other.span.end)
+  }
+
   @id != other.id and @lane == other.lane and @span.overlaps(other.span)
 }

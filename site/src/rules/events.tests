@@ -21,6 +21,20 @@ test "of two passes that overlap, only the faster is credited" {
     == Reception { received: 800, possible: 2500, spans: [Span { start: 540, end: 556 }] }
 }
 
+test "of two passes that are equally fast, the one that was added first is credited" {
+  // The one that's added first has the higher id and the later start, and is moved afterward.
+  (first, second) = (pass(3, :goldstone, 540, 590), pass(2, :madrid, 500, 560))
+  var plan = plan_of([observation(1, :camera, 0, 50, rate: 100), pass(3, :madrid, 0, 10), second])
+  expect plan.put(first)
+  expect reception(Forecast(plan), first).spans == [Span { start: 540, end: 590 }]
+  expect reception(Forecast(plan), second).spans == [Span { start: 500, end: 540 }]
+
+  plan.remove(first.id)
+  expect plan.put(first)
+  expect reception(Forecast(plan), first).spans == [Span { start: 560, end: 590 }]
+  expect reception(Forecast(plan), second).spans == [Span { start: 500, end: 560 }]
+}
+
 test "the overflows add up to what's lost, and the passes to what's delivered" (
   sky: Sky,
   sketches: [Sketch; 12],

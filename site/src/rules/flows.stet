@@ -31,13 +31,20 @@ pub fn can_reach(sky: Sky, pass: Activity, minute: Int) -> Bool {
   pass.is_listening(minute + sky.light_time) and sky.is_clear(minute)
 }
 
-// The orbiter has one radio, so it sends to the fastest pass that it can reach.
+// The orbiter has one radio, so it sends to the fastest pass that it can reach. In a tie that's the
+// one that was added first.
 pub fn receiver(sky: Sky, passes: [Activity], minute: Int) -> Size? {
   claim match result {
     some(at) => at < passes.size and can_reach(sky, passes[at], minute) and every pass in passes {
       if can_reach(sky, pass, minute) { pass.rate <= passes[at].rate }
     }
     none => every pass in passes { not can_reach(sky, pass, minute) }
+  }
+
+  claim if result is some(at) {
+    every earlier in 0..at {
+      if can_reach(sky, passes[earlier], minute) { passes[earlier].rate < passes[at].rate }
+    }
   }
 
   var fastest: Size? = none

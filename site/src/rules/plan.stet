@@ -19,7 +19,14 @@ pub Plan is Json
 
 pub fn Plan.new(sky: Sky) -> Plan { Plan { sky, recorder: Recorder(), activities: [] } }
 
-pub fn Plan.activity(self, id: Int) -> Activity? { @activities.first_where(it => it.id == id) }
+pub fn Plan.activity(self, id: Int) -> Activity? {
+  claim match result {
+    some(found) => found.id == id and @activities.has(found)
+    none => every it in @activities { it.id != id }
+  }
+
+  @activities.first_where(it => it.id == id)
+}
 
 pub fn Plan.observations(self) -> List<Activity> { @activities.filter(it => not it.is_pass()) }
 
@@ -44,6 +51,19 @@ pub fn Plan.put(edit self, activity: Activity) -> Bool {
   claim if result { @activities.has(activity) } else { identical(self, old self) }
   claim every other in old @activities { other.id == activity.id or @activities.has(other) }
 
+  // The activities stay in the order that they were added, which settles a tie for the radio.
+  claim if result and (old self).activity(activity.id) is none {
+    @activities == old @activities + [activity]
+  }
+
+  claim every at, other in old @activities {
+    if result and other.id == activity.id {
+      @activities == (old @activities).with_item_at(at, activity)
+    }
+  }
+
+  claim @sky == old @sky and @recorder == old @recorder
+
   if @obstacle_to(activity) is not none { return false }
   match @activities.find_where(it => it.id == activity.id) {
     some(at) => @activities[at] = activity
@@ -54,11 +74,38 @@ pub fn Plan.put(edit self, activity: Activity) -> Bool {
 }
 
 pub fn Plan.remove(edit self, id: Int) {
+  claim @activities == (old @activities).filter(it => it.id != id)
+  claim @sky == old @sky and @recorder == old @recorder
+
   at = @activities.find_where(it => it.id == id) else return
   _ = @activities.remove(at)
 }
 
 pub fn Plan.set_canceled(edit self, id: Int, is_canceled: Bool) {
+  claim is_with_canceled(self, old self, id, is_canceled)
+
   at = @activities.find_where(it => it.id == id) else return
   @activities[at].is_canceled = is_canceled
+}
+
+// Whether `after` is `before` with just this one activity canceled or restored.
+pub spec fn is_with_canceled(after: Plan, before: Plan, id: Int, is_canceled: Bool) -> Bool {
+  after.sky == before.sky
+    and after.recorder == before.recorder
+    and after.activities.size == before.activities.size
+    and every at, it in before.activities {
+      after.activities[at] == if it.id == id { Activity { ..it, is_canceled } } else { it }
+    }
+}
+
+// No instrument or dish has two things to do in the same minute. This spells out what an overlap
+// is, so that it doesn't depend on the code's own test.
+pub proof fn no_minute_is_booked_twice(plan: Plan, first: Size, second: Size, minute: Int) {
+  require first < second < plan.activities.size
+
+  spec one = plan.activities[first]
+  spec other = plan.activities[second]
+  claim if one.lane == other.lane and one.span.start <= minute < one.span.end {
+    minute < other.span.start or minute >= other.span.end
+  }
 }

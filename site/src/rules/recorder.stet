@@ -58,6 +58,16 @@ pub fn Recorder.reorder(edit self, from: Size, to: Size) {
 // negative. It stops when either has none left.
 pub fn Recorder.move_boundary(edit self, rank: Size, amount: Int) {
   require rank + 1 < @partitions.size
+  claim every at, was in old @partitions {
+    @partitions[at].instrument == was.instrument
+      and (at == rank or at == rank + 1 or @partitions[at].capacity == was.capacity)
+  }
+
+  // It moves all that was asked for, unless the partition that gives has run out.
+  spec wanted = (old @partitions)[rank].capacity + amount
+  claim @partitions[rank].capacity == wanted
+    or (wanted < 0 and @partitions[rank].capacity == 0)
+    or (wanted > @partitions[rank].capacity and @partitions[rank + 1].capacity == 0)
 
   moved = amount.clamp(-@partitions[rank].capacity, @partitions[rank + 1].capacity)
   @partitions[rank].capacity += moved
