@@ -3,7 +3,7 @@ import ./activity { Activity, Rate }
 import ./plan { Plan }
 import ./recorder { Instrument }
 import ./sky { Sky }
-import ./timing { plan_minutes }
+import ./timing { Minute, plan_minutes }
 
 // Returns how much an instrument records during each minute.
 pub fn inflow(plan: Plan, instrument: Instrument) -> List<Rate> {
@@ -27,13 +27,15 @@ pub spec fn is_inflow(rates: [Rate], activities: [Activity], instrument: Instrum
 }
 
 // Whether this pass would receive what the orbiter sent during `minute`.
-pub fn can_reach(sky: Sky, pass: Activity, minute: Int) -> Bool {
+pub fn can_reach(sky: Sky, pass: Activity, minute: Minute) -> Bool {
+  claim never panics
+
   pass.is_listening(minute + sky.light_time) and sky.is_clear(minute)
 }
 
 // The orbiter has one radio, so it sends to the fastest pass that it can reach. In a tie that's the
 // one that was added first.
-pub fn receiver(sky: Sky, passes: [Activity], minute: Int) -> Size? {
+pub fn receiver(sky: Sky, passes: [Activity], minute: Minute) -> Size? {
   claim match result {
     some(at) => at < passes.size and can_reach(sky, passes[at], minute) and every pass in passes {
       if can_reach(sky, pass, minute) { pass.rate <= passes[at].rate }
@@ -78,7 +80,7 @@ pub spec fn is_link(rates: [Rate], plan: Plan) -> Bool {
 }
 
 // It's the rate of the fastest pass that can be reached, or 0 if none can.
-pub spec fn is_link_rate(rate: Int, plan: Plan, minute: Int) -> Bool {
+pub spec fn is_link_rate(rate: Int, plan: Plan, minute: Minute) -> Bool {
   (every pass in plan.activities {
     if can_reach(plan.sky, pass, minute) { pass.rate <= rate }
   })

@@ -87,5 +87,8 @@ pub fn Forecast.arrival(self, activity: Activity) -> Minute? {
 }
 
 pub fn Forecast.sent_during(self, minute: Int) -> Int {
+  require 0 <= minute < plan_minutes
+  claim never panics
+
   @histories.sum(it => it.sent_during(minute))
 }

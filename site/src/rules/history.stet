@@ -76,10 +76,20 @@ fn Tally.a_minute_later(self, inflow: Rate, offered: Rate, capacity: Capacity) -
 }
 
 pub fn History.sent_during(self, minute: Int) -> Int {
+  require 0 <= minute < plan_minutes
+  claim never panics
+  claim 0 <= result <= @offered[minute]
+
   @tallies[minute + 1].sent - @tallies[minute].sent
 }
 
 pub fn History.lost_during(self, minute: Int) -> Int {
+  require 0 <= minute < plan_minutes
+  claim never panics
+
+  // It's what came in and wasn't kept.
+  claim result == @inflow[minute] - (@tallies[minute + 1].kept - @tallies[minute].kept)
+
   @tallies[minute + 1].lost - @tallies[minute].lost
 }
 

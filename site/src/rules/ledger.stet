@@ -7,8 +7,6 @@ pub data Ledger { delivered: Int = 0, in_flight: Int = 0, stored: Int = 0, lost:
 
 pub fn Ledger.recorded(self) -> Int { @delivered + @in_flight + @stored + @lost }
 
-pub fn Ledger.sent(self) -> Int { @delivered + @in_flight }
-
 // Accounts for what a partition's instrument recorded during `span`, as things stand at `now`.
 pub fn Ledger.at(history: History, span: Span, now: Minute, light_time: LightTime) -> Ledger {
   // Every megabit that has been recorded so far is in exactly one of the four places.
@@ -79,7 +77,7 @@ pub proof fn oldest_goes_first(
 
   spec first = Ledger.at(history, older, now, light_time)
   spec second = Ledger.at(history, newer, now, light_time)
-  claim if second.sent() > 0 { first.stored == 0 }
+  claim if second.delivered + second.in_flight > 0 { first.stored == 0 }
   claim if second.delivered > 0 { first.in_flight == 0 }
 
   totals_grow(history, min(older.end, now), min(newer.start, now))

@@ -8,12 +8,14 @@ pub proof fn every_megabit_is_accounted_for(
   observation: Activity,
   now: Minute,
 ) {
-  require forecast.plan.activities.has(observation) and not observation.is_pass()
+  require forecast.plan.activities.has(observation) and observation.lane is :instrument(_)
 
   spec rate = if observation.is_canceled { 0 } else { Int(observation.rate) }
   spec from = min(observation.span.start, now)
   spec to = min(observation.span.end, now)
-  claim forecast.ledger(observation, now).recorded() == rate * (to - from)
+  spec account = forecast.ledger(observation, now)
+  claim account.recorded() == rate * (to - from)
+  claim account.delivered + account.in_flight + account.stored + account.lost == rate * (to - from)
 
   if observation.lane is :instrument(instrument) {
     spec inflow = forecast.history(instrument).inflow
@@ -45,6 +47,20 @@ pub proof fn nothing_is_sent_unheard(forecast: Forecast, history: History, minut
   prove forecast.link[minute] > 0
 }
 
+// The other way round, a pass that's under way is never overlooked.
+pub proof fn no_pass_is_overlooked(forecast: Forecast, pass: Activity, minute: Minute) {
+  require forecast.plan.activities.has(pass) and not pass.is_canceled and minute < plan_minutes
+
+  spec sky = forecast.plan.sky
+  spec arrives = minute + sky.light_time
+  claim if minute % sky.period < sky.period - sky.blackout
+      and pass.span.start <= arrives < pass.span.end
+      and pass.lane is :station(station)
+      and station.sees_mars(arrives) {
+    forecast.link[minute] >= pass.rate
+  }
+}
+
 // The radio sends as much as the link allows, and never more, unless the recorder runs out.
 pub proof fn the_link_is_used_in_full(forecast: Forecast, minute: Minute) {
   require minute < plan_minutes
@@ -52,6 +68,7 @@ pub proof fn the_link_is_used_in_full(forecast: Forecast, minute: Minute) {
   spec stored = forecast.histories.sum(it => it.tallies[minute].stored())
   claim forecast.histories.sum(it => it.sent_during(minute))
     == min(stored, Int(forecast.link[minute]))
+  claim forecast.sent_during(minute) == min(stored, Int(forecast.link[minute]))
 
   earlier_ranks_take_their_fill(forecast, forecast.histories.size, minute)
 }

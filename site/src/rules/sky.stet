@@ -27,3 +27,10 @@ const minutes_in_view = 11 * 60
 pub fn Station.sees_mars(self, minute: Int) -> Bool {
   (minute - @rise).floor_mod(minutes_per_day) < minutes_in_view
 }
+
+// On any day, a station sees Mars for the first eleven hours after it rises, and not for the rest.
+pub proof fn mars_is_up_for_eleven_hours(station: Station, day: i8, since_rising: Int) {
+  require 0 <= since_rising < 24 * 60
+  claim station.sees_mars(Int(day) * 24 * 60 + station.rise + since_rising)
+    == (since_rising < 11 * 60)
+}

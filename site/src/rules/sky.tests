@@ -6,6 +6,14 @@ test "Mars hides Earth at the end of each orbit" {
   expect hidden == [Span { start: 80, end: 120 }, Span { start: 200, end: 240 }]
 }
 
+test "Madrid sees Mars from 01:00 to 12:00, and Goldstone from 08:30 to 19:30" {
+  second_day = Span { start: 1440, end: 2880 }
+  expect second_day.runs_where(minute => Station.madrid.sees_mars(minute))
+    == [Span { start: 1500, end: 2160 }]
+  expect second_day.runs_where(minute => Station.goldstone.sees_mars(minute))
+    == [Span { start: 1950, end: 2610 }]
+}
+
 test "Canberra's view of Mars runs over midnight" {
   in_view = Span { start: 0, end: 2000 }.runs_where(minute => Station.canberra.sees_mars(minute))
   expect in_view == [Span { start: 0, end: 120 }, Span { start: 900, end: 1560 }]
