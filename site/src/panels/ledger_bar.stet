@@ -1,21 +1,5 @@
-import ../rules/ledger { Ledger }
+import ../rules/ledger { Ledger, Place }
 import ../words
-
-table Place | label: Str {
-  delivered | "Delivered"
-  in_flight | "In flight"
-  stored    | "Still stored"
-  lost      | "Lost"
-}
-
-fn Place.amount_in(self, ledger: Ledger) -> Int {
-  match self {
-    :delivered => ledger.delivered
-    :in_flight => ledger.in_flight
-    :stored => ledger.stored
-    :lost => ledger.lost
-  }
-}
 
 // Shows how some data is split between the four places where it can be.
 pub view LedgerBar(ledger: Ledger) {

@@ -1,13 +1,14 @@
 // What happens to the whole recorder if a plan is flown.
-import ./activity { Activity, Rate }
+import ./activity { Activity, Lane, Rate }
 import ./flows
 import ./history { History }
-import ./ledger { Ledger, arrival }
+import ./ledger { Ledger, Place, arrival }
 import ./plan { Plan }
 import ./recorder { Instrument }
 import ./timing { Minute, plan_minutes, whole_plan }
 
 part promises
+part totals
 
 // There's a history for each of the plan's partitions, in the same order. `link` is how much the
 // radio can send during each minute.
@@ -61,17 +62,25 @@ pub fn Forecast.new(plan: Plan) -> Forecast {
 }
 
 pub fn Forecast.history(self, instrument: Instrument) -> read History {
+  claim every rank, partition in @plan.recorder.partitions {
+    if partition.instrument == instrument { result == @histories[rank] }
+  }
+
   @histories[@plan.recorder.rank(instrument)]
 }
 
 // Where an observation's data is at `now`. A pass records nothing.
 pub fn Forecast.ledger(self, activity: Activity, now: Minute) -> Ledger {
+  claim never panics
+
   :instrument(instrument) = activity.lane else return Ledger {}
   Ledger.at(@history(instrument), activity.span, now, @plan.sky.light_time)
 }
 
 // Where all of the data is at `now`.
 pub fn Forecast.total(self, now: Minute) -> Ledger {
+  claim never panics
+
   ledgers = @histories.map(history => Ledger.at(history, whole_plan, now, @plan.sky.light_time))
   Ledger {
     delivered: ledgers.sum(it => it.delivered),

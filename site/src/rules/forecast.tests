@@ -128,7 +128,13 @@ test "a forecast agrees with a model that has real queues" (
       expect forecast.ledger(it, now) == (model.ledgers.get(it.id) else Ledger {})
     }
 
-    expect forecast.total(now).recorded() == model.ledgers.values().sum(it => it.recorded())
+    accounts = model.ledgers.values()
+    expect forecast.total(now) == Ledger {
+      delivered: accounts.sum(it => it.delivered),
+      in_flight: accounts.sum(it => it.in_flight),
+      stored: accounts.sum(it => it.stored),
+      lost: accounts.sum(it => it.lost),
+    }
   }
 
   for it in plan.activities {

@@ -7,8 +7,26 @@ pub data Ledger { delivered: Int = 0, in_flight: Int = 0, stored: Int = 0, lost:
 
 pub fn Ledger.recorded(self) -> Int { @delivered + @in_flight + @stored + @lost }
 
+pub table Place | label: Str {
+  delivered     | "Delivered"
+  in_flight     | "In flight"
+  stored        | "Still stored"
+  lost          | "Lost"
+}
+
+pub fn Place.amount_in(self, ledger: Ledger) -> Int {
+  match self {
+    :delivered => ledger.delivered
+    :in_flight => ledger.in_flight
+    :stored => ledger.stored
+    :lost => ledger.lost
+  }
+}
+
 // Accounts for what a partition's instrument recorded during `span`, as things stand at `now`.
 pub fn Ledger.at(history: History, span: Span, now: Minute, light_time: LightTime) -> Ledger {
+  claim never panics
+
   // Every megabit that has been recorded so far is in exactly one of the four places.
   claim result.recorded()
     == history.inflow[min(span.start, now)..min(span.end, now)].sum(it => Int(it))
@@ -44,6 +62,7 @@ pub proof fn agrees_with_history(history: History, now: Minute, light_time: Ligh
   spec whole = Ledger.at(history, whole_plan, now, light_time)
   claim whole.stored == history.tallies[now].stored() and whole.lost == history.tallies[now].lost
   claim whole.delivered == if now < light_time { 0 } else { history.tallies[now - light_time].sent }
+  claim whole.in_flight == history.tallies[now].sent - whole.delivered
 }
 
 // However a recording is cut into observations, their ledgers add up to its own.
@@ -95,6 +114,39 @@ pub proof fn arrival_is_exact(history: History, span: Span, now: Minute, light_t
         and history.tallies[from].kept <= history.tallies[to].kept
     }
   }
+}
+
+// How much of all that was recorded before `moment` is in this place at `now`.
+pub spec fn running_amount(
+  history: History,
+  place: Place,
+  moment: Int,
+  now: Minute,
+  light_time: LightTime,
+) -> Int {
+  tally = history.tallies[min(moment, now)]
+  arrived = min(tally.kept, history.tallies[max(now - light_time, 0)].sent)
+  sent = min(tally.kept, history.tallies[now].sent)
+  match place {
+    :delivered => arrived
+    :in_flight => sent - arrived
+    :stored => tally.kept - sent
+    :lost => tally.lost
+  }
+}
+
+pub proof fn ledger_is_a_difference(
+  history: History,
+  place: Place,
+  span: Span,
+  now: Minute,
+  light_time: LightTime,
+) {
+  claim place.amount_in(Ledger.at(history, span, now, light_time))
+    == running_amount(history, place, span.end, now, light_time)
+      - running_amount(history, place, span.start, now, light_time)
+
+  totals_grow(history, min(span.start, now), min(span.end, now))
 }
 
 proof fn totals_grow(history: History, from: Int, to: Int) {

@@ -1,8 +1,9 @@
 // A plan is all that the planner chooses. Everything else on the page is worked out from it.
 import json { Json }
-import ./activity { Activity }
+import ./activity { Activity, Lane }
 import ./recorder { Recorder }
 import ./sky { Sky }
+import ./timing { Minute }
 
 pub type Plan { pub sky: Sky, pub recorder: Recorder, pub readonly activities: List<Activity> }
   // An instrument or a dish does one thing at a time. A canceled activity keeps its place, so that
@@ -108,4 +109,41 @@ pub proof fn no_minute_is_booked_twice(plan: Plan, first: Size, second: Size, mi
   claim if one.lane == other.lane and one.span.start <= minute < one.span.end {
     minute < other.span.start or minute >= other.span.end
   }
+}
+
+// If a running total changes only while a lane is busy, then its changes during the lane's
+// activities add up to its whole change.
+pub proof fn lane_adds_up(plan: Plan, lane: Lane, running: [Int], until: Minute) {
+  require until < running.size
+  require every minute in 0..until {
+    running[minute + 1] == running[minute]
+      or any it in plan.activities { it.lane == lane and it.span.has(minute) }
+  }
+
+  claim plan.activities.sum(it => change_during(it, lane, running, until))
+    == running[until] - running[0]
+
+  decreases until
+
+  if until > 0 {
+    lane_adds_up(plan, lane, running, until - 1)
+    match plan.activities.find_where(it => it.lane == lane and it.span.has(until - 1)) {
+      some(at) => sum_differs_at(
+        plan.activities,
+        at,
+        it => change_during(it, lane, running, until),
+        it => change_during(it, lane, running, until - 1),
+      )
+      none => sum_same(
+        plan.activities,
+        it => change_during(it, lane, running, until),
+        it => change_during(it, lane, running, until - 1),
+      )
+    }
+  }
+}
+
+pub spec fn change_during(activity: Activity, lane: Lane, running: [Int], until: Int) -> Int {
+  if activity.lane != lane { return 0 }
+  running[min(activity.span.end, until)] - running[min(activity.span.start, until)]
 }

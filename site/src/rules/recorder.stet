@@ -40,6 +40,7 @@ pub fn Recorder.new() -> Recorder {
 
 // Returns where an instrument's partition is in the order, counting from 0.
 pub fn Recorder.rank(self, instrument: Instrument) -> Size {
+  claim never panics
   claim result < @partitions.size and @partitions[result].instrument == instrument
 
   @partitions.find_where(it => it.instrument == instrument) else panic("a partition is missing")
