@@ -5,7 +5,7 @@ import ./history { History }
 import ./ledger { Ledger, Place, arrival }
 import ./plan { Plan }
 import ./recorder { Instrument }
-import ./timing { Minute, plan_minutes, whole_plan }
+import ./timing { Minute, Span, plan_minutes, whole_plan }
 
 part promises
 part totals
@@ -100,4 +100,9 @@ pub fn Forecast.sent_during(self, minute: Int) -> Int {
   claim never panics
 
   @histories.sum(it => it.sent_during(minute))
+}
+
+// Returns the stretches in which the radio is sending.
+pub fn Forecast.bursts(self) -> List<Span> {
+  whole_plan.runs_where(minute => @sent_during(minute) > 0)
 }

@@ -5,7 +5,7 @@
 // say where any megabit is at any moment, and ledger.stet reads that from them.
 import ./activity { Rate, max_rate }
 import ./recorder { Capacity }
-import ./timing { plan_minutes }
+import ./timing { Span, plan_minutes, whole_plan }
 
 pub type Megabits = Int where 0 <= it <= max_rate * plan_minutes
 
@@ -91,6 +91,11 @@ pub fn History.lost_during(self, minute: Int) -> Int {
   claim result == @inflow[minute] - (@tallies[minute + 1].kept - @tallies[minute].kept)
 
   @tallies[minute + 1].lost - @tallies[minute].lost
+}
+
+// Returns the stretches in which this loses more than `other` does.
+pub fn History.losses_beyond(self, other: History) -> List<Span> {
+  whole_plan.runs_where(minute => @lost_during(minute) > other.lost_during(minute))
 }
 
 // Returns how much of each minute's offer this partition leaves for the next one.

@@ -1,6 +1,6 @@
 // What the planner can't move: the orbit, the distance to Earth and the turning of the Earth.
 import json { Json }
-import ./timing { minutes_per_day }
+import ./timing { Span, minutes_per_day, whole_plan }
 
 // Mars is between 3 and 22 light-minutes from Earth.
 pub type LightTime = Int where 3 <= it <= 22
@@ -12,6 +12,13 @@ pub data Sky is Json { light_time: LightTime, period: Period, blackout: Blackout
 
 // Whether the orbiter has a clear view of Earth during this minute.
 pub fn Sky.is_clear(self, minute: Int) -> Bool { minute.floor_mod(@period) < @period - @blackout }
+
+pub fn Sky.blackouts(self) -> List<Span> { whole_plan.runs_where(minute => not @is_clear(minute)) }
+
+// Earth notices each blackout one light time after it happens.
+pub fn Sky.silences(self) -> List<Span> {
+  whole_plan.runs_where(minute => minute >= @light_time and not @is_clear(minute - @light_time))
+}
 
 // Mars rises over a station at the same minute of each day, and stays up for eleven hours.
 pub table Station | label: Str  | rise: Int {
@@ -26,6 +33,10 @@ const minutes_in_view = 11 * 60
 
 pub fn Station.sees_mars(self, minute: Int) -> Bool {
   (minute - @rise).floor_mod(minutes_per_day) < minutes_in_view
+}
+
+pub fn Station.below_horizon(self) -> List<Span> {
+  whole_plan.runs_where(minute => not @sees_mars(minute))
 }
 
 // On any day, a station sees Mars for the first eleven hours after it rises, and not for the rest.

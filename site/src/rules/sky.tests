@@ -1,5 +1,3 @@
-import ./timing { Span }
-
 test "Mars hides Earth at the end of each orbit" {
   sky = Sky { light_time: 10, period: 120, blackout: 40 }
   hidden = Span { start: 0, end: 300 }.runs_where(minute => not sky.is_clear(minute))

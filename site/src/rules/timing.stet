@@ -26,8 +26,19 @@ pub fn Span.overlaps(self, other: Span) -> Bool { @start < other.end and other.s
 
 // Returns each unbroken run of this span's minutes during which `holds` is true.
 pub fn Span.runs_where(self, holds: fn(Int) -> Bool) -> List<Span> {
+  claim are_runs_in(result, self)
+  claim every minute in @start..@end {
+    holds(minute) == any run in result { run.has(minute) }
+  }
+
   var runs = List<Span>(), start = @start
   for minute in @start..@end {
+    invariant @start <= start <= minute and are_runs_in(runs, self)
+    invariant every run in runs { run.end < start }
+    invariant every done in @start..minute {
+      holds(done) == (done >= start or any run in runs { run.has(done) })
+    }
+
     if holds(minute) { continue }
     if start < minute { runs.push(Span { start, end: minute }) }
     start = minute + 1
@@ -35,4 +46,43 @@ pub fn Span.runs_where(self, holds: fn(Int) -> Bool) -> List<Span> {
 
   if start < @end { runs.push(Span { start, end: @end }) }
   runs
+}
+
+// They're inside `span`, in order and not empty, and there's a gap between each and the next.
+pub spec fn are_runs_in(runs: [Span], span: Span) -> Bool {
+  every at, run in runs {
+    span.start <= run.start < run.end <= span.end
+      and every earlier in 0..at { runs[earlier].end < run.start }
+  }
+}
+
+// If a running total changes only during some runs, then its changes during them add up to its
+// whole change.
+pub proof fn runs_add_up(runs: [Span], span: Span, running: [Int]) {
+  require running.size > plan_minutes and are_runs_in(runs, span)
+  require every minute in span.start..span.end {
+    running[minute + 1] == running[minute] or any run in runs { run.has(minute) }
+  }
+
+  claim runs.sum(run => running[run.end] - running[run.start])
+    == running[span.end] - running[span.start]
+
+  decreases runs.size
+
+  if runs.last() is some(last) {
+    runs_add_up(runs[..runs.size - 1], Span { start: span.start, end: last.start }, running)
+    stays_level(running, last.end, span.end)
+  } else {
+    stays_level(running, span.start, span.end)
+  }
+}
+
+pub proof fn stays_level(running: [Int], from: Int, to: Int) {
+  require 0 <= from <= to < running.size
+  require every minute in from..to { running[minute + 1] == running[minute] }
+  claim running[to] == running[from]
+
+  decreases to
+
+  if from < to { stays_level(running, from, to - 1) }
 }

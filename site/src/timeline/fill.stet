@@ -1,7 +1,7 @@
 // How full a partition is over time, where it overflows, and when its observations arrive.
 import ../rules/activity { Activity }
 import ../rules/recorder { Instrument }
-import ../rules/timing { plan_minutes, whole_plan }
+import ../rules/timing { plan_minutes }
 import ../words
 import ../workspace
 import ./shapes
@@ -53,7 +53,7 @@ view WhatIf(instrument: Instrument) {
   other = alternative.history(instrument)
 
   <Chart height={other.capacity}><polyline class="what-if" points={shapes.level(other)}/></Chart>
-  for i, span in whole_plan.runs_where(it => other.lost_during(it) > actual.lost_during(it)) key i {
+  for i, span in other.losses_beyond(actual) key i {
     <Band span={span} class="threat"/>
   }
 }

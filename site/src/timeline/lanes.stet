@@ -4,7 +4,6 @@ import ../rules/activity { Lane }
 import ../rules/events
 import ../rules/recorder { Partition }
 import ../rules/sky { Station }
-import ../rules/timing { whole_plan }
 import ../words
 import ../workspace
 import ./bar { Bar }
@@ -13,12 +12,8 @@ import ./ruler
 import ./track { Band, Track }
 
 live sky = workspace.plan.sky
-live blackouts = whole_plan.runs_where(minute => not @sky.is_clear(minute))
-
-// Earth notices each blackout one light time after it happens.
-live silences = whole_plan.runs_where(
-  minute => minute >= @sky.light_time and not @sky.is_clear(minute - @sky.light_time)
-)
+live blackouts = @sky.blackouts()
+live silences = @sky.silences()
 
 pub view InstrumentLane(partition: Partition, rank: Int) {
   instrument = partition.instrument
@@ -40,7 +35,7 @@ pub view InstrumentLane(partition: Partition, rank: Int) {
 }
 
 pub view StationLane(station: Station) {
-  live below_horizon = whole_plan.runs_where(minute => not station.sees_mars(minute))
+  live below_horizon = station.below_horizon()
   live passes = workspace.plan.activities.filter(it => it.lane == :station(station))
   live receiving = @passes.flat_map(pass => events.reception(workspace.forecast, pass).spans)
 

@@ -1,5 +1,4 @@
 // The two rows between Mars and Earth: what the radio sends, and the signal on its way.
-import ../rules/timing { whole_plan }
 import ../workspace
 import ./shapes
 import ./track { Chart, Track }
@@ -31,7 +30,7 @@ pub view Radio() {
 
 // Each beam leans to the right by one light time.
 pub view Beams() {
-  live bursts = whole_plan.runs_where(minute => workspace.forecast.sent_during(minute) > 0)
+  live bursts = workspace.forecast.bursts()
 
   lag = workspace.plan.sky.light_time
 
