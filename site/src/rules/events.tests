@@ -45,6 +45,22 @@ test "of two passes that are equally fast, the one that was added first is credi
   expect reception(Forecast(plan), second).spans == [Span { start: 500, end: 560 }]
 }
 
+test "a pass could receive what's sent in the plan's first minute, when nothing is aboard yet" {
+  opening = pass(2, :canberra, 0, 30)
+  forecast = Forecast(plan_of([observation(1, :camera, 0, 50), opening]))
+  expect reception(forecast, opening)
+    == Reception { received: 190, possible: 200, spans: [Span { start: 11, end: 30 }] }
+}
+
+test "a pass receives until the plan's last minute" {
+  (last, closing) = (observation(1, :camera, 4299, 4309), pass(2, :canberra, 4290, 4320))
+  var plan = plan_of([last, closing])
+  plan.sky.blackout = 0
+  expect reception(Forecast(plan), closing)
+    == Reception { received: 100, possible: 300, spans: [Span { start: 4310, end: 4320 }] }
+  expect Forecast(plan).arrival(last) == 4320
+}
+
 test "the overflows add up to what's lost, and the passes to what's delivered" (
   sky: Sky,
   sketches: [Sketch; 12],

@@ -36,6 +36,7 @@ pub fn can_reach(sky: Sky, pass: Activity, minute: Minute) -> Bool {
 // The orbiter has one radio, so it sends to the fastest pass that it can reach. In a tie that's the
 // one that was added first.
 pub fn receiver(sky: Sky, passes: [Activity], minute: Minute) -> Size? {
+  claim never panics
   claim match result {
     some(at) => at < passes.size and can_reach(sky, passes[at], minute) and every pass in passes {
       if can_reach(sky, pass, minute) { pass.rate <= passes[at].rate }

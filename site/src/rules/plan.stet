@@ -29,9 +29,17 @@ pub fn Plan.activity(self, id: Int) -> Activity? {
   @activities.first_where(it => it.id == id)
 }
 
-pub fn Plan.observations(self) -> List<Activity> { @activities.filter(it => not it.is_pass()) }
+pub fn Plan.observations(self) -> List<Activity> {
+  claim result == @activities.filter(it => it.lane is :instrument(_))
 
-pub fn Plan.passes(self) -> List<Activity> { @activities.filter(it => it.is_pass()) }
+  @activities.filter(it => not it.is_pass())
+}
+
+pub fn Plan.passes(self) -> List<Activity> {
+  claim result == @activities.filter(it => it.lane is :station(_))
+
+  @activities.filter(it => it.is_pass())
+}
 
 pub fn Plan.unused_id(self) -> Int {
   claim every activity in @activities { activity.id != result }

@@ -86,3 +86,24 @@ pub proof fn stays_level(running: [Int], from: Int, to: Int) {
 
   if from < to { stays_level(running, from, to - 1) }
 }
+
+// Adds up an amount for each minute, over some runs.
+pub spec fn sum_during(runs: [Span], amounts: [Int]) -> Int {
+  runs.sum(run => amounts[run.start..run.end].sum())
+}
+
+pub proof fn nothing_is_outside(runs: [Span], until: Minute, amounts: [Int]) {
+  require amounts.size == plan_minutes and are_runs_in(runs, Span { start: 0, end: until })
+  require every minute in 0..until {
+    amounts[minute] == 0 or any run in runs { run.has(minute) }
+  }
+
+  claim sum_during(runs, amounts) == amounts[..until].sum()
+
+  decreases runs.size
+
+  if runs.last() is some(last) {
+    nothing_is_outside(runs[..runs.size - 1], last.start, amounts)
+    prove amounts[last.end..until].sum() == 0
+  }
+}
