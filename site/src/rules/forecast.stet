@@ -91,6 +91,8 @@ pub fn Forecast.total(self, now: Minute) -> Ledger {
 }
 
 pub fn Forecast.arrival(self, activity: Activity) -> Minute? {
+  claim never panics
+
   :instrument(instrument) = activity.lane else return none
   arrival(@history(instrument), activity.span, @plan.sky.light_time)
 }

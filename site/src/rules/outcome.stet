@@ -1,8 +1,11 @@
 // How things end for each observation, and what a pass is worth.
 import ./activity { Activity }
-import ./forecast { Forecast }
-import ./ledger { Ledger }
+import ./forecast { Forecast, totals_add_up }
+import ./ledger { Ledger, Place }
+import ./plan { is_with_canceled }
 import ./timing { Minute, plan_minutes }
+
+part costs
 
 // An observation's ledger when the plan ends, and when its data had all reached Earth.
 pub data Outcome { ledger: Ledger, arrival: Minute? }
@@ -17,9 +20,17 @@ pub fn Outcome.new(forecast: Forecast, observation: Activity) -> Outcome {
 // An observation that ends differently with a pass and without it.
 pub data Setback { observation: Activity, flown: Outcome, canceled: Outcome }
 
-pub fn Setback.lost(self) -> Int { @canceled.ledger.lost - @flown.ledger.lost }
+pub fn Setback.lost(self) -> Int {
+  claim result == change_in(self, :lost)
 
-pub fn Setback.left_aboard(self) -> Int { @canceled.ledger.stored - @flown.ledger.stored }
+  @canceled.ledger.lost - @flown.ledger.lost
+}
+
+pub fn Setback.left_aboard(self) -> Int {
+  claim result == change_in(self, :stored)
+
+  @canceled.ledger.stored - @flown.ledger.stored
+}
 
 // It's 0 unless the observation arrives either way, and is later without the pass.
 pub fn Setback.delay(self) -> Int {
@@ -30,10 +41,17 @@ pub fn Setback.delay(self) -> Int {
 // How much worse the plan ends without one pass than with it.
 pub data Cost { lost: Int, left_aboard: Int, setbacks: List<Setback> }
 
-pub fn Cost.longest_delay(self) -> Int { @setbacks.map(it => it.delay()).max() else 0 }
+pub fn Cost.longest_delay(self) -> Int {
+  claim every it in @setbacks { it.delay() <= result }
+  claim result == 0 or any it in @setbacks { it.delay() == result }
+
+  @setbacks.map(it => it.delay()).max() else 0
+}
 
 // Returns the forecast with this pass canceled, or restored if it's canceled now.
 pub fn alternative(forecast: Forecast, pass: Activity) -> Forecast {
+  claim is_with_canceled(result.plan, forecast.plan, pass.id, not pass.is_canceled)
+
   var plan = copy forecast.plan
   plan.set_canceled(pass.id, not pass.is_canceled)
   Forecast(plan)
@@ -41,16 +59,31 @@ pub fn alternative(forecast: Forecast, pass: Activity) -> Forecast {
 
 // `other` is this pass's `alternative`.
 pub fn cost_of(pass: Activity, current: Forecast, other: Forecast) -> Cost {
+  claim if pass.is_canceled {
+    is_cost(result, other, current)
+  } else {
+    is_cost(result, current, other)
+  }
+
   if pass.is_canceled { compare(other, current) } else { compare(current, other) }
 }
 
 fn compare(flown: Forecast, canceled: Forecast) -> Cost {
+  claim is_cost(result, flown, canceled)
+
+  // Those that lose the most come first.
+  claim every at in 1..result.setbacks.size {
+    result.setbacks[at - 1].lost() >= result.setbacks[at].lost()
+  }
+
   (better, worse) = (flown.total(plan_minutes), canceled.total(plan_minutes))
   pairs = flown.plan.observations().map(observation => Setback {
     observation,
     flown: Outcome(flown, observation),
     canceled: Outcome(canceled, observation),
   })
+
+  prove pairs == endings(flown, canceled)
 
   Cost {
     lost: worse.lost - better.lost,

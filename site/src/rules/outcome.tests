@@ -22,6 +22,7 @@ test "without the first pass, one observation is late and the next overflows" {
   expect (cost.lost, cost.left_aboard) == (2000, 0)
   expect cost.setbacks.map(it => (it.observation.id, it.lost(), it.delay()))
     == [(3, 2000, 20), (1, 0, 240)]
+  expect cost.longest_delay() == 240
 }
 
 test "without the last pass, data is left aboard" {
