@@ -28,7 +28,7 @@ spec fn ending(forecast: Forecast, observation: Activity) -> Outcome {
 }
 
 // The setbacks that are listed add up to the cost.
-pub proof fn setbacks_add_up(cost: Cost, flown: Forecast, canceled: Forecast, id: Int) {
+proof fn setbacks_add_up(cost: Cost, flown: Forecast, canceled: Forecast, id: Int) {
   require flown.total(plan_minutes) returns _ and canceled.total(plan_minutes) returns _
   require is_cost(cost, flown, canceled) and is_with_canceled(canceled.plan, flown.plan, id, true)
   claim cost.lost == cost.setbacks.sum(it => change_in(it, :lost))

@@ -149,7 +149,7 @@ pub proof fn ledger_is_a_difference(
   totals_grow(history, min(span.start, now), min(span.end, now))
 }
 
-proof fn totals_grow(history: History, from: Int, to: Int) {
+pub proof fn totals_grow(history: History, from: Int, to: Int) {
   require 0 <= from <= to <= plan_minutes
 
   spec before = history.tallies[from]

@@ -1,11 +1,17 @@
 // How things end for each observation, and what a pass is worth.
 import ./activity { Activity }
-import ./forecast { Forecast, totals_add_up }
+import ./forecast {
+  Forecast, arrives_when_it_is_home, every_megabit_is_accounted_for, nothing_ends_in_flight,
+  totals_add_up, totals_follow_the_recorder,
+}
+import ./history { History }
 import ./ledger { Ledger, Place }
 import ./plan { is_with_canceled }
-import ./timing { Minute, plan_minutes }
+import ./sky { LightTime }
+import ./timing { Minute, Span, plan_minutes }
 
 part costs
+part harm
 
 // An observation's ledger when the plan ends, and when its data had all reached Earth.
 pub data Outcome { ledger: Ledger, arrival: Minute? }

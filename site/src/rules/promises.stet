@@ -82,6 +82,25 @@ pub proof fn priority_is_kept(forecast: Forecast, higher: Size, lower: Size, min
   claim ahead.sent_during(minute) == ahead.tallies[minute].stored()
 }
 
+// An observation has arrived by `now` just when some of it wasn't lost, and all of that has been
+// delivered. So one with no arrival time has data left aboard, or lost it all, or recorded nothing.
+pub proof fn arrives_when_it_is_home(forecast: Forecast, observation: Activity, now: Minute) {
+  spec ending = forecast.ledger(observation, plan_minutes)
+  spec kept = ending.recorded() - ending.lost
+  spec delivered = forecast.ledger(observation, now).delivered
+  claim delivered <= kept
+  claim (forecast.arrival(observation) is some(moment) and moment <= now)
+    == (kept > 0 and delivered == kept)
+
+  if observation.lane is :instrument(instrument) {
+    spec history = forecast.history(instrument)
+    spec span = observation.span
+    ledger.arrival_is_exact(history, span, now, forecast.plan.sky.light_time)
+    ledger.totals_grow(history, min(span.end, now), span.end)
+    ledger.totals_grow(history, min(span.start, now), span.start)
+  }
+}
+
 // An observation never reaches Earth ahead of an earlier one by the same instrument.
 pub proof fn nothing_overtakes(forecast: Forecast, earlier: Activity, later: Activity) {
   require earlier.lane == later.lane and earlier.span.end <= later.span.start

@@ -1,0 +1,234 @@
+// Canceling a pass never helps. The page relies on that, since it has no words for a negative cost.
+part of outcome
+
+// This is the cost as the page works it out, whether or not the pass has been canceled already.
+pub proof fn canceling_never_helps(current: Forecast, other: Forecast, pass: Activity, cost: Cost) {
+  require current.plan.activities.has(pass) and pass.lane is :station(_)
+  require alternative(current, pass) returns _ and other == alternative(current, pass)
+  require cost_of(pass, current, other) returns _ and cost == cost_of(pass, current, other)
+  claim cost.lost >= 0 and cost.left_aboard >= 0
+  claim every it in cost.setbacks { is_a_harm(it) }
+  claim cost.lost == cost.setbacks.sum(it => change_in(it, :lost))
+  claim cost.left_aboard == cost.setbacks.sum(it => change_in(it, :stored))
+
+  spec flown = if pass.is_canceled { other } else { current }
+  spec canceled = if pass.is_canceled { current } else { other }
+  spec live_pass = Activity { ..pass, is_canceled: false }
+  prove is_without_pass(canceled, flown, live_pass)
+  no_cost_is_negative(flown, canceled, live_pass, plan_minutes)
+  setbacks_add_up(cost, flown, canceled, pass.id)
+  prove every it in endings(flown, canceled) { it.flown == it.canceled or is_a_harm(it) } by {
+    every_setback_is_a_harm(flown, canceled, live_pass, it.observation)
+  }
+}
+
+// The observation loses more, leaves more aboard or arrives later. It never loses less.
+spec fn is_a_harm(setback: Setback) -> Bool {
+  is_late =
+    setback.flown.arrival is some(early) and setback.canceled.arrival is some(late) and late > early
+  change_in(setback, :lost) >= 0
+    and (change_in(setback, :lost) > 0 or change_in(setback, :stored) > 0 or is_late)
+}
+
+spec fn is_without_pass(canceled: Forecast, flown: Forecast, pass: Activity) -> Bool {
+  flown.plan.activities.has(pass)
+    and pass.lane is :station(_)
+    and is_with_canceled(canceled.plan, flown.plan, pass.id, true)
+}
+
+// At every moment, the recorder holds at least as much without the pass, and has lost at least as
+// much.
+proof fn no_cost_is_negative(flown: Forecast, canceled: Forecast, pass: Activity, now: Minute) {
+  require is_without_pass(canceled, flown, pass)
+  claim canceled.total(now).lost >= flown.total(now).lost
+  claim canceled.total(now).stored >= flown.total(now).stored
+
+  partitions_fall_behind(flown, canceled, pass, flown.histories.size, now)
+  totals_follow_the_recorder(flown, now)
+  totals_follow_the_recorder(canceled, now)
+}
+
+// At every moment, each observation has lost at least as much without the pass, and has had no more
+// delivered.
+pub proof fn no_observation_gains(
+  flown: Forecast,
+  canceled: Forecast,
+  pass: Activity,
+  observation: Activity,
+  now: Minute,
+) {
+  require is_without_pass(canceled, flown, pass)
+  claim canceled.ledger(observation, now).lost >= flown.ledger(observation, now).lost
+  claim canceled.ledger(observation, now).delivered <= flown.ledger(observation, now).delivered
+
+  if observation.lane is :instrument(instrument) {
+    spec rank = flown.plan.recorder.rank(instrument)
+    every_partition_is_offered_less(flown, canceled, pass, rank)
+    ledger_falls_behind(
+      flown.histories[rank],
+      canceled.histories[rank],
+      observation.span,
+      now,
+      flown.plan.sky.light_time,
+    )
+  }
+}
+
+proof fn every_setback_is_a_harm(
+  flown: Forecast,
+  canceled: Forecast,
+  pass: Activity,
+  observation: Activity,
+) {
+  require is_without_pass(canceled, flown, pass) and flown.plan.activities.has(observation)
+
+  spec setback = Setback {
+    observation,
+    flown: ending(flown, observation),
+    canceled: ending(canceled, observation),
+  }
+
+  claim setback.flown == setback.canceled or is_a_harm(setback)
+
+  if observation.lane is :instrument(instrument) {
+    spec light_time = flown.plan.sky.light_time
+    spec better = flown.history(instrument)
+    spec worse = canceled.history(instrument)
+    prove canceled.plan.activities.has(observation)
+    no_observation_gains(flown, canceled, pass, observation, plan_minutes)
+    every_megabit_is_accounted_for(flown, observation, plan_minutes)
+    every_megabit_is_accounted_for(canceled, observation, plan_minutes)
+    nothing_ends_in_flight(flown)
+    nothing_ends_in_flight(canceled)
+    arrives_when_it_is_home(flown, observation, plan_minutes)
+    arrives_when_it_is_home(canceled, observation, plan_minutes)
+    if setback.canceled.arrival is some(moment) {
+      no_observation_gains(flown, canceled, pass, observation, moment)
+      arrives_when_it_is_home(flown, observation, moment)
+      arrives_when_it_is_home(canceled, observation, moment)
+    }
+  }
+}
+
+proof fn partitions_fall_behind(
+  flown: Forecast,
+  canceled: Forecast,
+  pass: Activity,
+  count: Size,
+  now: Minute,
+) {
+  require is_without_pass(canceled, flown, pass) and count <= flown.histories.size
+  claim canceled.histories[..count].sum(it => it.tallies[now].lost)
+    >= flown.histories[..count].sum(it => it.tallies[now].lost)
+  claim canceled.histories[..count].sum(it => it.tallies[now].stored())
+    >= flown.histories[..count].sum(it => it.tallies[now].stored())
+
+  decreases count
+
+  if count > 0 {
+    partitions_fall_behind(flown, canceled, pass, count - 1, now)
+    every_partition_is_offered_less(flown, canceled, pass, count - 1)
+    falls_behind(flown.histories[count - 1], canceled.histories[count - 1], 0, now)
+  }
+}
+
+// The two differ only in that `worse` is never offered more of the link.
+spec fn is_offered_less(worse: History, better: History) -> Bool {
+  worse.capacity == better.capacity and every minute in 0..plan_minutes {
+    worse.inflow[minute] == better.inflow[minute]
+      and worse.offered[minute] <= better.offered[minute]
+  }
+}
+
+proof fn every_partition_is_offered_less(
+  flown: Forecast,
+  canceled: Forecast,
+  pass: Activity,
+  rank: Size,
+) {
+  require is_without_pass(canceled, flown, pass) and rank < flown.histories.size
+  claim is_offered_less(canceled.histories[rank], flown.histories[rank])
+
+  decreases rank
+
+  spec better = flown.histories[rank]
+  spec worse = canceled.histories[rank]
+  prove every minute in 0..plan_minutes { worse.inflow[minute] == better.inflow[minute] } by {
+    records_the_same(flown, canceled, pass, rank, minute)
+  }
+
+  if rank == 0 {
+    prove every minute in 0..plan_minutes { worse.offered[minute] <= better.offered[minute] } by {
+      link_is_no_faster(flown, canceled, pass, minute)
+    }
+  } else {
+    every_partition_is_offered_less(flown, canceled, pass, rank - 1)
+    prove every minute in 0..plan_minutes { worse.offered[minute] <= better.offered[minute] } by {
+      falls_behind(flown.histories[rank - 1], canceled.histories[rank - 1], 0, minute)
+    }
+  }
+}
+
+proof fn records_the_same(
+  flown: Forecast,
+  canceled: Forecast,
+  pass: Activity,
+  rank: Size,
+  minute: Minute,
+) {
+  require is_without_pass(canceled, flown, pass)
+    and rank < flown.histories.size
+    and minute < plan_minutes
+  claim canceled.histories[rank].inflow[minute] == flown.histories[rank].inflow[minute]
+
+  spec instrument = flown.plan.recorder.partitions[rank].instrument
+  prove every at, it in flown.plan.activities {
+    it.is_recording(instrument, minute)
+      == canceled.plan.activities[at].is_recording(instrument, minute)
+  }
+}
+
+proof fn link_is_no_faster(flown: Forecast, canceled: Forecast, pass: Activity, minute: Minute) {
+  require is_without_pass(canceled, flown, pass) and minute < plan_minutes
+  claim canceled.link[minute] <= flown.link[minute]
+}
+
+// Take the data that's recorded from `start` on. By `now`, the partition that's offered less has
+// kept no more of it, and its radio has got no further into it.
+proof fn falls_behind(better: History, worse: History, start: Minute, now: Minute) {
+  require is_offered_less(worse, better) and start <= now
+  claim worse.tallies[now].stored() >= better.tallies[now].stored()
+  claim worse.tallies[now].kept - worse.tallies[start].kept
+    <= better.tallies[now].kept - better.tallies[start].kept
+  claim worse.tallies[now].lost - worse.tallies[start].lost
+    >= better.tallies[now].lost - better.tallies[start].lost
+  claim worse.tallies[now].sent - worse.tallies[start].kept
+    <= better.tallies[now].sent - better.tallies[start].kept
+
+  decreases now
+
+  if now > 0 { falls_behind(better, worse, min(start, now - 1), now - 1) }
+}
+
+proof fn ledger_falls_behind(
+  better: History,
+  worse: History,
+  span: Span,
+  now: Minute,
+  light_time: LightTime,
+) {
+  require is_offered_less(worse, better)
+  claim Ledger.at(worse, span, now, light_time).lost
+    >= Ledger.at(better, span, now, light_time).lost
+  claim Ledger.at(worse, span, now, light_time).delivered
+    <= Ledger.at(better, span, now, light_time).delivered
+
+  spec start = min(span.start, now)
+  spec landed = max(now - light_time, 0)
+  falls_behind(better, worse, start, min(span.end, now))
+  if start <= landed {
+    falls_behind(better, worse, start, landed)
+  } else {
+    ledger.totals_grow(worse, landed, start)
+  }
+}
