@@ -1,5 +1,5 @@
-import ../rules/ledger { Ledger }
 import ../rules/timing { plan_minutes }
+import ../rules/verdict { Verdict }
 import ../words
 import ../workspace
 import ./ledger_bar { LedgerBar }
@@ -7,22 +7,30 @@ import ./ledger_bar { LedgerBar }
 // How the whole plan ends.
 pub view Summary() {
   total = workspace.forecast.total(plan_minutes)
-  is_perfect = total.recorded() > 0 and total.delivered == total.recorded()
+  verdict = Verdict.of(workspace.forecast)
 
   <section class="panel" id="summary">
     <h2 class="eyebrow">"When the plan ends"</h2>
-    <p class="verdict" class.bad={total.lost > 0} class.good={is_perfect} role="status">
-      <strong>{verdict(total)}</strong>
+    <p
+      class="verdict"
+      class.bad={verdict is :lost(_)}
+      class.good={verdict == :all_home}
+      role="status"
+    >
+      <strong>{headline(verdict)}</strong>
       <small>"{words.megabits(total.recorded())} recorded"</small>
     </p>
     <LedgerBar ledger={total}/>
   </section>
 }
 
-fn verdict(total: Ledger) -> Text {
-  if total.lost > 0 { return "{words.megabits(total.lost)} lost" }
-  if total.stored > 0 { return "{words.megabits(total.stored)} left aboard" }
-  if total.delivered > 0 { "It all gets home" } else { "No data yet" }
+fn headline(verdict: Verdict) -> Text {
+  match verdict {
+    :lost(amount) => "{words.megabits(amount)} lost"
+    :left_aboard(amount) => "{words.megabits(amount)} left aboard"
+    :all_home => "It all gets home"
+    :no_data => "No data yet"
+  }
 }
 
 pub view Overflows() {
