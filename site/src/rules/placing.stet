@@ -10,6 +10,20 @@ pub type Grip = whole | start | end
 // Returns the activity once that part of it has been pulled some minutes later, or earlier if
 // they're negative. It's none if the activity's lane has no room for it.
 pub fn pulled(plan: Plan, activity: Activity, grip: Grip, minutes: Int) -> Activity? {
+  claim if result is some(moved) { moved == Activity { ..activity, span: moved.span } }
+
+  // It lands where the plan will accept it, and no such place is nearer to where it was pulled.
+  // Only an activity that's in the plan can be stretched.
+  spec can_be_pulled = grip == :whole or plan.activities.has(activity)
+  spec wanted = held_edge(activity.span, grip) + minutes
+  claim if can_be_pulled and result is some(moved) { can_land(plan, activity, grip, moved.span) }
+  claim every place: Span {
+    if can_be_pulled and can_land(plan, activity, grip, place) {
+      result is some(moved)
+        and (held_edge(moved.span, grip) - wanted).abs() <= (held_edge(place, grip) - wanted).abs()
+    }
+  }
+
   (start, end) = (activity.span.start, activity.span.end)
   room = room_around(plan, activity)
   span = match grip {
@@ -21,22 +35,110 @@ pub fn pulled(plan: Plan, activity: Activity, grip: Grip, minutes: Int) -> Activ
   Activity { ..activity, span }
 }
 
+spec fn held_edge(span: Span, grip: Grip) -> Int {
+  if grip == :end { span.end } else { span.start }
+}
+
+spec fn can_land(plan: Plan, activity: Activity, grip: Grip, place: Span) -> Bool {
+  is_free(plan, activity, place) and place.minutes() >= shortest_activity and match grip {
+    :whole => place.minutes() == activity.span.minutes()
+    :start => place.end == activity.span.end
+    :end => place.start == activity.span.start
+  }
+}
+
+spec fn is_free(plan: Plan, activity: Activity, span: Span) -> Bool {
+  every other in plan.activities {
+    not (is_neighbor(other, activity) and other.span.overlaps(span))
+  }
+}
+
+spec fn is_neighbor(other: Activity, activity: Activity) -> Bool {
+  other.id != activity.id and other.lane == activity.lane
+}
+
 // The nearest free place is the wanted one, or else it touches a neighbor or an end of the plan.
 fn nearest_free_span(plan: Plan, activity: Activity, wanted_start: Int) -> Span? {
+  claim if result is some(span) {
+    span.minutes() == activity.span.minutes() and is_free(plan, activity, span)
+  }
+
+  claim every place: Span {
+    if place.minutes() == activity.span.minutes() and is_free(plan, activity, place) {
+      result is some(span)
+        and (span.start - wanted_start).abs() <= (place.start - wanted_start).abs()
+    }
+  }
+
   length = activity.span.minutes()
   taken = neighbors(plan, activity)
   var starts: List<Int> = [wanted_start, 0, plan_minutes - length]
-  for span in taken { starts.extend([span.start - length, span.end]) }
+  for at, span in taken {
+    invariant starts.has(wanted_start) and starts.has(0) and starts.has(plan_minutes - length)
+    invariant every it in taken[..at] { starts.has(it.start - length) and starts.has(it.end) }
+
+    starts.extend([span.start - length, span.end])
+  }
 
   spans = starts.filter_map(start => Span.lasting(start, length))
   free = spans.filter(span => not taken.any(it => it.overlaps(span)))
+  prove every place: Span {
+    if place.minutes() == length and is_free(plan, activity, place) {
+      any span in free {
+        (span.start - wanted_start).abs() <= (place.start - wanted_start).abs()
+      }
+    }
+  } by {
+    slide(taken, starts, free, place, wanted_start)
+  }
+
   free.min_by(span => (span.start - wanted_start).abs())
+}
+
+// A free place can slide toward the wanted one until it gets there or touches something.
+proof fn slide(taken: [Span], starts: [Int], free: [Span], place: Span, wanted: Int) {
+  spec length = place.minutes()
+
+  require length > 0 and every it in taken { not it.overlaps(place) }
+  require starts.has(wanted) and starts.has(0) and starts.has(plan_minutes - length)
+  require every it in taken { starts.has(it.start - length) and starts.has(it.end) }
+  require every span: Span {
+    if span.minutes() == length
+        and starts.has(span.start)
+        and every it in taken { not it.overlaps(span) } {
+      free.has(span)
+    }
+  }
+
+  claim any span in free { (span.start - wanted).abs() <= (place.start - wanted).abs() }
+
+  decreases (place.start - wanted).abs()
+
+  if starts.has(place.start) {
+    prove free.has(place)
+    return
+  }
+
+  spec step = if place.start < wanted { 1 } else { -1 }
+  slide(taken, starts, free, Span { start: place.start + step, end: place.end + step }, wanted)
 }
 
 // Returns the gap between the activity's nearest neighbors.
 pub fn room_around(plan: Plan, activity: Activity) -> Span {
+  claim result.start <= activity.span.start and activity.span.end <= result.end
+  claim if is_free(plan, activity, activity.span) { is_free(plan, activity, result) }
+  claim result.start == 0
+    or any it in plan.activities { is_neighbor(it, activity) and it.span.end == result.start }
+  claim result.end == plan_minutes
+    or any it in plan.activities { is_neighbor(it, activity) and it.span.start == result.end }
+
   var start = 0, end = plan_minutes
-  for span in neighbors(plan, activity) {
+  taken = neighbors(plan, activity)
+  for at, span in taken {
+    invariant every it in taken[..at] {
+      it.overlaps(activity.span) or it.end <= start or it.start >= end
+    }
+
     if span.end <= activity.span.start { start = max(start, span.end) }
     if span.start >= activity.span.end { end = min(end, span.start) }
   }
@@ -45,5 +147,13 @@ pub fn room_around(plan: Plan, activity: Activity) -> Span {
 }
 
 fn neighbors(plan: Plan, activity: Activity) -> List<Span> {
+  claim every it in plan.activities {
+    if is_neighbor(it, activity) { result.has(it.span) }
+  }
+
+  claim every span in result {
+    any it in plan.activities { is_neighbor(it, activity) and it.span == span }
+  }
+
   plan.activities.filter(it => it.lane == activity.lane and it.id != activity.id).map(it => it.span)
 }

@@ -28,6 +28,13 @@ test "a stretched activity stops at its neighbors and at the shortest length" {
   expect pull_middle(:end, -500) == (300, 310)
 }
 
+test "a gap that's just long enough is found, and a canceled neighbor still takes up room" {
+  var plan = plan_of([pass(1, :madrid, 0, 2000), pass(2, :madrid, 2060, 4320)])
+  plan.set_canceled(1, true)
+  expect pulled(plan, pass(3, :madrid, 0, 60), :whole, 0)?.span == Span { start: 2000, end: 2060 }
+  expect pulled(plan, pass(3, :madrid, 0, 61), :whole, 0) is none
+}
+
 test "a full lane has no place to offer" {
   plan = plan_of([pass(1, :madrid, 50, 4300)])
   expect pulled(plan, pass(2, :madrid, 0, 60), :whole, 0) is none

@@ -14,6 +14,11 @@ pub const whole_plan = Span { start: 0, end: plan_minutes }
 
 // Returns none if any of the span would be outside the plan.
 pub fn Span.lasting(start: Int, minutes: Int) -> Span? {
+  claim match result {
+    some(span) => span.start == start and span.end == start + minutes
+    none => start < 0 or minutes < 0 or start + minutes > plan_minutes
+  }
+
   if not (0 <= start <= plan_minutes and 0 <= minutes <= plan_minutes - start) { return none }
   Span { start, end: start + minutes }
 }
