@@ -1,5 +1,5 @@
 // The things in a forecast that are worth pointing out.
-import ./activity { Activity }
+import ./activity { Activity, max_rate }
 import ./flows
 import ./forecast { Forecast, the_link_is_used_in_full, totals_add_up, totals_follow_the_recorder }
 import ./ledger { Place }
@@ -14,6 +14,7 @@ pub data Overflow { observation: Activity, instrument: Instrument, span: Span, l
 
 // Returns them all, earliest first.
 pub fn overflows(forecast: Forecast) -> List<Overflow> {
+  claim never panics
   claim result.sum(it => it.lost) == forecast.total(plan_minutes).lost
   claim every it in result { is_real(it, forecast) }
   claim every activity in forecast.plan.activities { are_all_listed(activity, result, forecast) }
@@ -80,6 +81,7 @@ pub data Reception { received: Int, possible: Int, spans: List<Span> }
 pub fn reception(forecast: Forecast, pass: Activity) -> Reception {
   spec incoming = received_by_minute(forecast, pass)
   spec offered = possible_by_minute(forecast, pass)
+  claim never panics
   claim if forecast.plan.activities.has(pass) {
     result.received == incoming.sum()
       and result.possible == offered.sum()
@@ -100,8 +102,11 @@ pub fn reception(forecast: Forecast, pass: Activity) -> Reception {
       == any span in in_contact { span.has(heard) }
   }
 
+  proof timing.runs_are_few(in_contact, pass.span)
+
   var received = 0, possible = 0, spans = List<Span>()
   for at, span in in_contact {
+    invariant 0 <= received <= possible <= max_rate * plan_minutes * at
     invariant received == timing.sum_during(in_contact[..at], incoming)
     invariant possible == timing.sum_during(in_contact[..at], offered)
     invariant every heard in 0..plan_minutes {
@@ -109,9 +114,11 @@ pub fn reception(forecast: Forecast, pass: Activity) -> Reception {
         == (incoming[heard] > 0 and any it in in_contact[..at] { it.has(heard) })
     }
 
+    prove span.has(span.start) and span.start >= sky.light_time
     spans.append(span.runs_where(heard => forecast.sent_during(heard - sky.light_time) > 0))
     spec earlier = (received, possible)
     for heard in span.start..span.end {
+      invariant 0 <= received <= possible <= earlier.1 + max_rate * (heard - span.start)
       invariant received == earlier.0 + incoming[span.start..heard].sum()
       invariant possible == earlier.1 + offered[span.start..heard].sum()
 

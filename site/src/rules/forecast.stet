@@ -47,6 +47,7 @@ pub spec fn offer(histories: [History], link: [Rate], rank: Int, minute: Int) ->
 }
 
 pub fn Forecast.new(plan: Plan) -> Forecast {
+  claim never panics
   claim result.plan == plan
 
   link = flows.link(plan)
@@ -100,7 +101,9 @@ pub fn Forecast.arrival(self, activity: Activity) -> Minute? {
 pub fn Forecast.sent_during(self, minute: Int) -> Int {
   require 0 <= minute < plan_minutes
   claim never panics
+  claim 0 <= result <= @link[minute]
 
+  proof earlier_ranks_take_their_fill(self, @histories.size, minute)
   @histories.sum(it => it.sent_during(minute))
 }
 

@@ -57,10 +57,14 @@ pub fn History.new(
   take offered: List<Rate>,
 ) -> History {
   require inflow.size == plan_minutes and offered.size == plan_minutes
+  claim never panics
   claim result.capacity == capacity and result.inflow == inflow and result.offered == offered
 
   var tallies: List<Tally> = [Tally {}]
   for minute in 0..plan_minutes {
+    invariant tallies[minute].kept + tallies[minute].lost <= max_rate * minute
+    invariant tallies[minute].stored() <= capacity
+
     tallies.push(tallies[minute].a_minute_later(inflow[minute], offered[minute], capacity))
   }
 

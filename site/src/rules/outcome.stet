@@ -56,6 +56,7 @@ pub fn Cost.longest_delay(self) -> Int {
 
 // Returns the forecast with this pass canceled, or restored if it's canceled now.
 pub fn alternative(forecast: Forecast, pass: Activity) -> Forecast {
+  claim never panics
   claim is_with_canceled(result.plan, forecast.plan, pass.id, not pass.is_canceled)
 
   var plan = copy forecast.plan
@@ -65,6 +66,7 @@ pub fn alternative(forecast: Forecast, pass: Activity) -> Forecast {
 
 // `other` is this pass's `alternative`.
 pub fn cost_of(pass: Activity, current: Forecast, other: Forecast) -> Cost {
+  claim never panics
   claim if pass.is_canceled {
     is_cost(result, other, current)
   } else {

@@ -56,6 +56,7 @@ pub fn Plan.obstacle_to(self, activity: Activity) -> Activity? {
 
 // Adds an activity, or replaces the one that has its id. Returns false if another is in the way.
 pub fn Plan.put(edit self, activity: Activity) -> Bool {
+  claim never panics
   claim result == every other in old @activities { not other.clashes_with(activity) }
   claim if result { @activities.has(activity) } else { identical(self, old self) }
   claim every other in old @activities { other.id == activity.id or @activities.has(other) }

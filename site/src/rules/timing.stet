@@ -112,3 +112,14 @@ pub proof fn nothing_is_outside(runs: [Span], until: Minute, amounts: [Int]) {
     prove amounts[last.end..until].sum() == 0
   }
 }
+
+pub proof fn runs_are_few(runs: [Span], span: Span) {
+  require are_runs_in(runs, span)
+  claim runs.size <= span.minutes()
+
+  decreases runs.size
+
+  if runs.last() is some(last) {
+    runs_are_few(runs[..runs.size - 1], Span { start: span.start, end: last.start })
+  }
+}

@@ -12,6 +12,7 @@ pub type Verdict = lost(Int) | left_aboard(Int) | all_home | no_data
 // A loss can't be mended, so it comes before data that's left aboard.
 pub fn Verdict.of(forecast: Forecast) -> Verdict {
   spec ending = forecast.total(plan_minutes)
+  claim never panics
   claim match result {
     :lost(amount) => amount == ending.lost > 0
     :left_aboard(amount) => amount == ending.stored > 0 and ending.lost == 0
