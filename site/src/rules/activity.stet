@@ -48,12 +48,9 @@ pub fn Activity.is_listening(self, minute: Int) -> Bool {
 }
 
 pub fn Activity.clashes_with(self, other: Activity) -> Bool {
-  // Nothing is refused unless another activity has its lane for at least one of its minutes.
-  claim if result {
-    @id != other.id
-      and @lane == other.lane
-      and max(@span.start, other.span.start) < min(@span.end, other.span.end)
-  }
+  // They clash just when they'd have the same lane for at least one minute.
+  spec shared_minutes = min(@span.end, other.span.end) - max(@span.start, other.span.start)
+  claim result == (@id != other.id and @lane == other.lane and shared_minutes > 0)
 
   @id != other.id and @lane == other.lane and @span.overlaps(other.span)
 }

@@ -101,7 +101,8 @@ pub fn Forecast.arrival(self, activity: Activity) -> Minute? {
 pub fn Forecast.sent_during(self, minute: Int) -> Int {
   require 0 <= minute < plan_minutes
   claim never panics
-  claim 0 <= result <= @link[minute]
+  claim result >= 0
+  claim result == min(@histories.sum(it => it.tallies[minute].stored()), Int(@link[minute]))
 
   proof earlier_ranks_take_their_fill(self, @histories.size, minute)
   @histories.sum(it => it.sent_during(minute))

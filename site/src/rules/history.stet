@@ -82,7 +82,7 @@ fn Tally.a_minute_later(self, inflow: Rate, offered: Rate, capacity: Capacity) -
 pub fn History.sent_during(self, minute: Int) -> Int {
   require 0 <= minute < plan_minutes
   claim never panics
-  claim 0 <= result <= @offered[minute]
+  claim result == min(@tallies[minute].stored(), @offered[minute])
 
   @tallies[minute + 1].sent - @tallies[minute].sent
 }

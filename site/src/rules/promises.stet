@@ -68,7 +68,6 @@ pub proof fn the_link_is_used_in_full(forecast: Forecast, minute: Minute) {
   spec stored = forecast.histories.sum(it => it.tallies[minute].stored())
   claim forecast.histories.sum(it => it.sent_during(minute))
     == min(stored, Int(forecast.link[minute]))
-  claim forecast.sent_during(minute) == min(stored, Int(forecast.link[minute]))
 
   earlier_ranks_take_their_fill(forecast, forecast.histories.size, minute)
 }
