@@ -1,5 +1,6 @@
 import test_tabs { css, open_tab }
-import ../helpers { drawn_spans, in_lane }
+import ../helpers { drawn_spans, in_lane, open_plan }
+import ../rules/helpers as rules_helpers { observation, pass, plan_of }
 
 with test_tabs
 
@@ -47,4 +48,29 @@ test "a pass that faces away from Mars is worth nothing" {
   tab.type("Station", "Madrid")
   expect tab.has_text(css("#reception"), "It receives nothing.")
   expect tab.texts(css("#inspector .headline")) == ["Nothing"]
+}
+
+test "a pass that another could stand in for costs only a delay, and the spare costs nothing" {
+  tab = open_plan(plan_of([
+    observation(1, :radar, 0, 10),
+    pass(2, :madrid, 130, 150),
+    pass(3, :madrid, 400, 420),
+  ]))
+  tab.click("Pass costs")
+  expect tab.texts(css("tbody tr > :nth-child(n+4)"))
+    == ["100 Mb", "Only delays", "4 h 30 min", "0 Mb", "Nothing", "–"]
+
+  tab.click(css("tbody button", text: "Pass 3"))
+  expect tab.texts(css("#reception")) == ["It receives 0 of a possible 200 Mb."]
+
+  tab.click(css("tbody button", text: "Pass 2"))
+  expect tab.texts(css("#setbacks li > *")) == ["Target 1", "4 h 30 min later"]
+  expect tab.texts(css("#inspector .headline > *"))
+    == ["Only delays", "The dashed lines show the recorder without it."]
+
+  tab.click("Cancel this pass")
+  expect tab.texts(css("#inspector .headline > *"))
+    == ["Only delays", "The dashed lines show the recorder with it."]
+  expect tab.count(css("#reception")) == 0
+  expect tab.attribute(in_lane("Radar", ".what-if"), "points") == "0,0 10,100 120,100 130,0 4320,0"
 }
