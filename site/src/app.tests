@@ -1,4 +1,6 @@
+import json
 import test_tabs { css, open_tab, role }
+import ./scenarios { Scenario }
 
 with test_tabs
 
@@ -36,6 +38,27 @@ test "a file that isn't a plan changes nothing" {
   tab.add_file("other.json", "application/json", "[1, 2]".bytes)
   tab.type(css("input[type=file]"), "other.json")
   expect tab.is_visible("That file isn't a valid plan.") and tab.is_disabled("Undo")
+}
+
+test "a plan that breaks a rule is refused, whether it's opened or was saved" {
+  (good, bad) = each(
+    (`"start":660`, `"start":179`),  // Olympus Mons would overlap Jezero delta by a minute.
+    (`"capacity":3000`, `"capacity":2999`),
+    (`"instrument":"radar","capacity"`, `"instrument":"camera","capacity"`),
+  )
+  text = json.encode(Scenario.far.plan())
+  expect text.contains(good)
+  broken = text.replace(good, bad)
+
+  tab = open_tab("/")
+  tab.add_file("plan.json", "application/json", broken.bytes)
+  tab.type(css("input[type=file]"), "plan.json")
+  expect tab.is_visible("That file isn't a valid plan.") and tab.is_visible("14 min to Earth")
+
+  tab.store(:local, "plan", broken)
+  tab.reload()
+  expect tab.is_visible("Your saved plan couldn't be read, so this is the sample.")
+  expect tab.is_visible("14 min to Earth")
 }
 
 test "the shortcuts rest while the help is open" {

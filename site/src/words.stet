@@ -74,6 +74,7 @@ pub fn tone(lane: Lane) -> Literal {
 
 expect read_moment(2, " 9:05") == 1985 and read_moment(1, "9") == 540
 expect read_moment(1, each("24:00", "1:60", "-1:00", "1:", "", "noon")) is none
+expect read_moment(3, "23:59") == 4319
 expect megabits(12_400) == "12,400 Mb"
 
 expect [0, 1439, 1440, 4320].map(moment)

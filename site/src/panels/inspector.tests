@@ -1,5 +1,6 @@
 import test_tabs { BrowserTab, css, open_tab, wait }
-import ../helpers { in_lane }
+import ../helpers { in_lane, open_plan }
+import ../rules/helpers as rules_helpers { pass, plan_of }
 
 with test_tabs
 
@@ -33,6 +34,34 @@ test "an observation can be set by typing" {
   expect tab.name_of(css("#bar-1")) == "Phobos, Day 3 23:07 to 23:52"
   expect tab.texts(css("#inspector dd")) == ["0 Mb", "0 Mb", "4,500 Mb", "0 Mb"]
   expect tab.texts(css("#inspector .headline strong")) == ["After day 3"]
+}
+
+test "the limits themselves can be typed" {
+  tab = open_tab("/")
+  tab.click(css("#bar-1"))
+  enter(tab, "Minutes", "10")
+  enter(tab, "Start", "4:59")
+  enter(tab, "Mb/min", "1")
+  expect tab.name_of(css("#bar-1")) == "Jezero delta, Day 1 04:59 to 05:09"
+  expect tab.texts(css("#inspector dd")) == ["10 Mb", "0 Mb", "0 Mb", "0 Mb"]
+
+  tab.type("Day", "3")
+  enter(tab, "Start", "23:50")
+  enter(tab, "Mb/min", "500")
+  expect tab.name_of(css("#bar-1")) == "Jezero delta, Day 3 23:50 to 24:00"
+  expect tab.texts(css("#inspector dd")) == ["0 Mb", "0 Mb", "5,000 Mb", "0 Mb"]
+}
+
+test "a full lane takes no new pass, and none from another station" {
+  tab = open_plan(plan_of([pass(1, :madrid, 0, 4200), pass(2, :canberra, 0, 60)]))
+  tab.click("Add")
+  tab.click("Madrid pass")
+  expect tab.is_visible("There's no room left in the Madrid lane.")
+
+  tab.click(css("#bar-2"))
+  tab.type("Station", "Madrid")
+  expect tab.is_visible("That would overlap Pass 1, Day 1 00:00 to Day 3 22:00.")
+  expect tab.count(in_lane("Madrid", ".bar")) == 1 and tab.is_disabled("Undo")
 }
 
 test "an entry that can't be used is explained, and put back" {

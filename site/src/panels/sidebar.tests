@@ -57,3 +57,18 @@ test "the orbit's sliders change the forecast, and are saved" {
   tab.reload()
   expect tab.is_visible("22 min to Earth") and tab.count(css(".blackout")) == 0
 }
+
+test "each slider runs over just the values that an orbit can have" {
+  tab = open_tab("/")
+  tab.click("Orbit")
+  limits = [("Light time to Earth", 3, 22), ("One orbit", 120, 480), ("Time behind Mars", 0, 60)]
+  for (label, least, most) in limits {
+    expect tab.attribute(label, "min") == "{least}" and tab.attribute(label, "max") == "{most}"
+    for minutes in [least, most] {
+      tab.type(label, "{minutes}")
+      expect tab.value(label) == "{minutes}"
+    }
+  }
+
+  expect tab.texts(css("aside label b")) == ["22 min", "8 h", "1 h"]
+}

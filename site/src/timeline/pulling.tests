@@ -48,6 +48,10 @@ test "the arrows move a bar, and stretch it with Shift" {
   tab.press("shift+right")
   tab.press("shift+right")
   expect tab.name_of(css("#bar-1")) == "Jezero delta, Day 1 00:50 to 03:10"
+
+  // These belong to the browser.
+  for keys in ["alt+left", "ctrl+left", "meta+left"] { tab.press(keys) }
+  expect tab.name_of(css("#bar-1")) == "Jezero delta, Day 1 00:50 to 03:10"
 }
 
 test "a finger's drag counts unless it's interrupted" {
