@@ -1,5 +1,6 @@
 import test_tabs { css, open_tab, wait }
 import ../helpers
+import ../rules/helpers as rules_helpers { observation, pass, plan_of }
 
 with test_tabs
 
@@ -31,6 +32,30 @@ test "the caption says why the radio is silent" {
   for (minute, expected) in captions {
     tab.type("Playhead", "{minute}")
     expect tab.texts(css("figcaption")) == [expected]
+  }
+}
+
+test "the caption names the station that has the radio, and only a dish that can hear is lit" {
+  // Mars rises over Goldstone at minute 510, and is below Canberra's horizon throughout.
+  var plan = plan_of([
+    observation(1, :camera, 0, 100, rate: 100),
+    pass(2, :madrid, 490, 560),
+    pass(3, :goldstone, 490, 560, rate: 20),
+    pass(4, :canberra, 490, 560, rate: 30),
+    pass(5, :madrid, 600, 660),
+  ])
+  plan.set_canceled(5, true)
+  tab = helpers.open_plan(plan)
+  moments = [
+    (499, "Sending camera data to Madrid", "M"),
+    (500, "Sending camera data to Goldstone", "M"),
+    (510, "Sending camera data to Goldstone", "MG"),
+    (610, "No station will be listening in 10 min", ""),
+  ]
+  for (minute, words, dishes) in moments {
+    tab.type("Playhead", "{minute}")
+    expect tab.texts(css("figcaption")) == [words]
+    expect tab.texts(css(".dish.listening")).join("") == dishes
   }
 }
 

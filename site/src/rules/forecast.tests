@@ -1,5 +1,5 @@
 import ./helpers { Sketch, observation, pass, plan_of, sketched_plan }
-import ./sky { Sky }
+import ./sky { Sky, Station }
 
 fn sending_times(forecast: Forecast, instrument: Instrument) -> List<(Int, Int)> {
   history = forecast.history(instrument)
@@ -40,6 +40,26 @@ test "two stations at once are no faster than the faster one" {
 
 test "an empty plan has nothing to account for" {
   expect Forecast(plan_of([])).total(plan_minutes) == Ledger {}
+}
+
+test "the largest plan is accounted for" {
+  set_time_limit(120s)
+  var plan = plan_of([])
+  plan.sky.blackout = 0
+  for start in 0..plan_minutes by 10 {
+    for instrument in Instrument.all {
+      expect plan.put(observation(plan.activities.size, instrument, start, start + 10, rate: 500))
+    }
+
+    for station in Station.all {
+      expect plan.put(pass(plan.activities.size, station, start, start + 10, rate: 500))
+    }
+  }
+
+  // It records 2,000 Mb in each of 4,320 minutes, and sends 500 in all but the first and the last
+  // ten.
+  expect Forecast(plan).total(plan_minutes)
+    == Ledger { delivered: 2_154_500, stored: 24_000, lost: 6_461_500 }
 }
 
 // The plain model below keeps real queues of labeled chunks, and shares no code with the forecast.

@@ -39,6 +39,8 @@ pub data LossLabel { minute: Int, lost: Int }
 
 // A label follows its overflow. Where two labels would cover each other, one gives their total.
 pub fn loss_labels(overflows: [Overflow], label_minutes: Int) -> List<LossLabel> {
+  claim result.sum(it => it.lost) == overflows.sum(it => it.lost)
+
   var labels = List<LossLabel>()
   for overflow in overflows {
     var lost = overflow.lost

@@ -10,6 +10,12 @@ test "each activity is drawn in its own lane, at its own time" {
   expect drawn_spans(tab, in_lane("Goldstone", ".bar")) == [(2040, 2400)]
 }
 
+test "each instrument's lane gives its priority and its share" {
+  tab = open_tab("/")
+  expect tab.texts(in_lane("Weather", ".heading small")) == ["Priority 1", "Holds 3,000 Mb"]
+  expect tab.texts(in_lane("Radar", ".heading small")) == ["Priority 4", "Holds 5,000 Mb"]
+}
+
 test "a blackout shows on Earth one light time after it does at Mars" {
   tab = open_tab("/")
   expect drawn_spans(tab, in_lane("Camera", ".blackout"))[..2] == [(160, 210), (370, 420)]
@@ -59,4 +65,7 @@ test "the link that the last pass can't fill is drawn as spare" {
   sent = tab.attribute(css(".sent.tone-radar"), "points") else ""
   expect possible.ends_with(" 4150,80 4150,0 4200,0 4200,80 4216,80 4216,0")
   expect sent.ends_with(" 4121,80 4121,20 4122,20 4122,0")
+  expect (tab.attribute(css(".beam:last-of-type"), "points") else "").ends_with(
+    " 4122,1 4136,0 4004,0"
+  )
 }
