@@ -40,6 +40,12 @@ pub fn Setback.left_aboard(self) -> Int {
 
 // It's 0 unless the observation arrives either way, and is later without the pass.
 pub fn Setback.delay(self) -> Int {
+  claim if @flown.arrival is some(early) and @canceled.arrival is some(late) and late > early {
+    early + result == late
+  } else {
+    result == 0
+  }
+
   (some(early), some(late)) = (@flown.arrival, @canceled.arrival) else return 0
   max(late - early, 0)
 }
