@@ -57,6 +57,8 @@ proof fn received_so_far(forecast: Forecast, now: Minute) {
 
   if now == 0 { return }
   received_so_far(forecast, now - 1)
+
+  // What was sent in one more minute goes to just one pass, and nothing is sent if there's none.
   spec sent = now - 1 - forecast.plan.sky.light_time
   prove if sent >= 0 {
     forecast.sent_before(sent + 1) == forecast.sent_before(sent) + forecast.sent_during(sent)

@@ -25,7 +25,6 @@ pub fn overflows(forecast: Forecast) -> List<Overflow> {
   for at, activity in forecast.plan.activities {
     invariant found.sum(it => it.lost)
       == activities[..at].sum(it => Place.lost.amount_in(forecast.ledger(it, plan_minutes)))
-    invariant every it in found { is_real(it, forecast) }
     invariant every done in activities[..at] { are_all_listed(done, found, forecast) }
 
     found.append(overflows_of(forecast, activity))

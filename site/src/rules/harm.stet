@@ -14,7 +14,6 @@ pub proof fn canceling_never_helps(current: Forecast, other: Forecast, pass: Act
   spec flown = if pass.is_canceled { other } else { current }
   spec canceled = if pass.is_canceled { current } else { other }
   spec live_pass = Activity { ..pass, is_canceled: false }
-  prove is_without_pass(canceled, flown, live_pass)
   no_cost_is_negative(flown, canceled, live_pass, plan_minutes)
   setbacks_add_up(cost, flown, canceled, pass.id)
   prove every it in endings(flown, canceled) { it.flown == it.canceled or is_a_harm(it) } by {
@@ -90,18 +89,15 @@ proof fn every_setback_is_a_harm(
 
   claim setback.flown == setback.canceled or is_a_harm(setback)
 
-  if observation.lane is :instrument(instrument) {
-    spec light_time = flown.plan.sky.light_time
-    spec better = flown.history(instrument)
-    spec worse = canceled.history(instrument)
-    prove canceled.plan.activities.has(observation)
+  if observation.lane is :instrument(_) {
+    // If it loses the same, then whatever more isn't delivered is still aboard.
     no_observation_gains(flown, canceled, pass, observation, plan_minutes)
     every_megabit_is_accounted_for(flown, observation, plan_minutes)
     every_megabit_is_accounted_for(canceled, observation, plan_minutes)
     nothing_ends_in_flight(flown)
     nothing_ends_in_flight(canceled)
-    arrives_when_it_is_home(flown, observation, plan_minutes)
-    arrives_when_it_is_home(canceled, observation, plan_minutes)
+
+    // If it's home without the pass, then it was home by the same moment with it.
     if setback.canceled.arrival is some(moment) {
       no_observation_gains(flown, canceled, pass, observation, moment)
       arrives_when_it_is_home(flown, observation, moment)
@@ -226,9 +222,5 @@ proof fn ledger_falls_behind(
   spec start = min(span.start, now)
   spec landed = max(now - light_time, 0)
   falls_behind(better, worse, start, min(span.end, now))
-  if start <= landed {
-    falls_behind(better, worse, start, landed)
-  } else {
-    ledger.totals_grow(worse, landed, start)
-  }
+  if start <= landed { falls_behind(better, worse, start, landed) }
 }

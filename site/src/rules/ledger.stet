@@ -145,8 +145,6 @@ pub proof fn ledger_is_a_difference(
   claim place.amount_in(Ledger.at(history, span, now, light_time))
     == running_amount(history, place, span.end, now, light_time)
       - running_amount(history, place, span.start, now, light_time)
-
-  totals_grow(history, min(span.start, now), min(span.end, now))
 }
 
 pub proof fn totals_grow(history: History, from: Int, to: Int) {

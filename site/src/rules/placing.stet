@@ -114,10 +114,7 @@ proof fn slide(taken: [Span], starts: [Int], free: [Span], place: Span, wanted: 
 
   decreases (place.start - wanted).abs()
 
-  if starts.has(place.start) {
-    prove free.has(place)
-    return
-  }
+  if starts.has(place.start) { return }
 
   spec step = if place.start < wanted { 1 } else { -1 }
   slide(taken, starts, free, Span { start: place.start + step, end: place.end + step }, wanted)
@@ -133,12 +130,7 @@ pub fn room_around(plan: Plan, activity: Activity) -> Span {
     or any it in plan.activities { is_neighbor(it, activity) and it.span.start == result.end }
 
   var start = 0, end = plan_minutes
-  taken = neighbors(plan, activity)
-  for at, span in taken {
-    invariant every it in taken[..at] {
-      it.overlaps(activity.span) or it.end <= start or it.start >= end
-    }
-
+  for span in neighbors(plan, activity) {
     if span.end <= activity.span.start { start = max(start, span.end) }
     if span.start >= activity.span.end { end = min(end, span.start) }
   }

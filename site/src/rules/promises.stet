@@ -96,7 +96,6 @@ pub proof fn arrives_when_it_is_home(forecast: Forecast, observation: Activity, 
     spec span = observation.span
     ledger.arrival_is_exact(history, span, now, forecast.plan.sky.light_time)
     ledger.totals_grow(history, min(span.end, now), span.end)
-    ledger.totals_grow(history, min(span.start, now), span.start)
   }
 }
 

@@ -76,20 +76,7 @@ pub proof fn runs_add_up(runs: [Span], span: Span, running: [Int]) {
 
   if runs.last() is some(last) {
     runs_add_up(runs[..runs.size - 1], Span { start: span.start, end: last.start }, running)
-    stays_level(running, last.end, span.end)
-  } else {
-    stays_level(running, span.start, span.end)
   }
-}
-
-pub proof fn stays_level(running: [Int], from: Int, to: Int) {
-  require 0 <= from <= to < running.size
-  require every minute in from..to { running[minute + 1] == running[minute] }
-  claim running[to] == running[from]
-
-  decreases to
-
-  if from < to { stays_level(running, from, to - 1) }
 }
 
 // Adds up an amount for each minute, over some runs.
@@ -97,6 +84,7 @@ pub spec fn sum_during(runs: [Span], amounts: [Int]) -> Int {
   runs.sum(run => amounts[run.start..run.end].sum())
 }
 
+// If the amounts are 0 outside the runs, then the runs hold them all.
 pub proof fn nothing_is_outside(runs: [Span], until: Minute, amounts: [Int]) {
   require amounts.size == plan_minutes and are_runs_in(runs, Span { start: 0, end: until })
   require every minute in 0..until {
@@ -109,7 +97,6 @@ pub proof fn nothing_is_outside(runs: [Span], until: Minute, amounts: [Int]) {
 
   if runs.last() is some(last) {
     nothing_is_outside(runs[..runs.size - 1], last.start, amounts)
-    prove amounts[last.end..until].sum() == 0
   }
 }
 

@@ -92,7 +92,6 @@ proof fn places_make_up_the_recording(forecast: Forecast, count: Size, now: Minu
     places_make_up_the_recording(forecast, count - 1, now)
     spec last = forecast.plan.activities[count - 1]
     if last.lane is :instrument(_) { every_megabit_is_accounted_for(forecast, last, now) }
-    prove forecast.ledger(last, now).recorded() == recorded_by(last, now)
   }
 }
 
@@ -177,7 +176,6 @@ proof fn partition_adds_up(forecast: Forecast, rank: Size, place: Place, now: Mi
   spec lane = Lane.instrument(instrument)
   spec running = range_list(0, plan_minutes + 1)
     .map(moment => ledger.running_amount(history, place, moment, now, light_time))
-  prove forecast.plan.recorder.rank(instrument) == rank
   prove every minute in 0..plan_minutes {
     if history.inflow[minute] == 0 { running[minute + 1] == running[minute] }
   }
@@ -188,6 +186,4 @@ proof fn partition_adds_up(forecast: Forecast, rank: Size, place: Place, now: Mi
   } by {
     ledger.ledger_is_a_difference(history, place, it.span, now, light_time)
   }
-
-  ledger.ledger_is_a_difference(history, place, whole_plan, now, light_time)
 }

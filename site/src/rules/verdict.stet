@@ -59,10 +59,13 @@ proof fn nothing_is_missing(forecast: Forecast, activity: Activity) {
       forecast.ledger(it, plan_minutes).lost >= 0 and forecast.ledger(it, plan_minutes).stored >= 0
     }
 
+    // Amounts that can't be negative add up to 0, so each of them is 0.
     prove Place.lost.amount_in(forecast.ledger(activity, plan_minutes)) == 0
     prove Place.stored.amount_in(forecast.ledger(activity, plan_minutes)) == 0
     nothing_ends_in_flight(forecast)
     every_megabit_is_accounted_for(forecast, activity, plan_minutes)
+
+    // So all of it was delivered, and it has an arrival time.
     arrives_when_it_is_home(forecast, activity, plan_minutes)
   }
 }
