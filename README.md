@@ -7,7 +7,7 @@ A Mars orbiter gathers data faster than it can send it home. On this page you pl
 - **Play**, or drag along the ruler, to watch the data cross to Earth.
 - **Recorder** sets the partitions' shares and priorities, and **Orbit** sets the light time and the blackouts.
 
-The plan is saved in your browser, and can be downloaded and opened again. Every change to it can be undone, and Help lists the keys.
+The plan is saved in your browser, and can be downloaded and opened again. The last 1,000 changes can be undone, until the page is reloaded or another tab changes the plan. Help lists the keys.
 
 It's written in Stet, whose pages are experimental, and has been tried only in Chromium. It has no server.
 
@@ -28,23 +28,46 @@ Time is in whole minutes, on one clock for both planets, and data is in whole me
 
 ## The rules, and how they're checked
 
-These are **proved** for every plan. The code is in site/src/rules, and the main claims are in promises.stet, ledger.stet and history.stet.
+These are **proved** for every plan. The files named are in site/src/rules.
 
-- **Every megabit is accounted for.** At any minute, what an observation has recorded equals what's delivered, in flight, still stored and lost, and none of those is negative.
-- **Nothing is sent unheard.** Data is sent only when the orbiter has a clear view, and a pass that isn't canceled will be under way at a station that sees Mars when it arrives. It's delivered exactly one light time later. The hours in which each station sees Mars are only tested.
+The brief's rules (promises.stet, totals.stet and ledger.stet):
+
+- **Every megabit is accounted for.** At any minute, what an observation has recorded equals what's delivered, in flight, still stored and lost, and none of those is negative. The same goes for the totals over all partitions, and each total is the sum of the observations' figures. Nothing is in flight when the plan ends.
+- **Nothing is sent unheard.** Data is sent only when the orbiter has a clear view, and a pass that isn't canceled will be under way at a station that sees Mars when it arrives. It's delivered exactly one light time later. A station sees Mars for eleven hours after it rises. The times when it rises are only tested.
 - **The oldest data goes first.** Within a partition, no newer data leaves while older data is aboard, or lands while older data is in flight.
-- A partition never holds more than its share, and loses data only when it's full.
-- A partition sends only when all those of higher priority have sent everything that they had. The radio sends at the rate of the fastest pass that it can reach, unless the recorder runs out.
-- An arrival time is the first minute by which all of the data that was kept has been delivered.
-- No two activities in a lane overlap. Each instrument has one partition, and the shares add up to the recorder. A saved or opened plan is checked for these as it's read, and refused if it breaks one.
 
-The proofs are about the answers that the code gives, and don't show that it never panics.
+The recorder and the radio (history.stet, flows.stet and promises.stet):
+
+- A partition never holds more than its share, and loses data only when it's full.
+- A partition sends only when all those of higher priority have sent everything that they had.
+- The radio sends at the rate of the fastest pass that it can reach, unless the recorder runs out. In a tie, the pass that was added first gets the data.
+- An arrival time is the first minute by which all of the data that was kept has been delivered. An observation has none only if some is still aboard, or none was kept.
+
+The figures that a planner reads (verdict.stet, events.stet, credits.stet, costs.stet and harm.stet):
+
+- The verdict is that it all gets home just when something is recorded and all of it is delivered. Every observation that isn't canceled then has an arrival time.
+- The overflows cover just the minutes in which an observation loses data, come earliest first, and add up to what's lost.
+- A pass is credited with just what's sent while it has the radio, and never with more than its rate allows. What the passes receive adds up to what's delivered.
+- A pass's cost is the difference between the plan with it and the plan with only that pass canceled. It lists just the observations that end differently, those that lose the most first, and their changes add up to it.
+- Canceling a pass never helps. Its cost is never negative, no observation loses less or has more delivered at any minute, and each one that's listed loses more, leaves more aboard or arrives later.
+
+Changes to a plan (plan.stet, recorder.stet and placing.stet):
+
+- No two activities in a lane overlap, and one is refused only if it would. Each instrument has one partition, and the shares add up to the recorder.
+- Adding, changing, canceling or deleting an activity leaves the rest of the plan as it was, and in the same order.
+- Moving a boundary changes only the two shares beside it, by the amount asked for or until one is empty. Changing a priority moves only that partition.
+- A bar that's pulled by some minutes lands in the nearest place that the plan will accept, and only its times change. Turning a gesture into minutes and a station is only tested.
+
+**Where the proofs stop.** They're about the values that the rules give, and not about what the page passes to the rules or draws from them. They also show that working out a forecast, its totals, arrivals, verdict, overflows, receptions and costs never panics, if memory lasts and Stet's library is right. They don't show that of the other code, or say how long anything takes.
+
+This is **checked at run time**: a saved or opened plan is refused as it's read if it has an overlap, a repeated id, a wrong set of partitions or a number that's out of range.
 
 These are **only tested**:
 
-- The totals over all four partitions, the list of overflows, what each pass receives, and what canceling it costs. The forecast is also compared, on generated plans, with a plain model that keeps real queues.
-- Where a dragged bar lands.
-- All that the page draws and does, including its figures, charts, gestures, fields, undo, saving and files.
+- All that the page draws and does, including its words, colors, figures, charts, gestures, fields and files. The one exception is that the timeline's loss labels are proved to add up to the overflows that they're given.
+- Undo, redo and saving, which are compared with a plain model while two tabs take turns.
+
+As a check on the claims themselves, the forecast is also compared, on generated plans, with a plain model that keeps real queues.
 
 The sample's forecast keeps up with a drag. With 200 activities a change took about a tenth of a second, and with every lane full (3,024) about one second.
 
