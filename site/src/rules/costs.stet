@@ -2,10 +2,14 @@
 part of outcome
 
 // It's the difference between how two forecasts end, and lists just the observations that differ.
+// Those that lose the most come first.
 spec fn is_cost(cost: Cost, flown: Forecast, canceled: Forecast) -> Bool {
   (better, worse) = (flown.total(plan_minutes), canceled.total(plan_minutes))
   cost.lost == worse.lost - better.lost
     and cost.left_aboard == worse.stored - better.stored
+    and (every at in 1..cost.setbacks.size {
+      change_in(cost.setbacks[at - 1], :lost) >= change_in(cost.setbacks[at], :lost)
+    })
     and is_permutation(
       cost.setbacks,
       endings(flown, canceled).filter(it => it.flown != it.canceled),

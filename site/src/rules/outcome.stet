@@ -85,11 +85,6 @@ pub fn cost_of(pass: Activity, current: Forecast, other: Forecast) -> Cost {
 fn compare(flown: Forecast, canceled: Forecast) -> Cost {
   claim is_cost(result, flown, canceled)
 
-  // Those that lose the most come first.
-  claim every at in 1..result.setbacks.size {
-    result.setbacks[at - 1].lost() >= result.setbacks[at].lost()
-  }
-
   (better, worse) = (flown.total(plan_minutes), canceled.total(plan_minutes))
   pairs = flown.plan.observations().map(observation => Setback {
     observation,
