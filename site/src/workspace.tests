@@ -1,3 +1,4 @@
+import json
 import random
 import test_tabs { BrowserTab, css, open_tab }
 import ./helpers { open_plan }
@@ -24,6 +25,16 @@ test "two tabs share the plan, and neither can undo the other's work" {
   second.press_in(unmoved, "right")
   expect first.name_of(css("#bar-1")) == moved and first.is_disabled("Undo")
   expect second.name_of(css("#bar-2")) == "Olympus Mons, Day 1 11:10 to 13:40"
+}
+
+test "a tab that missed another's change doesn't save over it" {
+  ours = observation(1, :radar, 0, 10)
+  tab = open_plan(plan_of([ours]))
+  theirs = plan_of([ours, observation(2, :camera, 0, 10)])
+  tab.store(:local, "plan", json.encode(theirs), is_heard: false)
+  tab.press_in(css("#bar-1"), "right")
+  tab.reload()
+  expect tab.count(css(".bar")) == 2
 }
 
 test "planning goes on when the browser's storage is full" {
