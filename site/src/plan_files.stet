@@ -6,9 +6,8 @@ import ./rules/plan { Plan }
 import ./workspace
 
 pub fn start_from(plan: Plan) {
-  if plan != workspace.settled { toasts.show("Undo brings back the plan that you had.") }
   workspace.select(none)
-  workspace.commit(plan)
+  if workspace.commit(plan) { toasts.show("Undo brings back the plan that you had.") }
 }
 
 pub action open(file: File) {

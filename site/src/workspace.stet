@@ -1,6 +1,7 @@
 // The plan that's being worked on, which is saved at each change, and what's selected in it.
 import storage
 import extra/undo
+import widgets/toasts
 import ./rules/activity { Activity }
 import ./rules/events
 import ./rules/forecast { Forecast }
@@ -60,14 +61,13 @@ pub fn point_out(id: Int) {
 
 pub fn is_selected(activity: Activity) -> Bool { @selected_id == activity.id }
 
-// Makes `next` the plan, as one step for Undo.
-pub fn commit(next: Plan) {
-  if next != @settled {
-    @history.record(@settled)
-    @saved.set(next)
-  }
-
+// Makes `next` the plan, as one step for Undo. Returns whether there was such a step.
+pub fn commit(next: Plan) -> Bool {
+  before = copy @settled
+  is_changed = next != before and save(next)
+  if is_changed { @history.record(before) }
   @draft = none
+  is_changed
 }
 
 pub fn change(make_change: fn(edit Plan)) {
@@ -82,20 +82,37 @@ pub fn preview(make_change: fn(edit Plan)) {
   @draft = next
 }
 
-pub fn keep_preview() { commit(@plan) }
+pub fn keep_preview() { _ = commit(@plan) }
 
 pub fn drop_preview() { @draft = none }
 
 pub fn step_back() {
   var next = copy @settled
-  if @history.undo(edit next) { @saved.set(next) }
+  if @history.undo(edit next) { _ = save(next) }
   @draft = none
 }
 
 pub fn step_forward() {
   var next = copy @settled
-  if @history.redo(edit next) { @saved.set(next) }
+  if @history.redo(edit next) { _ = save(next) }
   @draft = none
+}
+
+// A tab that was frozen may have missed another's save. Returns false if so, and then shows that
+// tab's plan in place of erasing it.
+fn save(next: Plan) -> Bool {
+  shown = copy @settled
+  is_saved = @saved.change(newest => {
+    if newest != shown { return false }
+    newest = copy next
+    true
+  })
+
+  if not is_saved {
+    toasts.show("Another tab has changed the plan, so your change wasn't made.", kind: :warning)
+  }
+
+  is_saved
 }
 
 // Another tab has changed the plan, and Undo mustn't erase its work.
