@@ -1,4 +1,4 @@
-import test_tabs { css, open_tab }
+import test_tabs { css, open_blank_tab, open_tab }
 import ../helpers { in_lane }
 
 with test_tabs
@@ -71,4 +71,16 @@ test "each slider runs over just the values that an orbit can have" {
   }
 
   expect tab.texts(css("aside label b")) == ["22 min", "8 h", "1 h"]
+}
+
+test "a slide that's interrupted is abandoned" {
+  tab = open_blank_tab()
+  tab.add_touch_screen()
+  tab.visit("/")
+  tab.click("Orbit")
+  tab.finger_down("Light time to Earth", 60.0, 8.0)
+  tab.finger_move("Light time to Earth", 300.0, 8.0)
+  expect tab.is_visible("22 min to Earth")
+  tab.cancel_touch()
+  expect tab.is_visible("14 min to Earth") and tab.value("Light time to Earth") == "14"
 }
