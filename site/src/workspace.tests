@@ -1,6 +1,6 @@
 import json
 import random
-import test_tabs { BrowserTab, css, open_tab }
+import test_tabs { BrowserTab, css, open_blank_tab, open_tab }
 import ./helpers { open_plan }
 import ./rules/helpers as rules_helpers { observation, plan_of }
 
@@ -113,6 +113,39 @@ test "a press that changes nothing isn't a step to undo" {
   tab = open_plan(plan_of([observation(1, :radar, 0, 10)]))
   for keys in ["left", "shift+left"] { tab.press_in(css("#bar-1"), keys) }
   expect tab.is_disabled("Undo")
+}
+
+// Between them, these show any change to the times, the shares or the orbit.
+fn figures(tab: BrowserTab) -> List<Text> { tab.texts(css(".heading, #summary, tbody")) }
+
+test "however a drag ends, what's left on show is what's saved" {
+  set_time_limit(120s)
+  controls = [
+    ("Details", css("#bar-4")),
+    ("Details", css("#bar-4 .grip.right")),
+    ("Recorder", Text("Camera's share")),
+    ("Orbit", Text("Light time to Earth")),
+    ("Orbit", Text("One orbit")),
+    ("Orbit", Text("Time behind Mars")),
+  ]
+  is_interrupted = each(false, true)
+  tab = open_blank_tab()
+  tab.add_touch_screen()
+  tab.visit("/")
+  for (panel, control) in controls {
+    tab.click(panel)
+    before = figures(tab)
+    middle = tab.bounding_box(control).width / 2.0
+    tab.finger_down(control, middle, 8.0)
+    tab.finger_move(control, middle + 60.0, 8.0)
+    expect figures(tab) != before
+
+    if is_interrupted { tab.cancel_touch() } else { tab.finger_up() }
+    shown = figures(tab)
+    tab.reload()
+    expect figures(tab) == shown
+    expect (shown == before) == is_interrupted
+  }
 }
 
 // The model below has one observation, and keeps every version of it for each of two tabs.
