@@ -45,6 +45,7 @@ view Slider(label: Str, minutes: Int, least: Int, most: Int, on.slide: Int, chil
       value={minutes}
       on.input={on.slide(value)}
       on.change={workspace.keep_preview()}
+      on.pointercancel={workspace.drop_preview()}
     />
     <small>children()</small>
   </label>
