@@ -87,3 +87,15 @@ test "a half-typed name isn't lost when its bar is dragged" {
   tab.pointer_up()
   expect tab.name_of(css("#bar-4")) == "Canyon, Day 2 14:00 to 17:00"
 }
+
+test "a half-typed name isn't lost when a finger drags another bar" {
+  tab = open_blank_tab()
+  tab.add_touch_screen()
+  tab.visit("/")
+  tab.tap(css("#bar-4"))
+  tab.type("Name", "Canyon")
+  tab.finger_down(css("#bar-21"), 25.0, 8.0)
+  tab.finger_move(in_lane("Madrid", ".track"), 260.0, 15.0)
+  tab.finger_up()
+  expect tab.name_of(css("#bar-4")) == "Canyon, Day 2 06:00 to 09:00"
+}
