@@ -1,6 +1,9 @@
-import test_tabs { BrowserTab, css, open_tab, wait }
+import json
+import test_tabs { BrowserTab, css, open_blank_tab, open_tab, wait }
 import ../helpers { in_lane, open_plan }
-import ../rules/helpers as rules_helpers { pass, plan_of }
+import ../rules/activity { Activity }
+import ../rules/helpers as rules_helpers { observation, pass, plan_of }
+import ../rules/plan { Plan }
 
 with test_tabs
 
@@ -91,6 +94,52 @@ test "a half-typed name goes to its own activity when another is selected" {
   tab.click(css("#bar-2"))
   expect tab.texts(in_lane("Camera", ".name"))[..2] == ["Next to x", "Olympus Mons"]
   expect tab.value("Name") == "Olympus Mons"
+}
+
+type Leaving = click | tap | mouse_drag | finger_drag
+
+fn leave(tab: BrowserTab, way: Leaving, target: Str) {
+  match way {
+    :click => tab.click(target)
+    :tap => tab.tap(target)
+    :mouse_drag => {
+      helpers.pull(tab, target, 300, "Radar")
+      tab.pointer_up()
+    }
+    :finger_drag => {
+      tab.finger_down(target, 2.0, 8.0)
+      tab.finger_move(target, 60.0, 8.0)
+      tab.finger_up()
+    }
+  }
+}
+
+test "whatever is typed is kept, however a pointer goes on to something else" {
+  set_time_limit(120s)
+  (other_bar, other_end) = (css("#bar-2"), css("#bar-2 .grip.right"))
+  (way, target) = each(
+    (Leaving.click, other_bar),
+    (Leaving.tap, other_bar),
+    (Leaving.tap, Text("Recorder")),
+    (Leaving.tap, Text("Close details")),
+    (Leaving.mouse_drag, other_bar),
+    (Leaving.finger_drag, other_bar),
+    (Leaving.finger_drag, other_end),
+  )
+  tab = open_blank_tab()
+  tab.add_touch_screen()
+  plan = plan_of([observation(1, :camera, 0, 200), observation(2, :radar, 300, 500)])
+  tab.store(:local, "plan", json.encode(plan))
+  tab.visit("/")
+  entries = [("Name", "Phobos"), ("Start", "2:00"), ("Minutes", "300"), ("Mb/min", "7")]
+  for (field, text) in entries {
+    tab.click(css("#bar-1"))
+    tab.type(field, text)
+    leave(tab, way, target)
+  }
+
+  saved = json.decode<Plan>(tab.stored(:local, "plan") else "")
+  expect saved.activity(1) == Activity { ..observation(1, :camera, 120, 420, 7), name: "Phobos" }
 }
 
 test "canceling or deleting an observation frees its room in the recorder" {
