@@ -1,4 +1,5 @@
 // Moving and stretching activities, with a pointer or the arrow keys.
+import browser
 import page
 import extra/sortable/dragging
 import ../rules/placing { Grip }
@@ -23,6 +24,8 @@ live drag = dragging.drag<Hold>(
 pub live held_id = @held?.id
 
 pub fn press(id: Int, grip: Grip, event: PointerEvent) {
+  // A finger doesn't move the focus, and what's typed in a field is only kept once that has left.
+  if document.active_element is some(focused) { focused.blur() }
   @drag.begin(
     Hold { id, grip, grabbed_at: ruler.minute_at(event.client_x) },
     event.handle,
