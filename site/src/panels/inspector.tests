@@ -67,6 +67,14 @@ test "a full lane takes no new pass, and none from another station" {
   expect tab.count(in_lane("Madrid", ".bar")) == 1 and tab.is_disabled("Undo")
 }
 
+test "a lane with less room than a pass usually takes gets a shorter one" {
+  tab = open_plan(plan_of([pass(1, :madrid, 0, 4200)]))
+  tab.click("Add")
+  tab.click("Madrid pass")
+  expect not tab.is_visible("There's no room left in the Madrid lane.")
+  expect tab.is_focused("Pass 2, Day 3 22:00 to 24:00")
+}
+
 test "an entry that can't be used is explained, and put back" {
   mistakes = [
     ("Start", "10:00", "That would overlap Olympus Mons, Day 1 11:00 to 13:30."),
