@@ -13,7 +13,7 @@ const usual_pass_rate = 40
 
 // Adds an activity as near to `start` as there's room.
 pub fn add(lane: Lane, start: Int) {
-  placed = placing.pulled(workspace.settled, new_activity(workspace.settled, lane), :whole, start)
+  placed = placing.placed(workspace.settled, new_activity(workspace.settled, lane), start)
     else return refuse("There's no room left in the {lane.label()} lane.")
   put(placed)
   workspace.select(placed.id)

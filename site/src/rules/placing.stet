@@ -1,5 +1,5 @@
-// Where an activity lands when it's dragged or stretched. These functions only propose a place, and
-// `Plan.put` decides whether it's allowed.
+// Where an activity lands when it's added, dragged or stretched. These functions only propose a
+// place, and `Plan.put` decides whether it's allowed.
 import ./activity { Activity, shortest_activity }
 import ./plan { Plan }
 import ./timing { Span, plan_minutes }
@@ -33,6 +33,33 @@ pub fn pulled(plan: Plan, activity: Activity, grip: Grip, minutes: Int) -> Activ
   }
 
   Activity { ..activity, span }
+}
+
+// Returns a new activity, as near to `start` as there's room.
+pub fn placed(plan: Plan, activity: Activity, start: Int) -> Activity? {
+  claim if result is some(added) {
+    added == Activity { ..activity, span: added.span }
+      and is_free(plan, activity, added.span)
+      and added.span.minutes() <= activity.span.minutes()
+  }
+
+  // It's refused only if its lane has no room for an activity of any length.
+  claim every place: Span {
+    if place.minutes() >= shortest_activity and is_free(plan, activity, place) {
+      result is not none
+    }
+  }
+
+  // If there's room for the whole of it, then it's whole and in the nearest such place.
+  claim every place: Span {
+    if place.minutes() == activity.span.minutes() and is_free(plan, activity, place) {
+      result is some(added)
+        and added.span.minutes() == place.minutes()
+        and (added.span.start - start).abs() <= (place.start - start).abs()
+    }
+  }
+
+  Activity { ..activity, span: try nearest_free_span(plan, activity, start) }
 }
 
 spec fn held_edge(span: Span, grip: Grip) -> Int {
