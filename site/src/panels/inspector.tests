@@ -56,14 +56,14 @@ test "the limits themselves can be typed" {
 }
 
 test "a full lane takes no new pass, and none from another station" {
-  tab = open_plan(plan_of([pass(1, :madrid, 0, 4200), pass(2, :canberra, 0, 60)]))
+  tab = open_plan(plan_of([pass(1, :madrid, 0, 4311), pass(2, :canberra, 0, 60)]))
   tab.click("Add")
   tab.click("Madrid pass")
   expect tab.is_visible("There's no room left in the Madrid lane.")
 
   tab.click(css("#bar-2"))
   tab.type("Station", "Madrid")
-  expect tab.is_visible("That would overlap Pass 1, Day 1 00:00 to Day 3 22:00.")
+  expect tab.is_visible("That would overlap Pass 1, Day 1 00:00 to Day 3 23:51.")
   expect tab.count(in_lane("Madrid", ".bar")) == 1 and tab.is_disabled("Undo")
 }
 

@@ -35,7 +35,8 @@ pub fn pulled(plan: Plan, activity: Activity, grip: Grip, minutes: Int) -> Activ
   Activity { ..activity, span }
 }
 
-// Returns a new activity, as near to `start` as there's room.
+// Returns a new activity, as near to `start` as there's room. If no gap in its lane is long enough,
+// it's shortened to fill the nearest one.
 pub fn placed(plan: Plan, activity: Activity, start: Int) -> Activity? {
   claim if result is some(added) {
     added == Activity { ..activity, span: added.span }
@@ -59,7 +60,28 @@ pub fn placed(plan: Plan, activity: Activity, start: Int) -> Activity? {
     }
   }
 
-  Activity { ..activity, span: try nearest_free_span(plan, activity, start) }
+  if nearest_free_span(plan, activity, start) is some(span) { return Activity { ..activity, span } }
+  shortest = Activity { ..activity, span: Span { start: 0, end: shortest_activity } }
+  nearest = nearest_free_span(plan, shortest, start)
+  prove every place: Span {
+    if place.minutes() >= shortest_activity and is_free(plan, activity, place) {
+      nearest is not none
+    }
+  } by {
+    prove is_free(plan, shortest, Span { start: place.start, end: place.start + shortest_activity })
+  }
+
+  gap = room_around(plan, Activity { ..activity, span: try nearest })
+
+  // The gap is too short for the whole activity, or that would have been found above.
+  proof if gap.minutes() >= activity.span.minutes() {
+    prove is_free(plan, activity, Span {
+      start: gap.start,
+      end: gap.start + activity.span.minutes(),
+    })
+  }
+
+  Activity { ..activity, span: gap }
 }
 
 spec fn held_edge(span: Span, grip: Grip) -> Int {

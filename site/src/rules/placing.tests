@@ -40,6 +40,14 @@ test "a full lane has no place to offer" {
   expect pulled(plan, pass(2, :madrid, 0, 60), :whole, 0) is none
 }
 
+test "a new activity that fits in no gap fills the nearest one" {
+  plan = plan_of([
+    pass(1, :madrid, 10, 2000), pass(2, :madrid, 2009, 3000), pass(3, :madrid, 3050, 4320),
+  ])
+  expect placed(plan, pass(4, :madrid, 0, 60), 500)?.span == Span { start: 0, end: 10 }
+  expect placed(plan, pass(4, :madrid, 0, 60), 2000)?.span == Span { start: 3000, end: 3050 }
+}
+
 test "the plan accepts every place that's proposed" (pulls: List<(u8, Grip, i16)>) {
   var plan =
     plan_of([pass(1, :madrid, 0, 900), pass(2, :madrid, 900, 910), pass(3, :madrid, 2000, 4000)])
