@@ -99,3 +99,12 @@ test "a half-typed name isn't lost when a finger drags another bar" {
   tab.finger_up()
   expect tab.name_of(css("#bar-4")) == "Canyon, Day 2 06:00 to 09:00"
 }
+
+test "a bar that's held just outside its start can be stretched to the start of the plan" {
+  tab = open_tab("/")
+  tab.point_at(css("#bar-1 .grip.left"), 0.5, 8.0)
+  tab.pointer_down()
+  tab.point_at(in_lane("Camera", ".track"), -60.0, 15.0)
+  tab.pointer_up()
+  expect tab.name_of(css("#bar-1")) == "Jezero delta, Day 1 00:00 to 03:00"
+}
