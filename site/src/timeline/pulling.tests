@@ -1,5 +1,6 @@
 import test_tabs { css, open_blank_tab, open_tab }
 import ../helpers { in_lane }
+import ../rules/helpers as rules_helpers { observation, plan_of }
 
 with test_tabs
 
@@ -107,4 +108,25 @@ test "a bar that's held just outside its start can be stretched to the start of 
   tab.point_at(in_lane("Camera", ".track"), -60.0, 15.0)
   tab.pointer_up()
   expect tab.name_of(css("#bar-1")) == "Jezero delta, Day 1 00:00 to 03:00"
+}
+
+test "wherever a bar is held, pulling it past an end of the plan takes it right to that end" {
+  set_time_limit(120s)
+  (part, is_later, landing) = each(
+    (css("#bar-1 .grip.left"), false, "Day 1 00:00 to 20:04"),
+    (css("#bar-1 .grip.right"), true, "Day 1 10:04 to Day 3 24:00"),
+    (css("#bar-1"), false, "Day 1 00:00 to 10:00"),
+    (css("#bar-1"), true, "Day 3 14:00 to 24:00"),
+  )
+  tab = helpers.open_plan(plan_of([observation(1, :camera, 604, 1204)]))
+  track = in_lane("Camera", ".track")
+  beyond = if is_later { tab.bounding_box(track).width + 20.0 } else { -20.0 }
+  for fraction in [0.1, 0.5, 0.9] {
+    tab.point_at(part, tab.bounding_box(part).width * fraction, 8.0)
+    tab.pointer_down()
+    tab.point_at(track, beyond, 15.0)
+    tab.pointer_up()
+    expect tab.name_of(css("#bar-1")) == "Target 1, {landing}"
+    tab.click("Undo")
+  }
 }
