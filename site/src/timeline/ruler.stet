@@ -1,6 +1,6 @@
 import page
 import ../replay/playhead
-import ../rules/timing { Minute, minutes_per_day, plan_minutes }
+import ../rules/timing { minutes_per_day, plan_minutes }
 import ../words
 import ./track { Track, percent }
 import ./zoom
@@ -37,8 +37,10 @@ pub view Playhead() {
   <div class="over-tracks"><div class="playhead" style.left="{percent(playhead.now)}%"/></div>
 }
 
-// Returns the moment that's drawn at this distance from the window's left edge.
-pub fn minute_at(client_x: F64) -> Minute {
+// Returns the moment that's drawn at this distance from the window's left edge. Beyond the
+// ruler's ends, that's outside the plan.
+pub fn minute_at(client_x: F64) -> Int {
   ruler = page.rect(".ruler .track") else panic("the ruler is always drawn")
-  ((client_x - ruler.x) / ruler.width * F64(plan_minutes)).round().to_int_clamped(0, plan_minutes)
+  ((client_x - ruler.x) / ruler.width * F64(plan_minutes)).round().to_int()
+    else panic("the ruler has a width")
 }
