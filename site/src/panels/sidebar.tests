@@ -1,5 +1,6 @@
 import test_tabs { css, open_blank_tab, open_tab }
-import ../helpers { in_lane }
+import ../helpers { in_lane, open_plan }
+import ../rules/helpers as rules_helpers { plan_of }
 
 with test_tabs
 
@@ -83,4 +84,18 @@ test "a slide that's interrupted is abandoned" {
   expect tab.is_visible("22 min to Earth")
   tab.cancel_touch()
   expect tab.is_visible("14 min to Earth") and tab.value("Light time to Earth") == "14"
+}
+
+test "room can be dragged back after the last two partitions have been emptied" {
+  var plan = plan_of([])
+  for rank in [2, 1] { plan.recorder.move_boundary(rank, 24_000) }
+  tab = open_plan(plan)
+  tab.click("Recorder")
+  expect tab.texts(css(".usage span")) == ["3,000 Mb", "21,000 Mb", "0 Mb", "0 Mb"]
+  (shares, divider) = (tab.bounding_box(css("#shares")), tab.bounding_box("Camera's share"))
+  tab.point_at(css("#shares"), divider.x - shares.x + 6.0, 10.0)
+  tab.pointer_down()
+  tab.point_at(css("#shares"), 0.0, 10.0)
+  tab.pointer_up()
+  expect tab.texts(css(".usage span")) == ["3,000 Mb", "0 Mb", "21,000 Mb", "0 Mb"]
 }
