@@ -1,6 +1,7 @@
 import test_tabs { css, open_blank_tab, open_tab }
 import ../helpers { in_lane, open_plan }
 import ../rules/helpers as rules_helpers { plan_of }
+import ../words
 
 with test_tabs
 
@@ -98,4 +99,29 @@ test "room can be dragged back after the last two partitions have been emptied" 
   tab.point_at(css("#shares"), 0.0, 10.0)
   tab.pointer_up()
   expect tab.texts(css(".usage span")) == ["3,000 Mb", "0 Mb", "21,000 Mb", "0 Mb"]
+}
+
+test "each divider can be dragged both ways, however small the shares beside it are" {
+  set_time_limit(120s)
+  shares = each([24_000, 0, 0, 0], [0, 0, 0, 24_000], [12_000, 0, 0, 12_000], [23_500, 250, 0, 250])
+  var plan = plan_of([])
+  for rank in [2, 1, 0] { plan.recorder.move_boundary(rank, 24_000) }
+  for rank in 0..3 { plan.recorder.move_boundary(rank, -shares[rank + 1..].sum()) }
+  tab = open_plan(plan)
+  tab.click("Recorder")
+  bar = tab.bounding_box(css("#shares"))
+  for rank, divider in tab.bounding_boxes(css(".boundary")) {
+    both = shares[rank] + shares[rank + 1]
+    for (x, share) in [(0.0, 0), (bar.width, both)] {
+      tab.point_at(css("#shares"), divider.x + divider.width / 2.0 - bar.x, 10.0)
+      tab.pointer_down()
+      tab.point_at(css("#shares"), x, 10.0)
+      tab.pointer_up()
+
+      var wanted = copy shares
+      (wanted[rank], wanted[rank + 1]) = (share, both - share)
+      expect tab.texts(css(".usage span")) == wanted.map(words.megabits)
+      if wanted != shares { tab.click("Undo") }
+    }
+  }
 }
