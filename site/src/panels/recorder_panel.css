@@ -1,8 +1,8 @@
 #shares { display: flex; height: 2rem; }
 .share { flex-basis: 0; border-radius: 5px; background: var(--tone); }
 
-/* A boundary takes no width of its own, so that the shares are to scale. */
-.boundary { position: relative; width: 16px; margin-inline: -8px; cursor: col-resize; }
+/* A boundary has a width of its own, so that it can't cover the next one when a share is empty. */
+.boundary { position: relative; flex: none; width: 16px; cursor: col-resize; }
 
 .boundary::after {
   content: "";

@@ -54,7 +54,9 @@ view Boundary(rank: Size, before: Partition, after: Partition) {
 
 fn move_boundary(rank: Size, pixels: Int) {
   bar = page.rect("#shares") else return
-  exact_steps = F64(pixels.abs()) / bar.width * F64(recorder_size / share_step)
+  divider = page.rect("#shares .boundary") else return
+  shares_width = bar.width - divider.width * F64(@partitions.size - 1)
+  exact_steps = F64(pixels.abs()) / shares_width * F64(recorder_size / share_step)
 
   // However wide the bar is, one press of an arrow key moves at least one step.
   steps = exact_steps.round().to_int_clamped(1, recorder_size) * pixels.clamp(-1, 1)

@@ -22,10 +22,11 @@ test "the recorder's panel says how full each partition gets" {
 test "giving the camera more room saves that much of its data" {
   tab = open_tab("/")
   tab.click("Recorder")
-  width = tab.bounding_box(css("#shares")).width
+  camera = css(".share.tone-camera")
+  width = tab.bounding_box(camera).width
   tab.point_at("Camera's share", 8.0, 10.0)
   tab.pointer_down()
-  for share in [13_500.0, 14_500.0] { tab.point_at(css("#shares"), width * share / 24_000.0, 10.0) }
+  for share in [10_500.0, 11_500.0] { tab.point_at(camera, width * share / 10_000.0 + 8.0, 10.0) }
   tab.pointer_up()
   expect tab.texts(css(".usage span")) == ["3,000 Mb", "11,500 Mb", "4,500 Mb", "5,000 Mb"]
   expect tab.texts(in_lane("Camera", ".loss")) == ["1,700 Mb lost"]
