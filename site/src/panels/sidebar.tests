@@ -126,3 +126,10 @@ test "each divider can be dragged both ways, however small the shares beside it 
     }
   }
 }
+
+test "an arrow key moves a divider by 250 Mb" {
+  tab = open_tab("/")
+  tab.click("Recorder")
+  tab.press_in("Weather's share", "right")
+  expect tab.texts(css(".usage span"))[..2] == ["3,250 Mb", "9,750 Mb"]
+}
