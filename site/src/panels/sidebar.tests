@@ -133,3 +133,21 @@ test "an arrow key moves a divider by 250 Mb" {
   tab.press_in("Weather's share", "right")
   expect tab.texts(css(".usage span"))[..2] == ["3,250 Mb", "9,750 Mb"]
 }
+
+test "in a window of any width, a key moves a divider as little as a pointer can" {
+  tab = open_tab("/")
+  tab.resize(each(320, 690, 800, 1280), 800)
+  tab.click("Recorder")
+  for (key, pixels) in [("left", -1.0), ("right", 1.0)] {
+    tab.point_at("Camera's share", 8.0, 10.0)
+    tab.pointer_down()
+    tab.point_at("Camera's share", 8.0 + pixels, 10.0)
+    tab.pointer_up()
+    dragged = tab.texts(css(".usage span"))
+    tab.click("Undo")
+
+    tab.press_in("Camera's share", key)
+    expect tab.texts(css(".usage span")) == dragged
+    tab.click("Undo")
+  }
+}
