@@ -46,7 +46,7 @@ view Boundary(rank: Size, before: Partition, after: Partition) {
     size={before.capacity}
     least={0}
     most={before.capacity + after.capacity}
-    step={6}
+    step={1}
     on.move={move_boundary(rank, value)}
     on.release={workspace.keep_preview()}
   />
@@ -58,7 +58,7 @@ fn move_boundary(rank: Size, pixels: Int) {
   shares_width = bar.width - divider.width * F64(@partitions.size - 1)
   exact_steps = F64(pixels.abs()) / shares_width * F64(recorder_size / share_step)
 
-  // However wide the bar is, one press of an arrow key moves at least one step.
+  // An arrow key counts as one pixel, which is one step however wide the bar is.
   steps = exact_steps.round().to_int_clamped(1, recorder_size) * pixels.clamp(-1, 1)
   workspace.preview(plan => plan.recorder.move_boundary(rank, steps * share_step))
 }

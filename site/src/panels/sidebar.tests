@@ -33,7 +33,7 @@ test "giving the camera more room saves that much of its data" {
 
   tab.click("Undo")
   expect tab.is_disabled("Undo")
-  for _ in 0..7 { tab.press_in("Weather's share", "left") }
+  for _ in 0..13 { tab.press_in("Weather's share", "left") }
   expect tab.texts(css(".usage span")) == ["0 Mb", "13,000 Mb", "6,000 Mb", "5,000 Mb"]
   tab.click(css("#bar-16"))
   expect tab.texts(css("#inspector .headline strong")) == ["Never"]
