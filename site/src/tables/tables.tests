@@ -60,3 +60,12 @@ test "the passes on a second page have their costs too" {
   tab.click("Next page")
   expect column(tab, 5) == ["100 Mb left aboard"]
 }
+
+test "after showing 50 rows a page, someone can go back to 25" {
+  tab = open_tab("/")
+  passes = List.filled_by(30, n => pass(n, :madrid, n * 10, n * 10 + 10))
+  tab.store(:local, "plan", json.encode(plan_of(passes)))
+  tab.click("Pass costs")
+  for size in ["50", "25"] { tab.type("Rows per page", size) }
+  expect tab.count(css("tbody tr")) == 25
+}
