@@ -67,5 +67,5 @@ pub view Arrivals() {
       }
     }
   </data_table.Table>
-  if @table.page_count > 1 { <data_table.Footer table={@table}/> }
+  <data_table.Footer table={@table}/>
 }

@@ -60,5 +60,5 @@ pub view Passes() {
       }
     }
   </data_table.Table>
-  if @table.page_count > 1 { <data_table.Footer table={@table}/> }
+  <data_table.Footer table={@table}/>
 }
