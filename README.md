@@ -2,12 +2,12 @@
 
 A Mars orbiter gathers data faster than it can send it home. On this page you plan three days for one. Observations fill the recorder's partitions, ground station passes drain them, and you see what gets lost and when the rest reaches Earth. The first plan loses 3,827 Mb. Can you get it all home?
 
-- **Drag** a bar to move it, or its ends to stretch it. A pass can be dragged to another station. Double-click a lane, or use **Add**, for a new one.
+- **Drag** a bar to move it, or its ends to stretch it. A pass can be dragged to another station. Double-click a lane, or use **Add**, for a new one. It goes in the nearest gap that's long enough, or is shortened if none is.
 - **Select an observation** to see its layer in the recorder and its arrival time. **Select a pass** to see what canceling it would cost. The tables below the timeline list both.
 - **Play**, or drag along the ruler, to watch the data cross to Earth.
-- **Recorder** sets the partitions' shares and priorities, and **Orbit** sets the light time and the blackouts.
+- **Recorder** sets the partitions' shares, in steps of 250 Mb, and their priorities, and **Orbit** sets the light time and the blackouts.
 
-The plan is saved in your browser, and can be downloaded and opened again. The last 1,000 changes can be undone, until the page is reloaded or another tab changes the plan. Help lists the keys.
+The plan is saved in your browser, and can be downloaded and opened again. The last 1,000 changes can be undone, until the page is reloaded or another tab changes the plan. A tab that has missed another's change refuses the next edit, says so and shows the newer plan. Help lists the keys.
 
 It's written in Stet, whose pages are experimental, and has been tried only in Chromium. It has no server.
 
@@ -15,6 +15,16 @@ It's written in Stet, whose pages are experimental, and has been tried only in C
     stet prove          # proves the claims
     stet test           # runs the tests, some of which need Chromium
     stet release        # writes the site to site/dist
+
+## Questions for the owner
+
+The brief doesn't settle these. The first three can lose someone's work.
+
+1. **Should a replaced plan outlast a reload?** "Start from" and "Open a plan" replace the saved plan without asking. Only Undo brings it back, so after a reload or another tab's change it's gone, unless it was downloaded. The page could ask first, or keep the last plan that was replaced.
+2. **Should there be a way to get back a save that can't be read?** The page warns and shows the sample. At the next change the old text is moved to the browser's storage under "plan.unread", which the page never offers. It could offer it as a download.
+3. **Should saving be stronger?** A field is saved on Enter or when it's left, so a reload or Escape drops what's half typed. Stet's guide also warns that a browser that's killed can lose a minute of saves, and that if two tabs save within a few milliseconds one may be lost. Fields could save as they're typed in, and the plan could move to Stet's sturdier storage.
+4. **Should "Longest delay if canceled" count data that's put off until after day 3?** It counts only observations that arrive either way. So the sample's Pass 6 shows "–" there, though without it three observations don't arrive, which only its cost shows. It could say "Past day 3".
+5. **Should a double click in a short gap fill that gap?** Today the new activity keeps its usual length if there's room anywhere in the lane, which may be a day away.
 
 ## The model
 
@@ -56,6 +66,7 @@ Changes to a plan (plan.stet, recorder.stet and placing.stet):
 - No two activities in a lane overlap, and one is refused only if it would. Each instrument has one partition, and the shares add up to the recorder.
 - Adding, changing, canceling or deleting an activity leaves the rest of the plan as it was, and in the same order.
 - Moving a boundary changes only the two shares beside it, by the amount asked for or until one is empty. Changing a priority moves only that partition.
+- A place is found for a new activity whenever its lane has ten free minutes in a row. If there's room for all of it, it keeps its length and takes the nearest such place. Which gap a shortened one fills is only tested.
 - A bar that's pulled by some minutes lands in the nearest place that the plan will accept, and only its times change. Turning a gesture into minutes and a station is only tested.
 
 **Where the proofs stop.** They're about the values that the rules give, and not about what the page passes to the rules or draws from them. They also show that working out a forecast, its totals, arrivals, verdict, overflows, receptions and costs never panics, if memory lasts and Stet's library is right. They don't show that of the other code, or say how long anything takes.
@@ -65,11 +76,11 @@ This is **checked at run time**: a saved or opened plan is refused as it's read 
 These are **only tested**:
 
 - All that the page draws and does, including its words, colors, figures, charts, gestures, fields and files. The one exception is that the timeline's loss labels are proved to add up to the overflows that they're given.
-- Undo, redo and saving, which are compared with a plain model while two tabs take turns.
+- Undo, redo and saving, which are compared with a plain model while two tabs take turns. Each kind of edit is also tried in a tab that has missed a save, and drags are interrupted to see that what's left on show is what's saved.
 
 As a check on the claims themselves, the forecast is also compared, on generated plans, with a plain model that keeps real queues.
 
-The sample's forecast keeps up with a drag. With 200 activities a change took about a tenth of a second, and with every lane full (3,024) about one second.
+The sample's forecast keeps up with a drag. With 200 activities a change took about a tenth of a second, and with every lane full (3,024) about one second. While the table of pass costs is showing, those are about half a second and three seconds.
 
 ## The code
 
