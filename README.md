@@ -76,7 +76,7 @@ This is **checked at run time**: a saved or opened plan is refused as it's read 
 These are **only tested**:
 
 - All that the page draws and does, including its words, colors, figures, charts, gestures, fields and files. The one exception is that the timeline's loss labels are proved to add up to the overflows that they're given.
-- Undo, redo and saving, which are compared with a plain model while two tabs take turns. Each kind of edit is also tried in a tab that has missed a save, and drags are interrupted to see that what's left on show is what's saved.
+- Undo, redo and saving, which are compared with a plain model while two tabs take turns. Ten kinds of edit are also tried in a tab that has missed a save, and drags are interrupted to see that what's left on show is what's saved.
 
 As a check on the claims themselves, the forecast is also compared, on generated plans, with a plain model that keeps real queues.
 
