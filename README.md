@@ -2,12 +2,13 @@
 
 A Mars orbiter gathers data faster than it can send it home. On this page you plan three days for one. Observations fill the recorder's partitions, ground station passes drain them, and you see what gets lost and when the rest reaches Earth. The first plan loses 3,827 Mb. Can you get it all home?
 
-- **Drag** a bar to move it, or its ends to stretch it. A pass can be dragged to another station. Double-click a lane, or use **Add**, for a new one. It goes in the nearest gap that's long enough, or is shortened if none is.
+- **Drag** a bar to move it, or its ends to stretch it. A pass can be dragged to another station.
+- **Double-click** a gap of ten minutes or more for a new activity in that gap, which is shortened if it has to be. After a double click elsewhere in a lane, or **Add**, it goes in the nearest gap that's long enough, or is shortened if none is.
 - **Select an observation** to see its layer in the recorder and its arrival time. **Select a pass** to see what canceling it would cost. The tables below the timeline list both.
 - **Play**, or drag along the ruler, to watch the data cross to Earth.
 - **Recorder** sets the partitions' shares, in steps of 250 Mb, and their priorities, and **Orbit** sets the light time and the blackouts.
 
-The plan is saved in your browser, and can be downloaded and opened again. The last 1,000 changes can be undone, until the page is reloaded or another tab changes the plan. A tab that has missed another's change refuses the next edit, says so and shows the newer plan. Help lists the keys.
+Help lists the keys.
 
 It's written in Stet, whose pages are experimental, and has been tried only in Chromium. It has no server.
 
@@ -16,15 +17,19 @@ It's written in Stet, whose pages are experimental, and has been tried only in C
     stet test           # runs the tests, some of which need Chromium
     stet release        # writes the site to site/dist
 
-## Questions for the owner
+## Keeping your work
 
-The brief doesn't settle these. The first three can lose someone's work.
+The plan is saved in your browser, and can be downloaded and opened again. The last 1,000 changes can be undone, until the page is reloaded or another tab changes the plan. A tab that has missed another's change refuses the next edit, says so and shows the newer plan.
 
-1. **Should a replaced plan outlast a reload?** "Start from" and "Open a plan" replace the saved plan without asking. Only Undo brings it back, so after a reload or another tab's change it's gone, unless it was downloaded. The page could ask first, or keep the last plan that was replaced.
-2. **Should there be a way to get back a save that can't be read?** The page warns and shows the sample. At the next change the old text is moved to the browser's storage under "plan.unread", which the page never offers. It could offer it as a download.
-3. **Should saving be stronger?** A field is saved on Enter or when it's left, so a reload or Escape drops what's half typed. Stet's guide also warns that a browser that's killed can lose a minute of saves, and that if two tabs save within a few milliseconds one may be lost. Fields could save as they're typed in, and the plan could move to Stet's sturdier storage.
-4. **Should "Longest delay if canceled" count data that's put off until after day 3?** It counts only observations that arrive either way. So the sample's Pass 6 shows "–" there, though without it three observations don't arrive, which only its cost shows. It could say "Past day 3".
-5. **Should a double click in a short gap fill that gap?** Today the new activity keeps its usual length if there's room anywhere in the lane, which may be a day away.
+- **Start from** and **Open a plan** ask before they replace your plan, and offer to download it. They don't ask if it equals a starting plan or the incoming one. If another tab changes the plan before you answer, nothing is replaced or downloaded, and the page says so.
+- A save that can't be read is offered as a download, exactly as it was saved, until you discard it. If that happens twice, only the later one is offered, and discarding it discards both.
+- A blank name in a file or a save is read as "Unnamed".
+
+Saving has three limits:
+
+- A field is saved on Enter or when it's left, so a reload or Escape drops what's half typed.
+- A browser that's killed can lose the last minute of saves.
+- If two tabs save within a few milliseconds of each other, one of the changes may be lost.
 
 ## The model
 
@@ -35,6 +40,7 @@ Time is in whole minutes, on one clock for both planets, and data is in whole me
 - The orbiter has one radio. Where passes overlap it sends to the fastest, or in a tie to the one that was added first.
 - An observation's arrival time is when the last of its data that wasn't lost lands. If some is still aboard when the plan ends, it shows "After day 3", and if all was lost, "Never".
 - A pass's cost is the difference between the plan with it and the same plan without it. A canceled activity keeps its place in its lane, so that it can be restored.
+- A pass's longest delay is among the observations that arrive with it and without it. If any observation ends with more aboard without the pass, it reads "Past day 3", or adds ", some past day 3". Data that's lost isn't delayed.
 
 ## The rules, and how they're checked
 
