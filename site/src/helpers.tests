@@ -10,6 +10,12 @@ pub fn open_plan(plan: Plan) -> BrowserTab {
   tab
 }
 
+// Chooses a file that holds this text, as "Open a plan" does.
+pub fn open_file(tab: BrowserTab, text: Str) {
+  tab.add_file("plan.json", "application/json", text.bytes)
+  tab.type(css("input[type=file]"), "plan.json")
+}
+
 // Picks out something in one lane of the timeline.
 pub fn in_lane(lane: Str, selector: Str) -> Text { css("[aria-label='{lane} lane'] {selector}") }
 
