@@ -1,5 +1,6 @@
 import test_tabs { BrowserTab, css, open_tab }
-import ./helpers { open_file }
+import ./helpers { open_file, open_plan }
+import ./rules/helpers as rules_helpers { observation }
 import ./scenarios { Scenario }
 
 with test_tabs
@@ -43,4 +44,95 @@ test "an edited plan can be kept, or downloaded before it's replaced" {
 
   open_file(tab, `{}`)
   expect tab.is_visible("That file isn't a valid plan.") and not tab.is_visible(question)
+}
+
+// Each differs from a starting plan in just one part.
+fn own_plans() -> List<Plan> {
+  var plans = List.filled(4, Scenario.blank.plan())
+  plans[0].sky.blackout += 1
+  plans[1].recorder.move_boundary(0, 250)
+  plans[2].recorder.reorder(0, 1)
+  expect plans[3].put(observation(1, :radar, 0, 10))
+  plans + [without_pass_1()]
+}
+
+fn bring_in(tab: BrowserTab, scenario: Scenario, is_file: Bool) {
+  if is_file { open_file(tab, json.encode(scenario.plan())) } else { choose(tab, scenario) }
+}
+
+fn saved(tab: BrowserTab) -> Plan { json.decode<Plan>(tab.stored(:local, "plan") else "") }
+
+type Reply = keep | escape | reload | replace | download
+
+test "a plan of my own stays saved until I say to replace it, which is one step to undo" {
+  set_time_limit(120s)
+  (is_file, reply) = (each(false, true), Reply.all[each(0..Reply.all.size)])
+  tab = open_tab("/")
+  for at, own in own_plans() {
+    incoming = Scenario.all[at % Scenario.all.size]
+    tab.store(:local, "plan", json.encode(own))
+    bring_in(tab, incoming, is_file)
+    expect saved(tab) == own and tab.is_visible(question)
+
+    match reply {
+      :keep => tab.click("Keep this plan")
+      :escape => tab.press("escape")
+      :reload => tab.reload()
+      :replace => tab.click("Replace")
+      :download => tab.click("Download and replace")
+    }
+
+    expect not tab.is_visible(question)
+    if reply is :replace | :download {
+      expect saved(tab) == incoming.plan()
+      tab.click("Undo")
+    }
+
+    expect saved(tab) == own and tab.is_disabled("Undo")
+  }
+
+  downloaded = tab.downloads().map(it => json.decode<Plan>(it.text()))
+  expect downloaded == if reply == :download { own_plans() } else { [] }
+}
+
+test "nothing is asked about a starting plan, or one that's opened over itself" {
+  set_time_limit(120s)
+  tab = open_tab("/")
+  for present in Scenario.all {
+    for is_file in [false, true] {
+      tab.store(:local, "plan", json.encode(present.plan()))
+      incoming = if present == :blank { Scenario.far } else { Scenario.blank }
+      bring_in(tab, incoming, is_file)
+      expect saved(tab) == incoming.plan() and not tab.is_visible(question)
+    }
+  }
+
+  tab.store(:local, "plan", json.encode(without_pass_1()))
+  open_file(tab, json.encode(without_pass_1()))
+  expect not tab.is_visible(question) and tab.is_disabled("Undo")
+}
+
+test "a yes doesn't replace what another tab has saved since the question, heard or not" {
+  set_time_limit(120s)
+  (reply, is_heard) = (each("Replace", "Download and replace"), each(true, false))
+  [ours, theirs, ..] = own_plans() else panic("there are five")
+  tab = open_plan(ours)
+  bring_in(tab, :far, each(false, true))
+  tab.store(:local, "plan", json.encode(theirs), is_heard: is_heard)
+  tab.click(reply)
+  expect saved(tab) == theirs and tab.downloads().is_empty() and tab.is_disabled("Undo")
+  expect tab.is_visible("Another tab has changed the plan, so your change wasn't made.")
+  expect not tab.is_visible(question)
+}
+
+test "two tabs that are both asked can't both replace the plan" {
+  (first, second) = (open_plan(own_plans()[0]), open_tab("/"))
+  choose(first, :far)
+  choose(second, :blank)
+  for tab in [first, second] { tab.click("Replace") }
+  expect saved(second) == Scenario.far.plan()
+
+  // The refused tab is free to ask again.
+  choose(second, :blank)
+  expect saved(first) == Scenario.blank.plan()
 }
