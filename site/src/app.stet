@@ -3,9 +3,18 @@ import widgets/tooltips
 import ./commands
 import ./masthead { Masthead }
 import ./panels/sidebar { Sidebar }
+import ./plan_files
 import ./replay/replay { Replay }
+import ./scenarios
 import ./tables/tables { Tables }
 import ./timeline/timeline { Timeline }
+import ./workspace
+
+// A plan is replaced only if that loses no work, or the planner has agreed to it.
+claim before workspace.replace_plan(next) {
+  scenarios.would_lose_work(_, next) returned false
+    or plan_files.ask returned :replace | :download_and_replace
+}
 
 view Page() {
   <div class="app dark" on.keydown={commands.press(event)}>

@@ -34,6 +34,7 @@ pub view Masthead() {
       "Your saved plan couldn't be read, so this is the sample."
     </p>
   }
+  <plan_files.Question/>
   if @shows_help { <Help on.close={@shows_help = false}/> }
 }
 
@@ -56,7 +57,11 @@ view PlanButtons() {
   >
     <Icon name={icons.folder_open}/>
   </uploads.FileButton>
-  <Tool label="Download this plan" icon={icons.download} on.click={plan_files.download()}/>
+  <Tool
+    label="Download this plan"
+    icon={icons.download}
+    on.click={plan_files.download(workspace.settled)}
+  />
 }
 
 view Tool(label: Str, icon: icons.Drawing, ...button) {

@@ -1,13 +1,55 @@
 // Replacing the whole plan, and keeping it in a file.
 import browser
 import json
+import widgets/dialog
 import widgets/toasts
 import ./rules/plan { Plan }
+import ./scenarios
 import ./workspace
 
-pub fn start_from(plan: Plan) {
-  workspace.select(none)
-  if workspace.commit(plan) { toasts.show("Undo brings back the plan that you had.") }
+pub type Answer = keep | replace | download_and_replace
+
+var answer: Answer? = none
+
+pub action start_from(incoming: Plan) {
+  restart if running
+
+  if not scenarios.would_lose_work(workspace.settled, incoming) {
+    _ = workspace.replace_plan(incoming)
+    return
+  }
+
+  outside_changes = copy workspace.outside_changes
+  given = await ask()
+  if given == :keep { return }
+  if workspace.outside_changes != outside_changes { return workspace.report_outside_change() }
+  outgoing = copy workspace.settled
+  if workspace.replace_plan(incoming) and given == :download_and_replace { download(outgoing) }
+}
+
+fn ask() -> Answer {
+  @answer = none
+  await until @answer is not none
+  @answer else panic("it was waited for")
+}
+
+// It's open for as long as `start_from` waits for an answer.
+pub view Question() {
+  if start_from.running {
+    <dialog.AlertDialog aria-label="Replace this plan?" on.close={@answer = :keep}>
+      <h2>"Replace this plan?"</h2>
+      <p>
+        "Undo can bring it back, but only until the page is reloaded or another tab changes the plan."
+      </p>
+      <footer>
+        <button autofocus on.click={@answer = :keep}>"Keep this plan"</button>
+        <button on.click={@answer = :replace}>"Replace"</button>
+        <button class="primary" on.click={@answer = :download_and_replace}>
+          "Download and replace"
+        </button>
+      </footer>
+    </dialog.AlertDialog>
+  }
 }
 
 pub action open(file: File) {
@@ -20,6 +62,6 @@ pub action open(file: File) {
   }
 }
 
-pub fn download() {
-  Files.download(File([json.encode(workspace.settled)], "orbiter-plan.json"))
+pub fn download(plan: Plan) {
+  Files.download(File([json.encode(plan)], "orbiter-plan.json"))
 }

@@ -125,6 +125,14 @@ test "a yes doesn't replace what another tab has saved since the question, heard
   expect not tab.is_visible(question)
 }
 
+test "another tab's change counts even if it has been undone" {
+  (first, second) = (open_plan(own_plans()[3]), open_tab("/"))
+  choose(first, :far)
+  for key in ["right", "ctrl+z"] { second.press_in(css("#bar-1"), key) }
+  first.click("Replace")
+  expect saved(first) == own_plans()[3]
+}
+
 test "two tabs that are both asked can't both replace the plan" {
   (first, second) = (open_plan(own_plans()[0]), open_tab("/"))
   choose(first, :far)

@@ -20,6 +20,11 @@ pub fn Scenario.plan(self) -> Plan {
   }
 }
 
+// Whether replacing the present plan would take away one that the planner made.
+pub fn would_lose_work(present: Plan, incoming: Plan) -> Bool {
+  present != incoming and not Scenario.all.any(it => it.plan() == present)
+}
+
 fn halved(pass: Activity) -> Activity { Activity { ..pass, rate: pass.rate / 2 } }
 
 fn observations() -> List<Activity> {

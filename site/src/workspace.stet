@@ -15,8 +15,11 @@ pub table Panel | label: Str {
   orbit         | "Orbit"
 }
 
-live saved = storage.slot("plan", Scenario.busy.plan(), on.outside_change: forget_history())
+live saved = storage.slot("plan", Scenario.busy.plan(), on.outside_change: note_outside_change())
 var history = undo.History<Plan>.new()
+
+// How many times this tab has heard that another changed the plan.
+pub var outside_changes = 0
 
 // While something is being dragged, this is the plan as it would be if that were let go.
 var draft: Plan? = none
@@ -62,11 +65,19 @@ pub fn point_out(id: Int) {
 pub fn is_selected(activity: Activity) -> Bool { @selected_id == activity.id }
 
 // Makes `next` the plan, as one step for Undo. Returns whether there was such a step.
-pub fn commit(next: Plan) -> Bool {
+fn commit(next: Plan) -> Bool {
   before = copy @settled
   is_changed = next != before and save(next)
   if is_changed { @history.record(before) }
   @draft = none
+  is_changed
+}
+
+// Puts a whole new plan in place of this one. Returns whether that changed it.
+pub fn replace_plan(next: Plan) -> Bool {
+  select(none)
+  is_changed = commit(next)
+  if is_changed { toasts.show("Undo brings back the plan that you had.") }
   is_changed
 }
 
@@ -108,15 +119,17 @@ fn save(next: Plan) -> Bool {
     true
   })
 
-  if not is_saved {
-    toasts.show("Another tab has changed the plan, so your change wasn't made.", kind: :warning)
-  }
-
+  if not is_saved { report_outside_change() }
   is_saved
 }
 
+pub fn report_outside_change() {
+  toasts.show("Another tab has changed the plan, so your change wasn't made.", kind: :warning)
+}
+
 // Another tab has changed the plan, and Undo mustn't erase its work.
-fn forget_history() {
+fn note_outside_change() {
+  @outside_changes += 1
   @history.clear()
   @draft = none
 }

@@ -1,7 +1,7 @@
 import json
 import random
 import test_tabs { BrowserTab, css, open_blank_tab, open_tab }
-import ./helpers { open_plan }
+import ./helpers { open_file, open_plan }
 import ./rules/helpers as rules_helpers { observation, plan_of }
 
 with test_tabs
@@ -53,10 +53,10 @@ fn make(tab: BrowserTab, change: Edit) {
       tab.click("Orbit")
       tab.type("One orbit", "480")
     }
-    :start_over => for target in ["Start from", "A blank plan"] { tab.click(target) }
+    :start_over => for target in ["Start from", "A blank plan", "Replace"] { tab.click(target) }
     :open => {
-      tab.add_file("plan.json", "application/json", json.encode(plan_of([])).bytes)
-      tab.type(css("input[type=file]"), "plan.json")
+      open_file(tab, json.encode(plan_of([])))
+      tab.click("Replace")
     }
     :undo => tab.click("Undo")
     :redo => tab.click("Redo")
