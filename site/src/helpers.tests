@@ -1,6 +1,15 @@
 import json
 import test_tabs { BrowserTab, css, open_blank_tab, wait }
+import ./rules/activity { Activity }
 import ./rules/plan { Plan }
+import ./scenarios { Scenario }
+
+// Opens the page with these activities, and the blank plan's orbit and shares.
+pub fn open_activities(activities: [Activity]) -> BrowserTab {
+  var plan = Scenario.blank.plan()
+  for activity in activities { expect plan.put(activity) }
+  open_plan(plan)
+}
 
 // Opens the page with this plan saved in the browser.
 pub fn open_plan(plan: Plan) -> BrowserTab {

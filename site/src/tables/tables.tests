@@ -1,6 +1,7 @@
 import json
 import test_tabs { BrowserTab, css, open_tab }
-import ../rules/helpers { observation, pass, plan_of }
+import ../helpers { open_activities }
+import ../rules/helpers as rules_helpers { observation, pass, plan_of }
 
 with test_tabs
 
@@ -48,6 +49,35 @@ test "every pass has a cost" {
     "12,433 Mb lost, 900 Mb left aboard",
     "29 h 40 min",
   ]
+}
+
+test "a delay says when data is put off until after the plan, even once the pass is canceled" {
+  tab = open_tab("/")
+  tab.click("Pass costs")
+  expect column(tab, 6) == [
+    "29 h 6 min", "16 h 11 min", "29 h 40 min, some past day 3", "21 h 23 min",
+    "13 h 1 min, some past day 3", "Past day 3",
+  ]
+
+  tab.click(css("tbody button", text: "Pass 6"))
+  tab.click("Cancel this pass")
+  expect row(tab, 6)[3..] == ["Canceled", "10,500 Mb left aboard", "Past day 3"]
+}
+
+test "an observation that stays aboard is delayed, even if no more is aboard in all" {
+  activities = [
+    observation(1, :radar, 0, 100, rate: 50),
+    observation(2, :radar, 720, 820, rate: 50),
+    pass(3, :madrid, 240, 480, rate: 40),
+  ]
+  tab = open_activities(activities)
+  tab.click("Pass costs")
+  expect row(tab, 1)[4..] == ["5,000 Mb lost", "Past day 3"]
+
+  // The second observation is lost without Madrid, which isn't a delay.
+  later = open_activities(activities + [pass(4, :canberra, 960, 1260, rate: 40)])
+  later.click("Pass costs")
+  expect column(later, 6) == ["12 h 50 min", "Past day 3"]
 }
 
 test "the passes on a second page have their costs too" {
