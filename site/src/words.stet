@@ -1,7 +1,8 @@
 // How times and amounts are written on the page.
-import ./rules/activity { Lane }
+import ./rules/activity { Activity, Lane }
+import ./rules/forecast { Forecast }
 import ./rules/outcome { Cost, Outcome, Setback }
-import ./rules/timing { Span, minutes_per_day, plan_days }
+import ./rules/timing { Span, minutes_per_day, plan_days, plan_minutes }
 
 pub fn megabits(amount: Int) -> Text { "{amount.with_commas()} Mb" }
 
@@ -51,6 +52,31 @@ pub fn arrival(outcome: Outcome) -> Text {
 pub fn cost(total: Cost) -> Text {
   harm(total.lost, total.left_aboard)
     else if total.setbacks.is_empty() { "Nothing" } else { "Only delays" }
+}
+
+pub fn longest_delay(total: Cost) -> Text {
+  minutes = total.longest_delay()
+  if minutes > 0 { duration(minutes) } else { "–" }
+}
+
+// A pass's delay is never "–" when canceling it leaves more of some observation aboard.
+pub proof fn no_delay_is_hidden(
+  current: Forecast,
+  other: Forecast,
+  pass: Activity,
+  observation: Activity,
+) {
+  require outcome.cost_of(pass, current, other) returns _
+
+  spec flown = if pass.is_canceled { other } else { current }
+  spec canceled = if pass.is_canceled { current } else { other }
+
+  require flown.plan.activities.has(observation) and observation.lane is :instrument(_)
+
+  claim if canceled.ledger(observation, plan_minutes).stored
+      > flown.ledger(observation, plan_minutes).stored {
+    longest_delay(outcome.cost_of(pass, current, other)) != "–"
+  }
 }
 
 pub fn setback(change: Setback) -> Text {

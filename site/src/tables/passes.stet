@@ -56,7 +56,7 @@ pub view Passes() {
         "start" => "{words.moment(row.start)}"
         "received" => if row.is_canceled { "Canceled" } else { {words.megabits(row.received)} }
         "cost" => <b>{words.cost(cost)}</b>
-        else => if cost.longest_delay() > 0 { {words.duration(cost.longest_delay())} } else { "–" }
+        else => "{words.longest_delay(cost)}"
       }
     }
   </data_table.Table>
