@@ -55,8 +55,15 @@ pub fn cost(total: Cost) -> Text {
 }
 
 pub fn longest_delay(total: Cost) -> Text {
+  claim (result == "–") == every it in total.setbacks { it.delay() == 0 and it.left_aboard() <= 0 }
+
   minutes = total.longest_delay()
-  if minutes > 0 { duration(minutes) } else { "–" }
+  match (minutes > 0, total.delays_past_the_end()) {
+    (true, true) => "{duration(minutes)}, some past day {plan_days}"
+    (true, false) => duration(minutes)
+    (false, true) => "Past day {plan_days}"
+    (false, false) => "–"
+  }
 }
 
 // A pass's delay is never "–" when canceling it leaves more of some observation aboard.
@@ -77,6 +84,13 @@ pub proof fn no_delay_is_hidden(
       > flown.ledger(observation, plan_minutes).stored {
     longest_delay(outcome.cost_of(pass, current, other)) != "–"
   }
+
+  outcome.more_aboard_is_a_delay(
+    outcome.cost_of(pass, current, other),
+    flown,
+    canceled,
+    observation,
+  )
 }
 
 pub fn setback(change: Setback) -> Text {

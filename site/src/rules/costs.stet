@@ -70,3 +70,28 @@ proof fn changes_add_up(flown: Forecast, canceled: Forecast, id: Int, place: Pla
       - place.amount_in(flown.ledger(it, plan_minutes))
   )
 }
+
+// An observation that ends with more aboard is always counted.
+pub proof fn more_aboard_is_a_delay(
+  cost: Cost,
+  flown: Forecast,
+  canceled: Forecast,
+  observation: Activity,
+) {
+  require flown.total(plan_minutes) returns _ and canceled.total(plan_minutes) returns _
+  require is_cost(cost, flown, canceled)
+  require flown.plan.activities.has(observation) and observation.lane is :instrument(_)
+  claim if canceled.ledger(observation, plan_minutes).stored
+      > flown.ledger(observation, plan_minutes).stored {
+    any it in cost.setbacks { change_in(it, :stored) > 0 }
+  }
+
+  spec setback = Setback {
+    observation,
+    flown: ending(flown, observation),
+    canceled: ending(canceled, observation),
+  }
+
+  prove endings(flown, canceled).has(setback)
+  prove setback.flown == setback.canceled or cost.setbacks.has(setback)
+}

@@ -60,6 +60,14 @@ pub fn Cost.longest_delay(self) -> Int {
   @setbacks.map(it => it.delay()).max() else 0
 }
 
+// The total that's left aboard can't tell this, since one observation may stay in place of another,
+// which is then lost.
+pub fn Cost.delays_past_the_end(self) -> Bool {
+  claim result == any it in @setbacks { it.canceled.ledger.stored > it.flown.ledger.stored }
+
+  @setbacks.any(it => it.left_aboard() > 0)
+}
+
 // Returns the forecast with this pass canceled, or restored if it's canceled now.
 pub fn alternative(forecast: Forecast, pass: Activity) -> Forecast {
   claim never panics

@@ -47,7 +47,7 @@ test "every pass has a cost" {
     "Day 2 10:00",
     "Canceled",
     "12,433 Mb lost, 900 Mb left aboard",
-    "29 h 40 min",
+    "29 h 40 min, some past day 3",
   ]
 }
 
