@@ -13,8 +13,18 @@ const usual_pass_rate = 40
 
 // Adds an activity as near to `start` as there's room.
 pub fn add(lane: Lane, start: Int) {
-  placed = placing.placed(workspace.settled, new_activity(workspace.settled, lane), start)
-    else return refuse("There's no room left in the {lane.label()} lane.")
+  activity = new_activity(workspace.settled, lane)
+  put_new(lane, placing.placed(workspace.settled, activity, start))
+}
+
+// The same, but it stays in the gap that has the minute `pointed`, if that's long enough for any.
+pub fn add_in_gap(lane: Lane, start: Int, pointed: Int) {
+  activity = new_activity(workspace.settled, lane)
+  put_new(lane, placing.placed_in_gap(workspace.settled, activity, start, pointed))
+}
+
+fn put_new(lane: Lane, found: Activity?) {
+  placed = found else return refuse("There's no room left in the {lane.label()} lane.")
   put(placed)
   workspace.select(placed.id)
   Window.focus("bar-{placed.id}")

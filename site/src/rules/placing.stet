@@ -84,6 +84,36 @@ pub fn placed(plan: Plan, activity: Activity, start: Int) -> Activity? {
   Activity { ..activity, span: gap }
 }
 
+// Returns a new activity for a double click during the minute `pointed`, as near to `start` as fits
+// in the gap that's there. Where there's no gap to speak of, it's `placed` as any other is.
+pub fn placed_in_gap(plan: Plan, activity: Activity, start: Int, pointed: Int) -> Activity? {
+  claim every gap: Span {
+    if is_usable_gap(plan, activity, gap) and gap.has(pointed) {
+      result is some(added)
+        and added == Activity { ..activity, span: added.span }
+        and gap.start <= added.span.start
+        and added.span.end <= gap.end
+        and added.span.minutes() == min(activity.span.minutes(), gap.minutes())
+        and every other_start in gap.start..=gap.end - added.span.minutes() {
+          (added.span.start - start).abs() <= (other_start - start).abs()
+        }
+    }
+  }
+
+  claim result == placed(plan, activity, start)
+    or any gap: Span { is_usable_gap(plan, activity, gap) and gap.has(pointed) }
+
+  placed(plan, activity, start)
+}
+
+// It's free for ten minutes or more, and each end touches a neighbor or an end of the plan.
+spec fn is_usable_gap(plan: Plan, activity: Activity, gap: Span) -> Bool {
+  is_free(plan, activity, gap)
+    and gap.minutes() >= shortest_activity
+    and (gap.start == 0 or any it in plan.activities { is_neighbor(it, activity) and it.span.end == gap.start })
+    and (gap.end == plan_minutes or any it in plan.activities { is_neighbor(it, activity) and it.span.start == gap.end })
+}
+
 spec fn held_edge(span: Span, grip: Grip) -> Int {
   if grip == :end { span.end } else { span.start }
 }

@@ -57,7 +57,8 @@ view Bars(lane: Lane) {
   <div
     class="bars"
     on.dblclick={
-      if event.target_is_self { editing.add(lane, ruler.minute_at(event.client_x) / 10 * 10) }
+      minute = ruler.minute_at(event.client_x)
+      if event.target_is_self { editing.add_in_gap(lane, minute / 10 * 10, minute) }
     }
   >
     for activity in workspace.plan.activities if activity.lane == lane {

@@ -1,4 +1,5 @@
 import test_tabs { BrowserTab, css }
+import ../rules/activity { Activity }
 import ../helpers { in_lane, open_activities }
 import ../rules/helpers as rules_helpers { observation }
 
@@ -25,4 +26,27 @@ test "a double click stays in its gap, though the next has a nearer place" {
   tab = open_activities([observation(1, :camera, 0, 2040), observation(2, :camera, 2190, 2200)])
   double_click_at(tab, 2160.0)
   expect tab.name_of(css("#bar-3")) == "Observation 1, Day 2 10:30 to 12:30"
+}
+
+test "a double click anywhere in a gap stays in it, right up to its edges" {
+  set_time_limit(120s)
+  (start, end, period) = each(
+    (0, 10, "Day 1 00:00 to 00:10"),
+    (603, 613, "Day 1 10:03 to 10:13"),
+    (1207, 1249, "Day 1 20:07 to 20:49"),
+  )
+  var busy: List<Activity> = [Activity { ..observation(2, :camera, end, 3000), is_canceled: true }]
+  if start > 0 { busy.push(observation(3, :camera, 0, start)) }
+  tab = open_activities(busy)
+  for minute in [F64(start) + 0.2, F64(start + end) / 2.0, F64(end) - 0.2] {
+    double_click_at(tab, minute)
+    expect tab.name_of(css("#bar-1")) == "Observation 1, {period}"
+    tab.click("Undo")
+  }
+}
+
+test "a double click below a bar, or in a gap of nine minutes, takes the nearest whole place" {
+  tab = open_activities([observation(1, :camera, 0, 600), observation(2, :camera, 609, 3000)])
+  double_click_at(tab, each(300.0, 604.5))
+  expect tab.name_of(css("#bar-3")) == "Observation 1, Day 3 02:00 to 04:00"
 }
