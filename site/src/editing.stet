@@ -13,18 +13,20 @@ const usual_pass_rate = 40
 
 // Adds an activity as near to `start` as there's room.
 pub fn add(lane: Lane, start: Int) {
-  activity = new_activity(workspace.settled, lane)
-  put_new(lane, placing.placed(workspace.settled, activity, start))
+  placed = placing.placed(workspace.settled, new_activity(workspace.settled, lane), start)
+    else return refuse("There's no room left in the {lane.label()} lane.")
+  put_new(placed)
 }
 
-// The same, but it stays in the gap that has the minute `pointed`, if that's long enough for any.
-pub fn add_in_gap(lane: Lane, start: Int, pointed: Int) {
+// Adds one in the gap that has the minute `pointed`. Returns false if no gap there can hold one.
+pub fn add_in_gap(lane: Lane, start: Int, pointed: Int) -> Bool {
   activity = new_activity(workspace.settled, lane)
-  put_new(lane, placing.placed_in_gap(workspace.settled, activity, start, pointed))
+  placed = placing.placed_in_gap(workspace.settled, activity, start, pointed) else return false
+  put_new(placed)
+  true
 }
 
-fn put_new(lane: Lane, found: Activity?) {
-  placed = found else return refuse("There's no room left in the {lane.label()} lane.")
+fn put_new(placed: Activity) {
   put(placed)
   workspace.select(placed.id)
   Window.focus("bar-{placed.id}")

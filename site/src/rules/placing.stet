@@ -25,7 +25,7 @@ pub fn pulled(plan: Plan, activity: Activity, grip: Grip, minutes: Int) -> Activ
   }
 
   (start, end) = (activity.span.start, activity.span.end)
-  room = room_around(plan, activity)
+  room = room_around(plan, activity, activity.span)
   span = match grip {
     :whole => try nearest_free_span(plan, activity, start + minutes)
     :start => Span { start: (start + minutes).clamp(room.start, end - shortest_activity), end }
@@ -71,7 +71,7 @@ pub fn placed(plan: Plan, activity: Activity, start: Int) -> Activity? {
     prove is_free(plan, shortest, Span { start: place.start, end: place.start + shortest_activity })
   }
 
-  gap = room_around(plan, Activity { ..activity, span: try nearest })
+  gap = room_around(plan, activity, try nearest)
 
   // The gap is too short for the whole activity, or that would have been found above.
   proof if gap.minutes() >= activity.span.minutes() {
@@ -85,7 +85,7 @@ pub fn placed(plan: Plan, activity: Activity, start: Int) -> Activity? {
 }
 
 // Returns a new activity for a double click during the minute `pointed`, as near to `start` as fits
-// in the gap that's there. Where there's no gap to speak of, it's `placed` as any other is.
+// in the gap that's there. It's none if that minute isn't in a gap of ten minutes or more.
 pub fn placed_in_gap(plan: Plan, activity: Activity, start: Int, pointed: Int) -> Activity? {
   claim every gap: Span {
     if is_usable_gap(plan, activity, gap) and gap.has(pointed) {
@@ -100,10 +100,23 @@ pub fn placed_in_gap(plan: Plan, activity: Activity, start: Int, pointed: Int) -
     }
   }
 
-  claim result == placed(plan, activity, start)
-    or any gap: Span { is_usable_gap(plan, activity, gap) and gap.has(pointed) }
+  claim result is none or any gap: Span { is_usable_gap(plan, activity, gap) and gap.has(pointed) }
 
-  placed(plan, activity, start)
+  gap = try usable_gap_at(plan, activity, pointed)
+  length = min(activity.span.minutes(), gap.minutes())
+  nearest = start.clamp(gap.start, gap.end - length)
+  Activity { ..activity, span: Span { start: nearest, end: nearest + length } }
+}
+
+fn usable_gap_at(plan: Plan, activity: Activity, minute: Int) -> Span? {
+  claim every gap: Span {
+    (result == gap) == (is_usable_gap(plan, activity, gap) and gap.has(minute))
+  }
+
+  spot = try Span.lasting(minute, 1)
+  if neighbors(plan, activity).any(it => it.overlaps(spot)) { return none }
+  room = room_around(plan, activity, spot)
+  if room.minutes() >= shortest_activity { room } else { none }
 }
 
 // It's free for ten minutes or more, and each end touches a neighbor or an end of the plan.
@@ -199,10 +212,10 @@ proof fn slide(taken: [Span], starts: [Int], free: [Span], place: Span, wanted: 
   slide(taken, starts, free, Span { start: place.start + step, end: place.end + step }, wanted)
 }
 
-// Returns the gap between the activity's nearest neighbors.
-pub fn room_around(plan: Plan, activity: Activity) -> Span {
-  claim result.start <= activity.span.start and activity.span.end <= result.end
-  claim if is_free(plan, activity, activity.span) { is_free(plan, activity, result) }
+// Returns the gap between the activity's neighbors that are nearest to a place.
+pub fn room_around(plan: Plan, activity: Activity, place: Span) -> Span {
+  claim result.start <= place.start and place.end <= result.end
+  claim if is_free(plan, activity, place) { is_free(plan, activity, result) }
   claim result.start == 0
     or any it in plan.activities { is_neighbor(it, activity) and it.span.end == result.start }
   claim result.end == plan_minutes
@@ -210,8 +223,8 @@ pub fn room_around(plan: Plan, activity: Activity) -> Span {
 
   var start = 0, end = plan_minutes
   for span in neighbors(plan, activity) {
-    if span.end <= activity.span.start { start = max(start, span.end) }
-    if span.start >= activity.span.end { end = min(end, span.start) }
+    if span.end <= place.start { start = max(start, span.end) }
+    if span.start >= place.end { end = min(end, span.start) }
   }
 
   Span { start, end }

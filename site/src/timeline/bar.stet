@@ -18,6 +18,8 @@ pub view Bar(activity: Activity) {
     aria-pressed={workspace.is_selected(activity)}
     class.held={pulling.held_id == activity.id}
     on.click={workspace.select(activity.id)}
+    // A short bar is drawn wider than its time, so the lane would take this for a click in a gap.
+    on.dblclick={if event.target_is_self { event.stop_propagation() }}
     on.keydown={pulling.press_key(activity.id, event)}
     on.pointerdown={if event.target_is_self { pulling.press(activity.id, :whole, event) }}
   >
@@ -29,7 +31,8 @@ pub view Bar(activity: Activity) {
 
 // A name goes in the gap after its bar, unless there's more room inside.
 view Name(activity: Activity) {
-  gap = Span { start: activity.span.end, end: placing.room_around(workspace.plan, activity).end }
+  around = placing.room_around(workspace.plan, activity, activity.span)
+  gap = Span { start: activity.span.end, end: around.end }
   is_inside = activity.span.minutes() > gap.minutes()
   room = if is_inside { activity.span } else { gap }
 

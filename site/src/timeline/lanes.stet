@@ -54,11 +54,19 @@ pub view StationLane(station: Station) {
 }
 
 view Bars(lane: Lane) {
+  // A double click only says which pixel it's in, and that's several minutes wide. Its presses are
+  // exact.
+  var pressed_minute = 0
+
   <div
     class="bars"
+    on.pointerdown={@pressed_minute = ruler.minute_under(event.client_x)}
     on.dblclick={
-      minute = ruler.minute_at(event.client_x)
-      if event.target_is_self { editing.add_in_gap(lane, minute / 10 * 10, minute) }
+      start = ruler.minute_at(event.client_x) / 10 * 10
+
+      // A bar's grips reach into the gaps beside it, and can cover all of a short one.
+      if editing.add_in_gap(lane, start, @pressed_minute) { return }
+      if event.target_is_self { editing.add(lane, start) }
     }
   >
     for activity in workspace.plan.activities if activity.lane == lane {

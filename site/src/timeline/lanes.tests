@@ -5,9 +5,13 @@ import ../rules/helpers as rules_helpers { observation }
 
 with test_tabs
 
-fn double_click_at(tab: BrowserTab, minute: F64) {
+// These are pixels from the top of a lane.
+const among_bars = 16.0
+const below_bars = 40.0
+
+fn double_click_at(tab: BrowserTab, minute: F64, y: F64 = below_bars) {
   lane = in_lane("Camera", ".bars")
-  tab.point_at(lane, tab.bounding_box(lane).width * minute / 4320.0, 40.0)
+  tab.point_at(lane, tab.bounding_box(lane).width * minute / 4320.0, y)
   tab.double_click(lane)
 }
 
@@ -38,8 +42,14 @@ test "a double click anywhere in a gap stays in it, right up to its edges" {
   var busy: List<Activity> = [Activity { ..observation(2, :camera, end, 3000), is_canceled: true }]
   if start > 0 { busy.push(observation(3, :camera, 0, start)) }
   tab = open_activities(busy)
-  for minute in [F64(start) + 0.2, F64(start + end) / 2.0, F64(end) - 0.2] {
-    double_click_at(tab, minute)
+  (first, middle, last) = (F64(start) + 0.2, F64(start + end) / 2.0, F64(end) - 0.2)
+  for (minute, y) in [
+    (first, below_bars),
+    (middle, below_bars),
+    (last, below_bars),
+    (middle, among_bars),
+  ] {
+    double_click_at(tab, minute, y)
     expect tab.name_of(css("#bar-1")) == "Observation 1, {period}"
     tab.click("Undo")
   }
@@ -49,4 +59,10 @@ test "a double click below a bar, or in a gap of nine minutes, takes the nearest
   tab = open_activities([observation(1, :camera, 0, 600), observation(2, :camera, 609, 3000)])
   double_click_at(tab, each(300.0, 604.5))
   expect tab.name_of(css("#bar-3")) == "Observation 1, Day 3 02:00 to 04:00"
+}
+
+test "a double click on a bar adds nothing, even where it's drawn wider than its time" {
+  tab = open_activities([observation(1, :camera, 0, 600), observation(2, :camera, 1000, 1010)])
+  for minute in [300.0, 590.0, 1013.0] { double_click_at(tab, minute, among_bars) }
+  expect tab.count(css(".bar")) == 2
 }

@@ -40,7 +40,15 @@ pub view Playhead() {
 // Returns the moment that's drawn at this distance from the window's left edge. Beyond the
 // ruler's ends, that's outside the plan.
 pub fn minute_at(client_x: F64) -> Int {
+  time_at(client_x).round().to_int() else panic("the ruler has a width")
+}
+
+// Returns the minute that this point is part of, though the next one's start may be nearer.
+pub fn minute_under(client_x: F64) -> Int {
+  time_at(client_x).floor().to_int() else panic("the ruler has a width")
+}
+
+fn time_at(client_x: F64) -> F64 {
   ruler = page.rect(".ruler .track") else panic("the ruler is always drawn")
-  ((client_x - ruler.x) / ruler.width * F64(plan_minutes)).round().to_int()
-    else panic("the ruler has a width")
+  (client_x - ruler.x) / ruler.width * F64(plan_minutes)
 }
