@@ -1,4 +1,6 @@
-import test_tabs { BrowserTab, css, open_blank_tab }
+import json
+import test_tabs { BrowserTab, css, open_blank_tab, open_tab }
+import ./scenarios { Scenario }
 
 with test_tabs
 
@@ -28,4 +30,61 @@ test "a save that can't be read is offered back until it's discarded" {
   tab.click("Discard it")
   tab.reload()
   expect tab.count(css(".alert")) == 0 and tab.texts(css(".canceled + .name")) == ["Pass 1"]
+}
+
+fn nudge(tab: BrowserTab) { tab.press_in(css("#bar-1"), "right") }
+
+test "any unread text comes back exactly, whatever is done meanwhile" {
+  set_time_limit(120s)
+  text = each("", "null", "\u{feff} \{\"é\":\r\n\t\"🛰\" \n")
+  tab = open_save(text)
+  tab.reload()
+  expect tab.texts(css(".alert p")) == [now_warning] and downloaded(tab) == text
+
+  for steps in [["Start from", "Mars at its farthest"], ["Undo"], ["Add", "Madrid pass"]] {
+    for target in steps { tab.click(target) }
+    expect tab.texts(css(".alert p")) == [earlier_warning] and downloaded(tab) == text
+  }
+
+  expect downloaded(open_tab("/")) == text
+}
+
+test "the later of two unread saves is offered, and discarding it ends the offer in every tab" {
+  (tab, other) = (open_save("first"), open_tab("/"))
+  nudge(other)
+  tab.store(:local, "plan", "second")
+  tab.reload()
+  if each(false, true) { nudge(tab) }
+  expect downloaded(tab) == "second"
+
+  tab.click("Discard it")
+  expect tab.count(css(".alert")) == 0 and other.count(css(".alert")) == 0
+  nudge(tab)
+  tab.reload()
+  expect tab.count(css(".alert")) == 0 and tab.stored_keys(:local) == ["plan"]
+}
+
+test "discarding keeps the plan on show and its Undo, even if it couldn't be saved before" {
+  tab = open_save("damaged")
+  tab.set_storage_full(each(false, true))
+  nudge(tab)
+  expect tab.texts(css(".alert p")) == [earlier_warning] and downloaded(tab) == "damaged"
+
+  tab.set_storage_full(false)
+  tab.click("Discard it")
+  expect tab.is_enabled("Undo")
+  tab.reload()
+  expect tab.name_of(css("#bar-1")) == "Jezero delta, Day 1 01:10 to 03:10"
+  expect tab.count(css(".alert")) == 0
+}
+
+test "a tab that missed another's save neither offers nor discards that" {
+  tab = open_save("damaged")
+  theirs = json.encode(Scenario.far.plan())
+  tab.store(:local, "plan.unread", "damaged", is_heard: false)
+  tab.store(:local, "plan", theirs, is_heard: false)
+  expect downloaded(tab) == "damaged"
+
+  tab.click("Discard it")
+  expect tab.stored(:local, "plan") == theirs and tab.count(css(".alert")) == 0
 }
