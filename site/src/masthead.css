@@ -10,7 +10,6 @@ header {
 h1 { display: flex; align-items: center; gap: 0.6rem; font-size: 1.125rem; }
 h1 :global(svg) { color: var(--primary-text); }
 .row { --gap: 0.125rem; }
-.alert { margin-bottom: 0.75rem; }
 .tagline { margin: 0 auto 0 0; color: var(--muted-foreground); }
 
 @media (max-width: 70rem) {

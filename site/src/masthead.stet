@@ -4,6 +4,7 @@ import widgets/menus
 import ./help { Help }
 import ./plan_files
 import ./scenarios { Scenario }
+import ./unread_save { UnreadSave }
 import ./workspace
 
 pub view Masthead() {
@@ -29,11 +30,7 @@ pub view Masthead() {
       <Tool label="Help" icon={icons.circle_question_mark} on.click={@shows_help = true}/>
     </div>
   </header>
-  if workspace.is_unreadable {
-    <p class="alert warning" role="alert">
-      "Your saved plan couldn't be read, so this is the sample."
-    </p>
-  }
+  <UnreadSave/>
   <plan_files.Question/>
   if @shows_help { <Help on.close={@shows_help = false}/> }
 }

@@ -64,6 +64,25 @@ test "the later of two unread saves is offered, and discarding it ends the offer
   expect tab.count(css(".alert")) == 0 and tab.stored_keys(:local) == ["plan"]
 }
 
+test "the latest is offered, even if it was once superseded" {
+  tab = open_tab("/")
+  for text in ["first", "second", "first"] {
+    tab.store(:local, "plan", text)
+    nudge(tab)
+    expect downloaded(tab) == text
+  }
+}
+
+test "of the copies that an older version of the page set aside, the last is offered" {
+  tab = open_blank_tab()
+  tab.store(:local, "plan.unread", "text 1")
+  for number in 2..=10 { tab.store(:local, "plan.unread.{number}", "text {number}") }
+  tab.visit("/")
+  expect tab.is_visible(earlier_warning) and downloaded(tab) == "text 10"
+  tab.click("Discard it")
+  expect tab.stored_keys(:local).is_empty()
+}
+
 test "discarding keeps the plan on show and its Undo, even if it couldn't be saved before" {
   tab = open_save("damaged")
   tab.set_storage_full(each(false, true))
@@ -83,8 +102,20 @@ test "a tab that missed another's save neither offers nor discards that" {
   theirs = json.encode(Scenario.far.plan())
   tab.store(:local, "plan.unread", "damaged", is_heard: false)
   tab.store(:local, "plan", theirs, is_heard: false)
+  if each(false, true) { nudge(tab) }
   expect downloaded(tab) == "damaged"
 
   tab.click("Discard it")
   expect tab.stored(:local, "plan") == theirs and tab.count(css(".alert")) == 0
+}
+
+test "discarding an earlier text spares a later one that this tab hasn't warned of" {
+  tab = open_save("first")
+  nudge(tab)
+  tab.store(:local, "plan", "second", is_heard: false)
+  tab.click("Discard it")
+
+  // An open tab goes on showing the last plan that it could read, so this isn't the sample.
+  expect tab.name_of(css("#bar-1")) == "Jezero delta, Day 1 01:10 to 03:10"
+  expect tab.is_visible(earlier_warning) and downloaded(tab) == "second"
 }

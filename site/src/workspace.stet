@@ -1,4 +1,5 @@
 // The plan that's being worked on, which is saved at each change, and what's selected in it.
+import json
 import storage
 import extra/undo
 import widgets/toasts
@@ -8,6 +9,7 @@ import ./rules/forecast { Forecast }
 import ./rules/outcome { Cost }
 import ./rules/plan { Plan }
 import ./scenarios { Scenario }
+import ./unread_save
 
 pub table Panel | label: Str {
   details       | "Details"
@@ -15,7 +17,9 @@ pub table Panel | label: Str {
   orbit         | "Orbit"
 }
 
-live saved = storage.slot("plan", Scenario.busy.plan(), on.outside_change: note_outside_change())
+const save_key = "plan"
+
+live saved = storage.slot(save_key, Scenario.busy.plan(), on.outside_change: note_outside_change())
 var history = undo.History<Plan>.new()
 
 // How many times this tab has heard that another changed the plan.
@@ -35,6 +39,7 @@ pub live selected = if @selected_id is some(id) { @plan.activity(id) } else { no
 pub live can_undo = @history.can_undo()
 pub live can_redo = @history.can_redo()
 pub live is_unreadable = @saved.is_unreadable
+pub live is_untouched = @saved.found is none
 
 // The forecast if the selected pass were canceled, or restored if it's canceled now.
 pub live alternative: Forecast? = if @selected is some(pass) and pass.is_pass() {
@@ -112,6 +117,7 @@ pub fn step_forward() {
 // A tab that was frozen may have missed another's save. Returns false if so, and then shows that
 // tab's plan in place of erasing it.
 fn save(next: Plan) -> Bool {
+  if @saved.is_unreadable { unread_save.erase_superseded() }
   shown = copy @settled
   is_saved = @saved.change(newest => {
     if newest != shown { return false }
@@ -125,6 +131,24 @@ fn save(next: Plan) -> Bool {
 
 pub fn report_outside_change() {
   toasts.show("Another tab has changed the plan, so your change wasn't made.", kind: :warning)
+}
+
+// Returns what's saved in the plan's place, if that can't be read. It looks afresh, in case this
+// tab has missed another's save.
+pub fn unreadable_text() -> Text? {
+  text = try Storage.get(:local, save_key)
+  if json.try_decode<Plan>(text) is none { text } else { none }
+}
+
+// The plan on show is saved in that text's place, unless it's only the sample standing in.
+pub fn erase_unreadable_text() {
+  shown = copy @saved.found
+  if @saved.is_unreadable and unreadable_text() is not none {
+    _ = Storage.set(:local, save_key, none)
+    if shown is some(own) { @saved.set(own) }
+  }
+
+  @saved.read_again()
 }
 
 // Another tab has changed the plan, and Undo mustn't erase its work.
