@@ -88,6 +88,28 @@ test "a slide that's interrupted is abandoned" {
   expect tab.is_visible("14 min to Earth") and tab.value("Light time to Earth") == "14"
 }
 
+test "Escape abandons a slide, and the next works as usual" {
+  slider = "Light time to Earth"
+  tab = open_tab("/")
+  tab.click("Orbit")
+  width = tab.bounding_box(slider).width
+  for is_abandoned in [true, false] {
+    tab.point_at(slider, width * 0.57, 8.0)
+    tab.pointer_down()
+    tab.point_at(slider, width, 8.0)
+    expect tab.is_visible("22 min to Earth")
+    if is_abandoned {
+      tab.press("escape")
+      tab.point_at(slider, width - 30.0, 8.0)
+    }
+
+    tab.pointer_up()
+    minutes = if is_abandoned { "14" } else { "22" }
+    expect tab.value(slider) == minutes and tab.is_visible("{minutes} min to Earth")
+    expect tab.is_disabled("Undo") == is_abandoned
+  }
+}
+
 test "room can be dragged back after the last two partitions have been emptied" {
   var plan = plan_of([])
   for rank in [2, 1] { plan.recorder.move_boundary(rank, 24_000) }
