@@ -118,21 +118,25 @@ test "a press that changes nothing isn't a step to undo" {
 // Between them, these show any change to the times, the shares or the orbit.
 fn figures(tab: BrowserTab) -> List<Text> { tab.texts(css(".heading, #summary, tbody")) }
 
-test "however a drag ends, what's left on show is what's saved" {
-  set_time_limit(120s)
-  controls = [
+// Each control that changes the plan as it's dragged, and the panel to have open for it.
+fn draggable_controls() -> List<(Text, Text)> {
+  [
     ("Details", css("#bar-4")),
     ("Details", css("#bar-4 .grip.right")),
-    ("Recorder", Text("Camera's share")),
-    ("Orbit", Text("Light time to Earth")),
-    ("Orbit", Text("One orbit")),
-    ("Orbit", Text("Time behind Mars")),
+    ("Recorder", "Camera's share"),
+    ("Orbit", "Light time to Earth"),
+    ("Orbit", "One orbit"),
+    ("Orbit", "Time behind Mars"),
   ]
+}
+
+test "however a drag ends, what's left on show is what's saved" {
+  set_time_limit(120s)
   is_interrupted = each(false, true)
   tab = open_blank_tab()
   tab.add_touch_screen()
   tab.visit("/")
-  for (panel, control) in controls {
+  for (panel, control) in draggable_controls() {
     tab.click(panel)
     before = figures(tab)
     middle = tab.bounding_box(control).width / 2.0
@@ -145,6 +149,46 @@ test "however a drag ends, what's left on show is what's saved" {
     tab.reload()
     expect figures(tab) == shown
     expect (shown == before) == is_interrupted
+  }
+}
+
+test "Escape abandons any drag of the plan, wherever the pointer then goes" {
+  set_time_limit(120s)
+  (is_finger, (x, y)) = (each(false, true), each((60.0, 8.0), (-150.0, -90.0)))
+  tab = open_blank_tab()
+  if is_finger { tab.add_touch_screen() }
+  tab.visit("/")
+  before = figures(tab)
+  for (panel, control) in draggable_controls() {
+    tab.click(panel)
+    middle = tab.bounding_box(control).width / 2.0
+    if is_finger {
+      tab.finger_down(control, middle, 8.0)
+      tab.finger_move(control, middle + 60.0, 8.0)
+    } else {
+      tab.point_at(control, middle, 8.0)
+      tab.pointer_down()
+      tab.point_at(control, middle + 60.0, 8.0)
+    }
+
+    expect figures(tab) != before
+    tab.press("escape")
+    expect figures(tab) == before
+
+    if is_finger {
+      tab.finger_move(control, middle + x, y)
+      tab.finger_up()
+    } else {
+      tab.point_at(control, middle + x, y)
+      tab.pointer_up()
+    }
+
+    expect figures(tab) == before and tab.is_disabled("Undo")
+
+    // The control works again, even without another press.
+    tab.press_in(if panel == "Details" { css("#bar-4") } else { control }, "left")
+    expect figures(tab) != before
+    tab.click("Undo")
   }
 }
 
