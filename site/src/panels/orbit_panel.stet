@@ -35,17 +35,39 @@ pub view OrbitPanel() {
 
 // The forecast follows the slider, and the whole slide is one step for Undo.
 view Slider(label: Str, minutes: Int, least: Int, most: Int, on.slide: Int, children: view()) {
+  var is_held = false
+
+  // A browser's slider can't be told to let go of the pointer, so a new one takes its place.
+  var abandoned_slides = 0
+
+  // A finger doesn't give the slider the focus, so the key is heard anywhere.
+  task abandon_on_escape {
+    run while @is_held
+
+    await Window.wait_for_key("Escape")
+    workspace.drop_preview()
+    @abandoned_slides += 1
+    @is_held = false
+  }
+
   <label>
     <span class="row">{label}<b class="end">{words.duration(minutes)}</b></span>
     <input
       type="range"
+      key={@abandoned_slides}
+      autofocus={@abandoned_slides > 0}
       aria-label={label}
       min={least}
       max={most}
       value={minutes}
       on.input={on.slide(value)}
       on.change={workspace.keep_preview()}
-      on.pointercancel={workspace.drop_preview()}
+      on.pointerdown={@is_held = event.button == 0}
+      on.pointerup={@is_held = false}
+      on.pointercancel={
+        workspace.drop_preview()
+        @is_held = false
+      }
     />
     <small>children()</small>
   </label>

@@ -47,6 +47,8 @@ view Boundary(rank: Size, before: Partition, after: Partition) {
     least={0}
     most={before.capacity + after.capacity}
     step={1}
+    // It only hears Escape while it has the focus, which a finger doesn't give it.
+    on.grab={Window.focus_match("#shares .boundary", rank)}
     on.move={move_boundary(rank, value)}
     on.release={workspace.keep_preview()}
   />

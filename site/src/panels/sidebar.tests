@@ -101,6 +101,7 @@ test "Escape abandons a slide, and the next works as usual" {
     if is_abandoned {
       tab.press("escape")
       tab.point_at(slider, width - 30.0, 8.0)
+      expect tab.value(slider) == "14" and tab.is_focused(slider)
     }
 
     tab.pointer_up()
