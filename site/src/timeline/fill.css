@@ -11,7 +11,7 @@
 .loss {
   position: absolute;
   top: calc(100% - var(--chart-height) + 1px);
-  left: min(var(--left) + 3px, 100% - 5.5rem);
+  left: min(var(--left) + 3px, 100% - var(--room));
   z-index: 2;
   padding-inline: 0.3rem;
   border-radius: 3px;

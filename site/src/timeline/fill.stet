@@ -8,8 +8,11 @@ import ./shapes
 import ./track { Band, Chart, percent }
 import ./zoom
 
-// About how much of the timeline a loss's label covers, before any zoom.
-const label_minutes = 480
+// These are in rems, and follow timeline.css and fill.css. The characters are those of a wide font.
+const narrowest_strip = 44.0
+const widest_heading = 7.75
+const label_character = 0.42
+const label_margins = 0.85
 
 pub view Fill(instrument: Instrument) {
   live observations = workspace.plan.activities
@@ -37,12 +40,23 @@ pub view Fill(instrument: Instrument) {
 view Losses(instrument: Instrument) {
   live overflows = workspace.overflows.filter(it => it.instrument == instrument)
 
+  // No label is longer than the one that would give the lane's whole loss.
+  rems = F64(loss_text(@overflows.sum(it => it.lost)).size) * label_character + label_margins
+
   for i, overflow in @overflows key i { <Band span={overflow.span} class="overflow"/> }
-  for i, label in shapes.loss_labels(@overflows, label_minutes / zoom.scale) key i {
-    <span class="loss" style.--left="{percent(label.minute)}%">
-      "{words.megabits(label.lost)} lost"
+  for i, label in shapes.loss_labels(@overflows, most_minutes_in(rems, zoom.scale)) key i {
+    <span class="loss" style.--left="{percent(label.minute)}%" style.--room="{rems}rem">
+      {loss_text(label.lost)}
     </span>
   }
+}
+
+fn loss_text(lost: Int) -> Text { "{words.megabits(lost)} lost" }
+
+// Returns how much of the plan this width covers where the timeline is narrowest.
+fn most_minutes_in(rems: F64, scale: Int) -> Int {
+  track = narrowest_strip * F64(scale) - widest_heading
+  (rems / track * F64(plan_minutes)).ceil().to_int() else panic("the track has a width")
 }
 
 // The partition's level if the selected pass were canceled or restored, and where it would lose
