@@ -1,6 +1,7 @@
 import json
 import test_tabs { BrowserTab, css, open_tab }
-import ../helpers { open_activities }
+import ../helpers { open_activities, open_file }
+import ../rules/activity { Activity }
 import ../rules/helpers as rules_helpers { observation, pass, plan_of }
 
 with test_tabs
@@ -98,4 +99,23 @@ test "after showing 50 rows a page, someone can go back to 25" {
   tab.click("Pass costs")
   for size in ["50", "25"] { tab.type("Rows per page", size) }
   expect tab.count(css("tbody tr")) == 25
+}
+
+// Whether every column of the table that's showing can be seen without scrolling sideways.
+fn fits(tab: BrowserTab) -> Bool {
+  panel = tab.bounding_box(css("section:has(table) [role=tabpanel]"))
+  tab.bounding_boxes(css("tbody tr > *")).all(it => it.x + it.width <= panel.x + panel.width + 0.5)
+}
+
+test "a name of 80 W's leaves every column in view" {
+  name = "W".repeat(80)
+  tab = open_tab("/")
+  open_file(tab, json.encode(plan_of([
+    Activity { ..observation(1, :radar, 0, 100), name },
+    Activity { ..pass(2, :madrid, 240, 480), name },
+  ])))
+  for report in ["Arrival times", "Pass costs"] {
+    tab.click(report)
+    expect tab.texts(css("tbody button")) == [name] and fits(tab)
+  }
 }
