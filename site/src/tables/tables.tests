@@ -2,6 +2,7 @@ import json
 import test_tabs { BrowserTab, css, open_tab }
 import ../helpers { open_activities, open_file }
 import ../rules/activity { Activity }
+import ../scenarios { Scenario }
 import ../rules/helpers as rules_helpers { observation, pass, plan_of }
 
 with test_tabs
@@ -117,5 +118,25 @@ test "a name of 80 W's leaves every column in view" {
   for report in ["Arrival times", "Pass costs"] {
     tab.click(report)
     expect tab.texts(css("tbody button")) == [name] and fits(tab)
+  }
+}
+
+test "no name puts a figure out of view, in either table or a window of any width" {
+  set_time_limit(120s)
+
+  // Rows are cards at 320, and a table has the least room at 780 and, beside the panels, at 1120.
+  width = each(320, 780, 1120, 1280)
+  tab = open_tab("/")
+  tab.resize(width, 600)
+  for name in ["W".repeat(3000), "Olympus Mons ".repeat(200), "火".repeat(80), "A"] {
+    // The sample's costs and delays are as long as any.
+    var plan = Scenario.busy.plan()
+    for activity in copy plan.activities { expect plan.put(Activity { ..activity, name }) }
+    tab.store(:local, "plan", json.encode(plan))
+    for report in ["Arrival times", "Pass costs"] {
+      tab.click(report)
+      expect fits(tab) and not tab.overflows_horizontally(css("html"))
+      expect tab.bounding_boxes(css("tbody tr")).all(it => it.height < 300.0)
+    }
   }
 }
