@@ -38,7 +38,7 @@ fn Row.new(forecast: Forecast, observation: Activity) -> Row {
 pub view Arrivals() {
   live rows = workspace.plan.observations().map(it => Row(workspace.forecast, it))
   live columns = [
-    column("name", "Observation"),
+    column("name", "Observation", cell_class: "name"),
     column("instrument", "Instrument"),
     column("start", "Starts"),
     column("recorded", "Recorded"),

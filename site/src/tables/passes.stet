@@ -33,12 +33,18 @@ pub view Passes() {
   live forecast = Forecast(workspace.settled)
   live rows = @forecast.plan.passes().map(it => Row(@forecast, it))
   live columns = [
-    column("name", "Pass"),
+    column("name", "Pass", cell_class: "name"),
     column("station", "Ground station"),
     column("start", "Starts"),
     column("received", "Receives"),
-    column("cost", "Cost of canceling", numeric: true, has_data: false),
-    column("delay", "Longest delay if canceled", numeric: true, has_data: false),
+    column("cost", "Cost of canceling", numeric: true, cell_class: "wordy", has_data: false),
+    column(
+      "delay",
+      "Longest delay if canceled",
+      numeric: true,
+      cell_class: "wordy",
+      has_data: false,
+    ),
   ]
   live table = data_table.table(@rows, row => "{row.id}", @columns, default_sort: "start")
   live costs = Map.of(@table.page, row => (row.record.id, row.record.cost(@forecast)))
