@@ -1,6 +1,7 @@
 import test_tabs { BrowserTab, css, open_tab }
 import ./helpers { open_file, open_plan }
-import ./rules/helpers as rules_helpers { observation }
+import ./rules/activity { Activity }
+import ./rules/helpers as rules_helpers { observation, plan_of }
 import ./scenarios { Scenario }
 
 with test_tabs
@@ -143,4 +144,15 @@ test "two tabs that are both asked can't both replace the plan" {
   // The refused tab is free to ask again.
   choose(second, :blank)
   expect saved(first) == Scenario.blank.plan()
+}
+
+test "a blank name in a save is read as Unnamed, so the same file is the same plan" {
+  plan = plan_of([Activity { ..observation(1, :radar, 0, 10), name: each("", "\t\u{a0}\u{200b}") }])
+  tab = open_plan(plan)
+  expect tab.texts(css("tbody button")) == ["Unnamed"] and tab.count(css(".alert")) == 0
+  open_file(tab, json.encode(plan))
+  expect not tab.is_visible(question) and tab.is_disabled("Undo")
+
+  tab.press_in(css("#bar-1"), "right")
+  expect saved(tab).activities == [Activity { ..observation(1, :radar, 10, 20), name: "Unnamed" }]
 }

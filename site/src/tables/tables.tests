@@ -108,17 +108,17 @@ fn fits(tab: BrowserTab) -> Bool {
   tab.bounding_boxes(css("tbody tr > *")).all(it => it.x + it.width <= panel.x + panel.width + 0.5)
 }
 
-test "a name of 80 W's leaves every column in view" {
+test "a name of 80 W's leaves every column in view, and a blank one is listed as Unnamed" {
   name = "W".repeat(80)
   tab = open_tab("/")
   open_file(tab, json.encode(plan_of([
     Activity { ..observation(1, :radar, 0, 100), name },
     Activity { ..pass(2, :madrid, 240, 480), name },
+    Activity { ..observation(3, :radar, 200, 300), name: "  " },
   ])))
-  for report in ["Arrival times", "Pass costs"] {
-    tab.click(report)
-    expect tab.texts(css("tbody button")) == [name] and fits(tab)
-  }
+  expect tab.texts(css("tbody button")) == [name, "Unnamed"] and fits(tab)
+  tab.click("Pass costs")
+  expect tab.texts(css("tbody button")) == [name] and fits(tab)
 }
 
 test "no name puts a figure out of view, in either table or a window of any width" {
