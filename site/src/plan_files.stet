@@ -55,7 +55,7 @@ pub view Question() {
 pub action open(file: File) {
   queue if running
 
-  if await Files.read_text(file) is some(text) and json.try_decode<Plan>(text) is some(plan) {
+  if await Files.read_text(file) is some(text) and Plan.from_json(text) is some(plan) {
     start_from(plan)
   } else {
     toasts.show("That file isn't a valid plan.", kind: :error)

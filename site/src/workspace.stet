@@ -1,5 +1,4 @@
 // The plan that's being worked on, which is saved at each change, and what's selected in it.
-import json
 import storage
 import extra/undo
 import widgets/toasts
@@ -19,7 +18,13 @@ pub table Panel | label: Str {
 
 const save_key = "plan"
 
-live saved = storage.slot(save_key, Scenario.busy.plan(), on.outside_change: note_outside_change())
+live saved = storage.slot(
+  save_key,
+  Scenario.busy.plan(),
+  from_text: Plan.from_json,
+  on.outside_change: note_outside_change(),
+)
+
 var history = undo.History<Plan>.new()
 
 // How many times this tab has heard that another changed the plan.
@@ -137,7 +142,7 @@ pub fn report_outside_change() {
 // tab has missed another's save.
 pub fn unreadable_text() -> Text? {
   text = try Storage.get(:local, save_key)
-  if json.try_decode<Plan>(text) is none { text } else { none }
+  if Plan.from_json(text) is none { text } else { none }
 }
 
 // The plan on show is saved in that text's place, unless it's only the sample standing in.

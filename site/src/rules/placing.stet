@@ -123,8 +123,10 @@ fn usable_gap_at(plan: Plan, activity: Activity, minute: Int) -> Span? {
 spec fn is_usable_gap(plan: Plan, activity: Activity, gap: Span) -> Bool {
   is_free(plan, activity, gap)
     and gap.minutes() >= shortest_activity
-    and (gap.start == 0 or any it in plan.activities { is_neighbor(it, activity) and it.span.end == gap.start })
-    and (gap.end == plan_minutes or any it in plan.activities { is_neighbor(it, activity) and it.span.start == gap.end })
+    and (gap.start == 0
+      or any it in plan.activities { is_neighbor(it, activity) and it.span.end == gap.start })
+    and (gap.end == plan_minutes
+      or any it in plan.activities { is_neighbor(it, activity) and it.span.start == gap.end })
 }
 
 spec fn held_edge(span: Span, grip: Grip) -> Int {

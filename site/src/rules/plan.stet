@@ -20,6 +20,28 @@ pub Plan is Json
 
 pub fn Plan.new(sky: Sky) -> Plan { Plan { sky, recorder: Recorder(), activities: [] } }
 
+// Reads a file or a save. Returns none if it isn't a valid plan.
+pub fn Plan.from_json(text: Str) -> Plan? {
+  // Every activity has a name that can be seen, and nothing else differs from what was written.
+  spec written = json.try_decode<Plan>(text)
+  claim (result is none) == (written is none)
+  claim if result is some(plan) {
+    every it in plan.activities { not it.name.is_blank() }
+  }
+
+  claim if result is some(plan) and written is some(raw) {
+    plan.sky == raw.sky
+      and plan.recorder == raw.recorder
+      and plan.activities.size == raw.activities.size
+      and every at, it in raw.activities {
+        plan.activities[at]
+          == if it.name.is_blank() { Activity { ..it, name: "Unnamed" } } else { it }
+      }
+  }
+
+  json.try_decode<Plan>(text)
+}
+
 pub fn Plan.activity(self, id: Int) -> Activity? {
   claim match result {
     some(found) => found.id == id and @activities.has(found)
