@@ -39,7 +39,12 @@ pub fn Plan.from_json(text: Str) -> Plan? {
       }
   }
 
-  json.try_decode<Plan>(text)
+  decoded = try json.try_decode<Plan>(text)
+  Plan { ..decoded, activities: decoded.activities.map(named) }
+}
+
+fn named(activity: Activity) -> Activity {
+  if activity.name.is_blank() { Activity { ..activity, name: "Unnamed" } } else { activity }
 }
 
 pub fn Plan.activity(self, id: Int) -> Activity? {
