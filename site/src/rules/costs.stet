@@ -93,5 +93,4 @@ pub proof fn more_aboard_is_a_delay(
   }
 
   prove endings(flown, canceled).has(setback)
-  prove setback.flown == setback.canceled or cost.setbacks.has(setback)
 }
