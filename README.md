@@ -3,12 +3,14 @@
 A Mars orbiter gathers data faster than it can send it home. On this page you plan three days for one. Observations fill the recorder's partitions, ground station passes drain them, and you see what gets lost and when the rest reaches Earth. The first plan loses 3,827 Mb. Can you get it all home?
 
 - **Drag** a bar to move it, or its ends to stretch it. A pass can be dragged to another station.
-- **Double-click** a gap of ten minutes or more for a new activity in that gap, which is shortened if it has to be. After a double click elsewhere in a lane, or **Add**, it goes in the nearest gap that's long enough, or is shortened if none is.
-- **Select an observation** to see its layer in the recorder and its arrival time. **Select a pass** to see what canceling it would cost. The tables below the timeline list both.
+- **Double-click** a gap of ten minutes or more for a new activity in that gap, which is shortened if it has to be. After a double click elsewhere in a lane, or **Add**, it goes in the nearest gap that's long enough, or is shortened if none is. A double click on a bar or an arrival's mark adds nothing.
+- **Select an observation** to see its layer in the recorder and its arrival time. **Select a pass** to see what canceling it would cost. The tables below the timeline list both, and cut a name short after three lines.
 - **Play**, or drag along the ruler, to watch the data cross to Earth.
 - **Recorder** sets the partitions' shares, in steps of 250 Mb, and their priorities, and **Orbit** sets the light time and the blackouts.
 
-Help lists the keys.
+Escape abandons any drag that would change the plan. Help lists the other keys.
+
+Losses that are close together share a label, which gives their total. They're spaced for the narrowest window, so zoom in to part them.
 
 It's written in Stet, whose pages are experimental, and has been tried only in Chromium. It has no server.
 
@@ -22,7 +24,7 @@ It's written in Stet, whose pages are experimental, and has been tried only in C
 The plan is saved in your browser, and can be downloaded and opened again. The last 1,000 changes can be undone, until the page is reloaded or another tab changes the plan. A tab that has missed another's change refuses the next edit, says so and shows the newer plan.
 
 - **Start from** and **Open a plan** ask before they replace your plan, and offer to download it. They don't ask if it equals a starting plan or the incoming one. If another tab changes the plan before you answer, nothing is replaced or downloaded, and the page says so.
-- A save that can't be read is offered as a download, exactly as it was saved, until you discard it. If that happens twice, only the later one is offered, and discarding it discards both.
+- A save that can't be read is offered as a download, exactly as it was saved, until you discard it. If that happens twice, only the later one is kept. A tab that's already open goes on showing the last plan that it could read.
 - A blank name in a file or a save is read as "Unnamed".
 
 Saving has three limits:
@@ -66,6 +68,7 @@ The figures that a planner reads (verdict.stet, events.stet, credits.stet, costs
 - A pass is credited with just what's sent while it has the radio, and never with more than its rate allows. What the passes receive adds up to what's delivered.
 - A pass's cost is the difference between the plan with it and the plan with only that pass canceled. It lists just the observations that end differently, those that lose the most first, and their changes add up to it.
 - Canceling a pass never helps. Its cost is never negative, no observation loses less or has more delivered at any minute, and each one that's listed loses more, leaves more aboard or arrives later.
+- The words for a pass's delay (../words.stet) are never "–" when canceling it would leave more of some observation aboard, or make one arrive later. Which words stand in its place is only tested.
 
 Changes to a plan (plan.stet, recorder.stet and placing.stet):
 
@@ -73,16 +76,23 @@ Changes to a plan (plan.stet, recorder.stet and placing.stet):
 - Adding, changing, canceling or deleting an activity leaves the rest of the plan as it was, and in the same order.
 - Moving a boundary changes only the two shares beside it, by the amount asked for or until one is empty. Changing a priority moves only that partition.
 - A place is found for a new activity whenever its lane has ten free minutes in a row. If there's room for all of it, it keeps its length and takes the nearest such place. Which gap a shortened one fills is only tested.
+- Given a minute in a gap of ten minutes or more, a double click's activity goes inside that gap. It has its usual length, as near to the click as fits, or fills the gap if that's shorter. Turning the pointer into a minute is only tested.
 - A bar that's pulled by some minutes lands in the nearest place that the plan will accept, and only its times change. Turning a gesture into minutes and a station is only tested.
 
-**Where the proofs stop.** They're about the values that the rules give, and not about what the page passes to the rules or draws from them. They also show that working out a forecast, its totals, arrivals, verdict, overflows, receptions and costs never panics, if memory lasts and Stet's library is right. They don't show that of the other code, or say how long anything takes.
+Files and saves (plan.stet and ../app.stet):
+
+- A plan that's read has no blank name. Each becomes "Unnamed", nothing else changes, and no plan is refused for one.
+- The function that replaces the whole plan is only called after the page has found that no work would be lost, or its question has been answered with "Replace" or "Download and replace". Which plans count as work, what the buttons answer, the download, and the refusal after another tab's change are only tested.
+
+**Where the proofs stop.** Apart from that last one, they're about the values that the rules give, and not about what the page passes to the rules or draws from them. They also show that working out a forecast, its totals, arrivals, verdict, overflows, receptions and costs never panics, if memory lasts and Stet's library is right. They don't show that of the other code, or say how long anything takes.
 
 This is **checked at run time**: a saved or opened plan is refused as it's read if it has an overlap, a repeated id, a wrong set of partitions or a number that's out of range.
 
 These are **only tested**:
 
-- All that the page draws and does, including its words, colors, figures, charts, gestures, fields and files. The one exception is that the timeline's loss labels are proved to add up to the overflows that they're given.
+- All that the page draws and does, including its words, colors, figures, charts, gestures, fields and files. The exceptions are those above, and that the timeline's loss labels are proved to add up to the overflows that they're given. That labels don't overlap and tables fit is measured in windows from 320 to 1,280 pixels wide.
 - Undo, redo and saving, which are compared with a plain model while two tabs take turns. Ten kinds of edit are also tried in a tab that has missed a save, and drags are interrupted to see that what's left on show is what's saved.
+- The offer of a save that can't be read, including with two tabs, a missed save and full storage.
 
 As a check on the claims themselves, the forecast is also compared, on generated plans, with a plain model that keeps real queues.
 
@@ -92,7 +102,8 @@ The sample's forecast keeps up with a drag. With 200 activities a change took ab
 
 Under site/src, rules/ has no page in it, and workspace.stet holds the plan and derives the forecast. The views are in timeline/, replay/, panels/ and tables/, with their styles and tests beside them.
 
-The page uses Stet's look, data_table, sortable and its dragging helper, the divider from panes, the buttons from zoomable, undo, uploads, icons, dialog, toasts, tabs, menus, tooltips and shortcuts. It leaves out two parts that might seem to fit:
+The page uses Stet's look, data_table, sortable and its dragging helper, the divider from panes, the buttons from zoomable, undo, uploads, icons, dialog, toasts, tabs, menus, tooltips and shortcuts. It leaves out three parts that might seem to fit:
 
+- `dialog.confirm` has two answers, and "Replace this plan?" has three, so that's an `AlertDialog`.
 - `Zoomable` scales a picture both ways, and pans when it's dragged. Here only time should stretch, and a drag moves a bar.
 - `Panes` keeps its sizes in pixels, but the recorder's shares have to be exact megabits.
