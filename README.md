@@ -19,6 +19,22 @@ It's written in Stet, whose pages are experimental, and has been tried only in C
     stet test           # runs the tests, some of which need Chromium
     stet release        # writes the site to site/dist
 
+## Deadlines
+
+An observation's **Needed by**, in Details, is any minute from Day 1 00:00 to Day 3 23:59. It's marked in the lane and stays put when the bar moves. A file with one out of range, or on a pass, is invalid.
+
+- A deadline is met just when every megabit that the observation records has landed by then. It reads "33 min to spare", "Just in time" or "5 min late", or "Missed" if any data is lost or left aboard. A canceled observation's isn't judged or counted.
+- Deadlines never change what's sent, or in what order.
+- A pass's cost counts the deadlines that are met with it and not without it.
+
+## Finding a pass
+
+An observation that loses data, leaves some aboard or is late has **Find a pass**. Each station offers the shortest new pass, at the rate given, that gets all of the observation home by its deadline, or else by the plan's end. In a tie, the earliest wins.
+
+- An offer starts and ends on multiples of ten minutes, lies within the plan, has Mars above its horizon throughout, and overlaps no pass in its lane, even a canceled one. "No single pass will do" means that no such pass would.
+- Booking an offer gets all of that observation home in time, and never makes any observation lose more or miss a deadline that it met.
+- Changing the rate, the selection or the plan, even from another tab, ends the search and withdraws its offers.
+
 ## Keeping your work
 
 The plan is saved in your browser, and can be downloaded and opened again. The last 1,000 changes can be undone, until the page is reloaded or another tab changes the plan. A tab that has missed another's change refuses the next edit, says so and shows the newer plan.
