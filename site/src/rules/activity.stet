@@ -2,13 +2,16 @@
 import json { Json }
 import ./recorder { Instrument }
 import ./sky { Station }
-import ./timing { Span }
+import ./timing { Span, plan_minutes }
 
 pub const max_rate = 500
 pub const shortest_activity = 10
 
 // Megabits per minute.
 pub type Rate = Int where 0 <= it <= max_rate
+
+// The moment by which an observation is needed on Earth, from Day 1 00:00 to Day 3 23:59.
+pub type Deadline = Int where 0 <= it < plan_minutes
 
 // An activity in an instrument's lane is an observation, and one in a station's lane is a pass.
 pub type Lane = instrument(Instrument) | station(Station)
@@ -31,7 +34,10 @@ pub data Activity is Json {
   span: Span,
   rate: Rate,
   is_canceled: Bool = false,
-} where span.minutes() >= shortest_activity and rate > 0
+  needed_by: Deadline? = none,
+} where span.minutes() >= shortest_activity
+  and rate > 0
+  and (needed_by is none or lane is :instrument(_))
 
 pub fn Activity.is_pass(self) -> Bool { @lane is :station(_) }
 

@@ -1,4 +1,4 @@
-import ./activity { Activity, Lane, Rate }
+import ./activity { Activity, Deadline, Lane, Rate }
 import ./plan { Plan }
 import ./recorder { Instrument }
 import ./sky { Sky, Station }
@@ -25,6 +25,10 @@ pub fn observation(
 
 pub fn pass(id: Int, station: Station, start: Int, end: Int, rate: Rate = 10) -> Activity {
   Activity { id, lane: :station(station), name: "Pass {id}", span: Span { start, end }, rate }
+}
+
+pub fn needed_by(activity: Activity, deadline: Deadline) -> Activity {
+  Activity { ..activity, needed_by: deadline }
 }
 
 pub fn plan_of(activities: [Activity]) -> Plan {

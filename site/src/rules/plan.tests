@@ -1,4 +1,4 @@
-import ./helpers { observation, pass, plan_of }
+import ./helpers { needed_by, observation, pass, plan_of }
 
 test "activities may overlap only in different lanes" {
   var plan = plan_of([observation(1, :camera, 100, 200)])
@@ -41,4 +41,27 @@ test "a plan reads back from JSON, unless it has been made to break a rule" {
   )
   expect text.contains(good)
   expect json.try_decode<Plan>(text.replace(good, bad)) is none
+}
+
+test "a deadline reads back from JSON, unless it's out of range or on a pass" {
+  plan = plan_of([needed_by(observation(1, :camera, 100, 200), 300), pass(2, :madrid, 0, 60)])
+  text = json.encode(plan)
+  expect Plan.from_json(text) == plan
+
+  for (written, is_valid) in [("0", true), ("4319", true), ("-1", false), ("4320", false)] {
+    changed = text.replace(`"needed_by":300`, `"needed_by":` + written)
+    expect changed != text and (Plan.from_json(changed) is not none) == is_valid
+  }
+
+  expect Plan.from_json(text.replace(`"id":2`, `"id":2,"needed_by":300`)) is none
+}
+
+test "a plan that was written before there were deadlines has none" {
+  text = `{"sky":{"light_time":10,"period":120,"blackout":20},"recorder":{"partitions":[`
+    + `{"instrument":"weather","capacity":3000},{"instrument":"camera","capacity":10000},`
+    + `{"instrument":"spectrometer","capacity":6000},{"instrument":"radar","capacity":5000}]},`
+    + `"activities":[{"id":1,"lane":{"instrument":"camera"},"name":"Target 1",`
+    + `"span":{"start":100,"end":200},"rate":10,"is_canceled":false}]}`
+  plan = plan_of([observation(1, :camera, 100, 200)])
+  expect Plan.from_json(text) == plan and json.encode(plan) == text
 }
