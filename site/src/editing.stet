@@ -10,6 +10,7 @@ import ./workspace
 const usual_observation_minutes = 120
 const usual_pass_minutes = 240
 const usual_pass_rate = 40
+const time_advice = "Write a time from 00:00 to 23:59."
 
 // Adds an activity as near to `start` as there's room.
 pub fn add(lane: Lane, start: Int) {
@@ -63,9 +64,18 @@ pub fn rename(activity: Activity, name: Str) {
 }
 
 pub fn set_start(activity: Activity, day: Int, time: Str) {
-  start = words.read_moment(day, time) else return refuse("Write a time from 00:00 to 23:59.")
+  start = words.read_moment(day, time) else return refuse(time_advice)
   reschedule(activity, start, activity.span.minutes())
 }
+
+// A blank time clears the deadline.
+pub fn set_deadline(observation: Activity, day: Int, time: Str) {
+  if time.is_blank() { return clear_deadline(observation) }
+  deadline = words.read_moment(day, time) else return refuse(time_advice)
+  put(Activity { ..observation, needed_by: deadline })
+}
+
+pub fn clear_deadline(observation: Activity) { put(Activity { ..observation, needed_by: none }) }
 
 pub fn set_length(activity: Activity, typed: Str) {
   if typed.trim().to_int() is some(minutes) and minutes >= shortest_activity {

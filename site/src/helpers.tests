@@ -25,6 +25,14 @@ pub fn open_file(tab: BrowserTab, text: Str) {
   tab.type(css("input[type=file]"), "plan.json")
 }
 
+// Selects an observation, and types when it's needed.
+pub fn set_deadline(tab: BrowserTab, name: Str, day: Int, time: Str) {
+  tab.click(css("tbody button", text: name))
+  tab.type("Needed by", "Day {day}")
+  tab.type("Time needed by", time)
+  tab.press("enter")
+}
+
 // Picks out something in one lane of the timeline.
 pub fn in_lane(lane: Str, selector: Str) -> Text { css("[aria-label='{lane} lane'] {selector}") }
 

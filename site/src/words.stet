@@ -1,5 +1,6 @@
 // How times and amounts are written on the page.
 import ./rules/activity { Activity, Lane }
+import ./rules/deadlines { Standing }
 import ./rules/forecast { Forecast }
 import ./rules/outcome { Cost, Outcome, Setback }
 import ./rules/timing { Span, minutes_per_day, plan_days, plan_minutes }
@@ -47,6 +48,15 @@ pub fn arrival(outcome: Outcome) -> Text {
   if outcome.arrival is some(minute) { return moment(minute) }
   if outcome.ledger.stored > 0 { return "After day {plan_days}" }
   if outcome.ledger.lost > 0 { "Never" } else { "Canceled" }
+}
+
+pub fn standing(judged: Standing) -> Text {
+  match judged {
+    :met(0) => "Just in time"
+    :met(spare) => "{duration(spare)} to spare"
+    :late(minutes) => "{duration(minutes)} late"
+    :missed => "Missed"
+  }
 }
 
 pub fn cost(total: Cost) -> Text {

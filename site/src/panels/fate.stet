@@ -1,4 +1,5 @@
 import ../rules/activity { Activity }
+import ../rules/deadlines { Standing }
 import ../rules/outcome { Outcome }
 import ../words
 import ../workspace
@@ -12,6 +13,12 @@ pub view Fate(observation: Activity) {
   <p class="headline">
     <strong>{words.arrival(ending)}</strong><small>{explanation(observation, ending)}</small>
   </p>
+  if observation.needed_by is some(deadline) and Standing.of(observation, ending) is some(judged) {
+    <p id="standing">
+      <span>"Needed by {words.moment(deadline)}"</span>
+      <b class={if judged.is_met() { "good" } else { "bad" }}>{words.standing(judged)}</b>
+    </p>
+  }
   <LedgerBar ledger={ending.ledger}/>
 }
 

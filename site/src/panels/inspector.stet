@@ -9,6 +9,8 @@ import ../workspace
 import ./fate { Fate }
 import ./worth { Worth }
 
+const no_day = 0
+
 pub view Inspector(activity: Activity) {
   noun = if activity.is_pass() { "pass" } else { "observation" }
 
@@ -77,5 +79,46 @@ view Fields(activity: Activity) {
         on.change={editing.set_rate(activity, value)}
       />
     </label>
+    if not activity.is_pass() { <DeadlineFields observation={activity}/> }
   </div>
+}
+
+// Either field can begin a deadline. A day alone means its last minute, and a time alone is on the
+// day when the observation ends.
+view DeadlineFields(observation: Activity) {
+  day = observation.needed_by.map(it => words.day_of(it)) else no_day
+  time = observation.needed_by.map(it => words.time_of_day(it)) else ""
+
+  <label class="half-row">
+    "Needed by"
+    <select
+      value={day}
+      on.change={
+        if value == no_day { return editing.clear_deadline(observation) }
+        editing.set_deadline(observation, value, if day == no_day { "23:59" } else { time })
+      }
+    >
+      <option value="{no_day}">"No deadline"</option>
+      for choice in 1..=plan_days { <option value="{choice}">"Day {choice}"</option> }
+    </select>
+  </label>
+  <label>
+    "Time"
+    <input
+      aria-label="Time needed by"
+      value={time}
+      on.change={
+        on_day = words.day_of(observation.needed_by else observation.span.end)
+        editing.set_deadline(observation, on_day, value)
+      }
+    />
+  </label>
+  <button
+    class="clear"
+    aria-label="Clear the deadline"
+    disabled={day == no_day}
+    on.click={editing.clear_deadline(observation)}
+  >
+    "Clear"
+  </button>
 }

@@ -8,6 +8,8 @@ import ./timing { Minute }
 // never comes.
 pub type Standing = met(Int) | late(Int) | missed
 
+pub fn Standing.is_met(self) -> Bool { self is :met(_) }
+
 // It's none if the observation has no deadline, or is canceled.
 pub fn Standing.of(observation: Activity, ending: Outcome) -> Standing? {
   claim never panics

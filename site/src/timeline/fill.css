@@ -36,3 +36,30 @@
 }
 
 .arrival.selected { scale: 1.4; background: white; }
+
+/* Only its head takes the pointer, and that's clear of the bars and the arrivals. */
+.deadline {
+  position: absolute;
+  bottom: calc(var(--chart-height) - 8px);
+  z-index: 1;
+  border: solid transparent;
+  border-width: 8px 6px 0;
+  border-top-color: currentColor;
+  margin-left: -6px;
+  color: var(--muted-foreground);
+}
+
+.deadline::after {
+  content: "";
+  position: absolute;
+  top: -2px;
+  left: -1px;
+  width: 2px;
+  height: calc(var(--chart-height) - 6px);
+  background: currentColor;
+  pointer-events: none;
+}
+
+.deadline.met { color: var(--delivered); }
+.deadline.unmet { color: var(--lost); }
+.deadline.selected { z-index: 3; filter: drop-shadow(0 0 1px white) drop-shadow(0 0 1px white); }

@@ -1,5 +1,7 @@
-// How full a partition is over time, where it overflows, and when its observations arrive.
+// How full a partition is over time, where it overflows, and when its observations arrive and are
+// needed.
 import ../rules/activity { Activity }
+import ../rules/deadlines
 import ../rules/recorder { Instrument }
 import ../rules/timing { plan_minutes }
 import ../words
@@ -34,6 +36,7 @@ pub view Fill(instrument: Instrument) {
   </Chart>
   <WhatIf instrument={instrument}/>
   <Losses instrument={instrument}/>
+  for observation in @observations { <Deadline observation={observation}/> }
   for observation in @observations { <Arrival observation={observation}/> }
 }
 
@@ -80,5 +83,19 @@ view Arrival(observation: Activity) {
     class.selected={workspace.is_selected(observation)}
     style.left="{percent(arrival)}%"
     data-tip="{observation.name} reaches Earth on {words.moment(arrival)}"
+  ></span>
+}
+
+view Deadline(observation: Activity) {
+  deadline = observation.needed_by else return
+  judged = deadlines.standing(workspace.forecast, observation)
+
+  <span
+    class="deadline"
+    class.met={judged is some(:met(_))}
+    class.unmet={judged is some(:late(_) | :missed)}
+    class.selected={workspace.is_selected(observation)}
+    style.left="{percent(deadline)}%"
+    data-tip="{observation.name} is needed by {words.moment(deadline)}"
   ></span>
 }

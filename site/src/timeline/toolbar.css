@@ -18,6 +18,7 @@ select { width: auto; min-height: 0; height: 1.75rem; padding-block: 0; border-c
 .legend .set { border: 1px solid var(--unused); background: var(--below-horizon); }
 .legend .unused { background: var(--unused); }
 .legend .arrives { rotate: 45deg; scale: 0.6; background: var(--foreground); }
+.legend .needed { clip-path: polygon(5% 15%, 95% 15%, 50% 85%); background: var(--foreground); }
 
 .zoom > :global(*) { position: static; flex-direction: row; }
 .zoom :global(button) { width: 1.75rem; min-width: 0; height: 1.75rem; min-height: 0; }

@@ -26,6 +26,7 @@ pub view Toolbar() {
       <li><i class="set"/>"Mars has set"</li>
       <li><i class="unused"/>"Spare link"</li>
       <li><i class="arrives"/>"Reaches Earth"</li>
+      <li><i class="needed"/>"Needed by"</li>
     </ul>
     <div class="zoom">
       <buttons.Buttons

@@ -1,0 +1,91 @@
+import json
+import test_tabs { BrowserTab, css, open_tab }
+import ./helpers { drawn_spans, in_lane, open_activities, open_file, set_deadline }
+import ./rules/helpers as rules_helpers { needed_by, observation, pass, plan_of }
+
+with test_tabs
+
+fn standing(tab: BrowserTab) -> List<Text> { tab.texts(css("#standing > *")) }
+
+fn marked_minutes(tab: BrowserTab, lane: Str) -> List<Int> {
+  drawn_spans(tab, in_lane(lane, ".deadline")).map(((left, right)) => (left + right) / 2)
+}
+
+fn enter_time(tab: BrowserTab, time: Str) {
+  tab.type("Time needed by", time)
+  tab.press("enter")
+}
+
+test "a deadline is set, saved and undone like any edit, and only an observation has one" {
+  tab = open_tab("/")
+  expect tab.count(css(".deadline")) == 0
+  set_deadline(tab, "Jezero delta", 1, "9")
+  expect standing(tab) == ["Needed by Day 1 09:00", "33 min to spare"]
+  tab.click("Undo")
+  expect standing(tab) == ["Needed by Day 1 23:59", "15 h 32 min to spare"]
+  tab.click("Undo")
+  expect standing(tab).is_empty() and tab.is_disabled("Undo")
+
+  for _ in 0..2 { tab.click("Redo") }
+  tab.reload()
+  tab.click(css("tbody button", text: "Jezero delta"))
+  expect (tab.value("Needed by"), tab.value("Time needed by")) == ("1", "09:00")
+  tab.press_in(css("#bar-19"), "enter")
+  expect tab.is_visible("Cancel this pass") and not tab.is_visible("Time needed by")
+}
+
+test "a deadline can be the plan's first minute or its last, and a bad time is refused" {
+  tab = open_tab("/")
+  set_deadline(tab, "Jezero delta", 1, "0:00")
+  expect standing(tab) == ["Needed by Day 1 00:00", "8 h 27 min late"]
+  set_deadline(tab, "Jezero delta", 3, "23:59")
+  enter_time(tab, "24:00")
+  expect tab.is_visible("Write a time from 00:00 to 23:59.")
+  expect tab.value("Time needed by") == "23:59"
+  expect standing(tab) == ["Needed by Day 3 23:59", "63 h 32 min to spare"]
+}
+
+test "a time alone is on the day when the observation ends, and there are three ways to clear it" {
+  tab = open_tab("/")
+  tab.click(css("tbody button", text: "Gale crater"))
+  for way in 0..3 {
+    enter_time(tab, "12:32")
+    expect standing(tab) == ["Needed by Day 2 12:32", "5 min late"]
+    match way {
+      0 => tab.click("Clear the deadline")
+      1 => tab.type("Needed by", "No deadline")
+      else => enter_time(tab, " ")
+    }
+
+    expect standing(tab).is_empty() and tab.count(css(".deadline")) == 0
+    expect tab.value("Time needed by") == "" and tab.is_disabled("Clear the deadline")
+  }
+}
+
+test "a deadline is marked in its lane, and stays put when its bar is moved or canceled" {
+  tab = open_activities([
+    needed_by(observation(1, :camera, 0, 100, rate: 40), 480),
+    pass(2, :madrid, 240, 480, rate: 40),
+  ])
+  expect marked_minutes(tab, "Camera") == [480] and tab.count(css(".deadline.met")) == 1
+  helpers.pull(tab, css("#bar-1"), 600, "Camera")
+  tab.pointer_up()
+  expect tab.name_of(css("#bar-1")) == "Target 1, Day 1 10:00 to 11:40"
+  expect marked_minutes(tab, "Camera") == [480] and tab.count(css(".deadline.unmet")) == 1
+
+  tab.click("Cancel this observation")
+  expect marked_minutes(tab, "Camera") == [480] and tab.count(css(".met, .unmet")) == 0
+  expect standing(tab).is_empty() and tab.value("Time needed by") == "08:00"
+}
+
+test "a file keeps its deadlines, and is refused for one that's out of range or on a pass" {
+  plan = plan_of([needed_by(observation(1, :radar, 0, 10), 4319), pass(2, :madrid, 60, 70)])
+  text = json.encode(plan)
+  tab = open_tab("/")
+  open_file(tab, each(text.replace("4319", "4320"), text.replace(`"id":2`, `"id":2,"needed_by":9`)))
+  expect tab.is_visible("That file isn't a valid plan.") and tab.is_disabled("Undo")
+
+  open_file(tab, text)
+  tab.click("Download this plan")
+  expect tab.count(css(".deadline")) == 1 and tab.downloads()[0].text() == text
+}
