@@ -29,7 +29,7 @@ test "a deadline is set, saved and undone like any edit, and only an observation
   for _ in 0..2 { tab.click("Redo") }
   tab.reload()
   tab.click(css("tbody button", text: "Jezero delta"))
-  expect (tab.value("Needed by"), tab.value("Time needed by")) == ("1", "09:00")
+  expect (tab.value("Day needed by"), tab.value("Time needed by")) == ("1", "09:00")
   tab.press_in(css("#bar-19"), "enter")
   expect tab.is_visible("Cancel this pass") and not tab.is_visible("Time needed by")
 }
@@ -53,7 +53,7 @@ test "a time alone is on the day when the observation ends, and there are three 
     expect standing(tab) == ["Needed by Day 2 12:32", "5 min late"]
     match way {
       0 => tab.click("Clear the deadline")
-      1 => tab.type("Needed by", "No deadline")
+      1 => tab.type("Day needed by", "No deadline")
       else => enter_time(tab, " ")
     }
 
@@ -88,4 +88,58 @@ test "a file keeps its deadlines, and is refused for one that's out of range or 
   open_file(tab, text)
   tab.click("Download this plan")
   expect tab.count(css(".deadline")) == 1 and tab.downloads()[0].text() == text
+}
+
+// The arrival table's deadlines, each followed by how it stands.
+fn tabled(tab: BrowserTab) -> List<Text> { tab.texts(css("tbody tr > :nth-child(8) div > *")) }
+
+test "the table and the summary give each deadline, and a canceled one isn't counted" {
+  set_time_limit(120s)
+  tab = open_tab("/")
+  expect tab.count(css("#deadlines-met")) == 0 and tab.count(css("thead th")) == 7
+  for (name, day, time, reading) in [
+    ("Valles Marineris", 3, "00:00", "Missed"),
+    ("Jezero delta", 1, "09:00", "33 min to spare"),
+    ("Olympus Mons", 1, "21:15", "Just in time"),
+    ("North polar cap", 2, "00:00", "15 h 40 min late"),
+  ] {
+    set_deadline(tab, name, day, time)
+    expect standing(tab) == ["Needed by Day {day} {time}", reading]
+  }
+
+  for _ in 0..2 {
+    expect tabled(tab) == [
+      "Day 1 09:00", "33 min to spare", "Day 2 00:00", "15 h 40 min late",
+      "Day 1 21:15", "Just in time", "Day 3 00:00", "Missed",
+    ]
+    expect tab.texts(css("#summary strong, #deadlines-met"))
+      == ["3,827 Mb lost", "Deadlines met: 2 of 4"]
+    expect tab.texts(css("#unmet li > *"))
+      == ["North polar cap", "15 h 40 min late", "Valles Marineris", "Missed"]
+    tab.reload()
+  }
+
+  tab.click(css("#unmet button", text: "Valles Marineris"))
+  expect tab.is_focused(css("#bar-4"))
+    and tab.texts(css("#inspector .headline strong")) == ["Day 2 13:27"]
+  tab.click("Cancel this observation")
+  expect tab.is_visible("Deadlines met: 2 of 3")
+    and tab.texts(css("#unmet button")) == ["North polar cap"]
+  expect tabled(tab)[6..] == ["Day 3 00:00"]
+}
+
+test "the table can be sorted by deadline, and outlasts the last of them" {
+  tab = open_activities([
+    needed_by(observation(1, :radar, 0, 10), 2000),
+    needed_by(observation(2, :radar, 10, 20), 900),
+  ])
+  tab.click(css("th button", text: "Needed by"))
+  expect tab.texts(css("tbody button")) == ["Target 2", "Target 1"]
+  for name in ["Target 1", "Target 2"] {
+    tab.click(css("tbody button", text: name))
+    tab.click("Clear the deadline")
+  }
+
+  expect tab.count(css("thead th")) == 7 and tab.count(css("tbody tr")) == 2
+  expect tab.count(css("#deadlines-met")) == 0
 }

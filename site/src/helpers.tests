@@ -28,7 +28,7 @@ pub fn open_file(tab: BrowserTab, text: Str) {
 // Selects an observation, and types when it's needed.
 pub fn set_deadline(tab: BrowserTab, name: Str, day: Int, time: Str) {
   tab.click(css("tbody button", text: name))
-  tab.type("Needed by", "Day {day}")
+  tab.type("Day needed by", "Day {day}")
   tab.type("Time needed by", time)
   tab.press("enter")
 }

@@ -92,6 +92,7 @@ view DeadlineFields(observation: Activity) {
   <label class="half-row">
     "Needed by"
     <select
+      aria-label="Day needed by"
       value={day}
       on.change={
         if value == no_day { return editing.clear_deadline(observation) }

@@ -1,3 +1,4 @@
+import ../rules/deadlines
 import ../rules/timing { plan_minutes }
 import ../rules/verdict { Verdict }
 import ../words
@@ -20,8 +21,29 @@ pub view Summary() {
       <strong>{headline(verdict)}</strong>
       <small>"{words.megabits(total.recorded())} recorded"</small>
     </p>
+    <Deadlines/>
     <LedgerBar ledger={total}/>
   </section>
+}
+
+view Deadlines() {
+  counted = deadlines.judgments(workspace.forecast)
+  unmet = counted.filter(it => not it.standing.is_met())
+  if counted.is_empty() { return }
+
+  <p id="deadlines-met" class={if unmet.is_empty() { "good" } else { "bad" }} role="status">
+    "Deadlines met: {(counted.size - unmet.size).with_commas()} of {counted.size.with_commas()}"
+  </p>
+  <ul class="lines" id="unmet">
+    for it in unmet key it.observation.id {
+      <li class="tone-{words.tone(it.observation.lane)}">
+        <button class="link toned" on.click={workspace.point_out(it.observation.id)}>
+          {it.observation.name}
+        </button>
+        <span>{words.standing(it.standing)}</span>
+      </li>
+    }
+  </ul>
 }
 
 fn headline(verdict: Verdict) -> Text {

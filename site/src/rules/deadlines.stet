@@ -29,6 +29,15 @@ pub fn standing(forecast: Forecast, observation: Activity) -> Standing? {
   Standing.of(observation, Outcome(forecast, observation))
 }
 
+pub data Judgment { observation: Activity, standing: Standing }
+
+// Returns the deadlines that count, soonest first.
+pub fn judgments(forecast: Forecast) -> List<Judgment> {
+  forecast.plan.activities
+    .filter_map(observation => Judgment { observation, standing: try standing(forecast, observation) })
+    .sorted_by(it => it.observation.needed_by else panic("only a deadline is judged"))
+}
+
 // Whether every megabit that the observation records has landed by this moment.
 pub spec fn is_home_by(forecast: Forecast, observation: Activity, moment: Minute) -> Bool {
   forecast.ledger(observation, moment).delivered == observation.rate * observation.span.minutes()

@@ -15,3 +15,9 @@ section :global(tbody .link) {
 
 section :global(.name) { min-width: 5rem; }
 section :global(.wordy) { white-space: normal; }
+
+/* The deadlines' column needs room that the narrowest table hasn't got. Below this, rows are cards. */
+@media (width > 48rem) {
+  section :global(.crowded :is(th, td)) { padding-inline: 0.4rem; }
+  section :global(.crowded th button) { white-space: normal; }
+}

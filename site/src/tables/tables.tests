@@ -140,3 +140,21 @@ test "no name puts a figure out of view, in either table or a window of any widt
     }
   }
 }
+
+test "deadlines put no figure out of view either" {
+  set_time_limit(120s)
+  var plan = Scenario.busy.plan()
+  for at, it in plan.observations() {
+    name = "Olympus Mons ".repeat(at * 2 + 1)
+    expect plan.put(Activity { ..it, name, needed_by: if at % 2 == 0 { 0 } else { 4319 } })
+  }
+
+  tab = helpers.open_plan(plan)
+  for report in ["Arrival times", "Pass costs"] {
+    tab.click(report)
+    for width in [320, 770, 780, 860, 1120, 1280] {
+      tab.resize(width, 600)
+      expect fits(tab) and not tab.overflows_horizontally(css("html"))
+    }
+  }
+}

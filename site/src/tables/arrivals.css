@@ -1,0 +1,1 @@
+.moment { white-space: nowrap; }
