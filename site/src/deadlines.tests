@@ -143,3 +143,51 @@ test "the table can be sorted by deadline, and outlasts the last of them" {
   expect tab.count(css("thead th")) == 7 and tab.count(css("tbody tr")) == 2
   expect tab.count(css("#deadlines-met")) == 0
 }
+
+fn costs(tab: BrowserTab) -> List<Text> { tab.texts(css("tbody tr > :nth-child(5)")) }
+
+// The observations that the selected pass's details blame for a missed deadline.
+fn blamed(tab: BrowserTab) -> List<Text> {
+  tab.texts(css("#setbacks li > *"))
+    .chunks(2)
+    .list()
+    .filter(it => it[1].ends_with(", deadline missed"))
+    .map(it => it[0])
+}
+
+test "a pass's cost counts the deadlines that depend on it, even once it's canceled" {
+  set_time_limit(120s)
+  tab = open_tab("/")
+  set_deadline(tab, "Jezero delta", 1, "09:00")
+  set_deadline(tab, "Olympus Mons", 2, "00:00")
+  tab.click("Pass costs")
+  expect costs(tab) == [
+    "8,042 Mb lost, 2 deadlines missed", "6,522 Mb lost, 1 deadline missed",
+    "12,433 Mb lost, 900 Mb left aboard", "1,753 Mb lost", "600 Mb lost, 1,693 Mb left aboard",
+    "10,500 Mb left aboard",
+  ]
+
+  tab.click(css("tbody button", text: "Pass 1"))
+  expect blamed(tab).sorted() == ["Jezero delta", "Olympus Mons"]
+  tab.click(css("tbody button", text: "Pass 2"))
+  tab.click("Cancel this pass")
+  expect costs(tab)[1] == "6,522 Mb lost, 1 deadline missed" and blamed(tab) == ["Olympus Mons"]
+  expect tab.texts(css("#inspector .headline strong")) == ["6,522 Mb lost, 1 deadline missed"]
+  expect tab.texts(css("#unmet li > *")) == ["Olympus Mons", "12 h 42 min late"]
+}
+
+test "a missed deadline is more than a delay, unless it's missed either way" {
+  tab = open_activities([
+    needed_by(observation(1, :camera, 0, 100, rate: 40), 480),
+    pass(2, :madrid, 240, 480, rate: 40),
+    pass(3, :goldstone, 600, 840, rate: 40),
+  ])
+  tab.click(css("tbody button", text: "Target 1"))
+  expect standing(tab) == ["Needed by Day 1 08:00", "2 h 20 min to spare"]
+  tab.click("Pass costs")
+  expect tab.texts(css("tbody tr > :nth-child(n+5)"))
+    == ["1 deadline missed", "6 h 44 min", "Nothing", "–"]
+
+  enter_time(tab, "05:39")
+  expect standing(tab)[1] == "1 min late" and costs(tab) == ["Only delays", "Nothing"]
+}

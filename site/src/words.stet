@@ -60,7 +60,7 @@ pub fn standing(judged: Standing) -> Text {
 }
 
 pub fn cost(total: Cost) -> Text {
-  harm(total.lost, total.left_aboard)
+  harm(total.lost, total.left_aboard, total.deadlines_missed())
     else if total.setbacks.is_empty() { "Nothing" } else { "Only delays" }
 }
 
@@ -104,13 +104,15 @@ pub proof fn no_delay_is_hidden(
 }
 
 pub fn setback(change: Setback) -> Text {
-  harm(change.lost(), change.left_aboard()) else "{duration(change.delay())} later"
+  effect = harm(change.lost(), change.left_aboard()) else "{duration(change.delay())} later"
+  if change.misses_deadline() { "{effect}, deadline missed" } else { effect }
 }
 
-fn harm(lost: Int, left_aboard: Int) -> Text? {
+fn harm(lost: Int, left_aboard: Int, deadlines_missed: Int = 0) -> Text? {
   var parts = List<Text>()
   if lost > 0 { parts.push("{megabits(lost)} lost") }
   if left_aboard > 0 { parts.push("{megabits(left_aboard)} left aboard") }
+  if deadlines_missed > 0 { parts.push("{deadlines_missed.with_noun("deadline", "deadlines")} missed") }
   if parts.is_empty() { none } else { parts.join(", ") }
 }
 

@@ -15,7 +15,7 @@ pub view Worth(pass: Activity) {
     if pass.is_canceled { "Canceling it has cost" } else { "Canceling it would cost" }
   </h3>
   <p class="headline">
-    <strong class.bad={cost.lost > 0}>{words.cost(cost)}</strong>
+    <strong class.bad={cost.lost > 0 or cost.deadlines_missed() > 0}>{words.cost(cost)}</strong>
     if not cost.setbacks.is_empty() {
       <small>
         "The dashed lines show the recorder {if pass.is_canceled { "with" } else { "without" }} it."
@@ -42,6 +42,8 @@ view Line(setback: Setback) {
     <button class="link toned" on.click={workspace.point_out(observation.id)}>
       {observation.name}
     </button>
-    <span class.bad={setback.lost() > 0}>{words.setback(setback)}</span>
+    <span class.bad={setback.lost() > 0 or setback.misses_deadline()}>
+      {words.setback(setback)}
+    </span>
   </li>
 }

@@ -1,5 +1,6 @@
 // How things end for each observation, and what a pass is worth.
 import ./activity { Activity }
+import ./deadlines { Standing }
 import ./forecast {
   Forecast, arrives_when_it_is_home, every_megabit_is_accounted_for, nothing_ends_in_flight,
   totals_add_up, totals_follow_the_recorder,
@@ -50,6 +51,12 @@ pub fn Setback.delay(self) -> Int {
   max(late - early, 0)
 }
 
+// Whether its deadline is met with the pass, and not without it.
+pub fn Setback.misses_deadline(self) -> Bool {
+  Standing.of(@observation, @flown) is some(:met(_))
+    and Standing.of(@observation, @canceled) is not some(:met(_))
+}
+
 // How much worse the plan ends without one pass than with it.
 pub data Cost { lost: Int, left_aboard: Int, setbacks: List<Setback> }
 
@@ -59,6 +66,8 @@ pub fn Cost.longest_delay(self) -> Int {
 
   @setbacks.map(it => it.delay()).max() else 0
 }
+
+pub fn Cost.deadlines_missed(self) -> Int { @setbacks.count(it => it.misses_deadline()) }
 
 // The total that's left aboard can't tell this, since one observation may stay in place of another,
 // which is then lost.
