@@ -50,7 +50,31 @@ pub fn Forecast.new(plan: Plan) -> Forecast {
   claim never panics
   claim result.plan == plan
 
-  link = flows.link(plan)
+  Forecast.over(plan, flows.link(plan))
+}
+
+// Returns the forecast with one more pass. It builds on this one's link, so the time that it takes
+// doesn't grow with the number of passes.
+pub fn Forecast.with_pass(self, pass: Activity) -> Forecast {
+  proved require every it in @plan.activities { it.id != pass.id and not it.clashes_with(pass) }
+  claim never panics
+  claim result.plan.activities == @plan.activities + [pass]
+  claim result.plan.sky == @plan.sky and result.plan.recorder == @plan.recorder
+
+  var plan = copy @plan
+  _ = plan.put(pass)
+  link: List<Rate> = List.filled_by(plan_minutes, minute => {
+    if flows.can_reach(plan.sky, pass, minute) { max(@link[minute], pass.rate) } else { @link[minute] }
+  })
+
+  Forecast.over(plan, link)
+}
+
+fn Forecast.over(take plan: Plan, take link: List<Rate>) -> Forecast {
+  proved require flows.is_link(link, plan)
+  claim never panics
+  claim result.plan == plan
+
   var histories = List<History>()
   for rank, partition in plan.recorder.partitions {
     invariant histories.size == rank
