@@ -1,15 +1,16 @@
 // Adding, changing and deleting single activities. Whatever is refused is explained in a toast.
 import widgets/toasts
-import ./rules/activity { Activity, Lane, max_rate, shortest_activity }
+import ./rules/activity { Activity, Lane, Rate, max_rate, shortest_activity }
 import ./rules/placing
 import ./rules/plan { Plan }
+import ./rules/sky { Station }
 import ./rules/timing { Span, plan_minutes }
 import ./words
 import ./workspace
 
 const usual_observation_minutes = 120
 const usual_pass_minutes = 240
-const usual_pass_rate = 40
+pub const usual_pass_rate = 40
 const time_advice = "Write a time from 00:00 to 23:59."
 
 // Adds an activity as near to `start` as there's room.
@@ -25,6 +26,11 @@ pub fn add_in_gap(lane: Lane, start: Int, pointed: Int) -> Bool {
   placed = placing.placed_in_gap(workspace.settled, activity, start, pointed) else return false
   put_new(placed)
   true
+}
+
+// Adds a pass at just these times, and leaves the selection alone.
+pub fn add_pass(station: Station, span: Span, rate: Rate) {
+  put(Activity { ..new_activity(workspace.settled, :station(station)), span, rate })
 }
 
 fn put_new(placed: Activity) {
@@ -86,11 +92,13 @@ pub fn set_length(activity: Activity, typed: Str) {
 }
 
 pub fn set_rate(activity: Activity, typed: Str) {
-  if typed.trim().to_int() is some(rate) and 1 <= rate <= max_rate {
-    put(Activity { ..activity, rate })
-  } else {
-    refuse("Write a whole number from 1 to {max_rate}.")
-  }
+  put(Activity { ..activity, rate: rate_or_refuse(typed) else return })
+}
+
+pub fn rate_or_refuse(typed: Str) -> Rate? {
+  if typed.trim().to_int() is some(rate) and 1 <= rate <= max_rate { return rate }
+  refuse("Write a whole number from 1 to {max_rate}.")
+  none
 }
 
 fn reschedule(activity: Activity, start: Int, minutes: Int) {

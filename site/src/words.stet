@@ -4,6 +4,7 @@ import ./rules/deadlines { Standing }
 import ./rules/forecast { Forecast }
 import ./rules/outcome { Cost, Outcome, Setback }
 import ./rules/timing { Span, minutes_per_day, plan_days, plan_minutes }
+import ./rules/verdict as verdicts { Verdict }
 
 pub fn megabits(amount: Int) -> Text { "{amount.with_commas()} Mb" }
 
@@ -48,6 +49,15 @@ pub fn arrival(outcome: Outcome) -> Text {
   if outcome.arrival is some(minute) { return moment(minute) }
   if outcome.ledger.stored > 0 { return "After day {plan_days}" }
   if outcome.ledger.lost > 0 { "Never" } else { "Canceled" }
+}
+
+pub fn verdict(ending: Verdict) -> Text {
+  match ending {
+    :lost(amount) => "{megabits(amount)} lost"
+    :left_aboard(amount) => "{megabits(amount)} left aboard"
+    :all_home => "It all gets home"
+    :no_data => "No data yet"
+  }
 }
 
 pub fn standing(judged: Standing) -> Text {

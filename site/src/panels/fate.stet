@@ -1,8 +1,10 @@
 import ../rules/activity { Activity }
 import ../rules/deadlines { Standing }
 import ../rules/outcome { Outcome }
+import ../rules/rescue
 import ../words
 import ../workspace
+import ./finder { Finder }
 import ./ledger_bar { LedgerBar }
 
 // What becomes of one observation.
@@ -19,6 +21,7 @@ pub view Fate(observation: Activity) {
       <b class={if judged.is_met() { "good" } else { "bad" }}>{words.standing(judged)}</b>
     </p>
   }
+  if rescue.is_needed(workspace.forecast, observation) { <Finder/> }
   <LedgerBar ledger={ending.ledger}/>
 }
 

@@ -18,7 +18,7 @@ pub view Summary() {
       class.good={verdict == :all_home}
       role="status"
     >
-      <strong>{headline(verdict)}</strong>
+      <strong>{words.verdict(verdict)}</strong>
       <small>"{words.megabits(total.recorded())} recorded"</small>
     </p>
     <Deadlines/>
@@ -44,15 +44,6 @@ view Deadlines() {
       </li>
     }
   </ul>
-}
-
-fn headline(verdict: Verdict) -> Text {
-  match verdict {
-    :lost(amount) => "{words.megabits(amount)} lost"
-    :left_aboard(amount) => "{words.megabits(amount)} left aboard"
-    :all_home => "It all gets home"
-    :no_data => "No data yet"
-  }
 }
 
 pub view Overflows() {

@@ -24,6 +24,19 @@ fn is_in_time(forecast: Forecast, observation: Activity) -> Bool {
   forecast.ledger(observation, due).delivered == observation.rate * observation.span.minutes()
 }
 
+// A station is left out if no single pass there will do.
+pub fn offers(plan: Plan, observation: Activity, rate: Rate) -> Map<Station, Offer> {
+  require rate > 0
+
+  forecast = Forecast(plan)
+  var found = Map<Station, Offer>()
+  for station in Station.all {
+    if offer(forecast, observation, station, rate) is some(best) { found[station] = best }
+  }
+
+  found
+}
+
 // Returns the shortest pass that a station can add to get the observation home in time, and the
 // earliest of those. It's none if no single pass will do.
 pub fn offer(forecast: Forecast, observation: Activity, station: Station, rate: Rate) -> Offer? {

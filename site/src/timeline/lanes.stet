@@ -4,6 +4,7 @@ import ../rules/activity { Lane }
 import ../rules/events
 import ../rules/recorder { Partition }
 import ../rules/sky { Station }
+import ../search
 import ../words
 import ../workspace
 import ./bar { Bar }
@@ -50,6 +51,7 @@ pub view StationLane(station: Station) {
     for i, span in @below_horizon key i { <Band span={span} class="below-horizon"/> }
     for i, span in @receiving key i { <Band span={span} class="receiving"/> }
     <Bars lane={:station(station)}/>
+    if search.offers?.get(station) is some(offer) { <Band span={offer.span} class="offer"/> }
   </Track>
 }
 
