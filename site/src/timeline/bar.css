@@ -23,15 +23,20 @@
 
 .name {
   z-index: 1;
-  overflow: hidden;
+  display: flex;
   font-size: 0.6875rem;
   line-height: 1.25rem;
-  text-indent: 0.35rem;
-  text-overflow: ellipsis;
   white-space: nowrap;
   pointer-events: none;
 }
 
+.name span { position: sticky; overflow: hidden; text-indent: 0.35rem; text-overflow: ellipsis; }
 .name.inside { font-weight: 600; }
+.name.inside span { left: var(--heading-width); }
+
+/* A name that follows its bar backs onto it at the right edge, where its outline keeps it legible. */
+.name:not(.inside)::before { content: ""; flex: none; width: var(--bar-width); }
+.name:not(.inside) span { right: 0; padding-right: 2px; -webkit-text-stroke: 3px var(--card); paint-order: stroke; }
+
 .bar:not(.pass, .canceled) + .name.inside { color: var(--background); }
 .canceled + .name { color: var(--muted-foreground); text-decoration: line-through; }

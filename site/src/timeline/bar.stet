@@ -29,20 +29,22 @@ pub view Bar(activity: Activity) {
   <Name activity={activity}/>
 }
 
-// A name goes in the gap after its bar, unless there's more room inside.
+// A name goes in the gap after its bar, unless there's more room inside. It slides along the bar if
+// it would otherwise be scrolled out of view.
 view Name(activity: Activity) {
   around = placing.room_around(workspace.plan, activity, activity.span)
   gap = Span { start: activity.span.end, end: around.end }
   is_inside = activity.span.minutes() > gap.minutes()
-  room = if is_inside { activity.span } else { gap }
+  minutes = if is_inside { activity.span.minutes() } else { gap.end - activity.span.start }
 
   <span
     class="name"
     class.inside={is_inside}
     aria-hidden="true"
-    style.left="{percent(room.start)}%"
-    style.max-width="{percent(room.minutes())}%"
+    style.left="{percent(activity.span.start)}%"
+    style.width="{percent(minutes)}%"
+    style.--bar-width="{F64(activity.span.minutes()) * 100.0 / F64(minutes)}%"
   >
-    {activity.name}
+    <span>{activity.name}</span>
   </span>
 }
