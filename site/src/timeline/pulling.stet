@@ -7,10 +7,11 @@ import ../rules/plan { Plan }
 import ../rules/sky { Station }
 import ../workspace
 import ./ruler
+import ./zoom
 
 const step_minutes = 10
 
-type Hold { id: Int, grip: Grip, grabbed_at: Int }
+type Hold { id: Int, grip: Grip, grabbed_at: Int, grabbed_x: F64 }
 
 var held: Hold? = none
 
@@ -27,7 +28,7 @@ pub fn press(id: Int, grip: Grip, event: PointerEvent) {
   // A finger doesn't move the focus, and what's typed in a field is only kept once that has left.
   if document.active_element is some(focused) { focused.blur() }
   @drag.begin(
-    Hold { id, grip, grabbed_at: ruler.minute_at(event.client_x) },
+    Hold { id, grip, grabbed_at: ruler.minute_at(event.client_x), grabbed_x: event.client_x },
     event.handle,
     on_handle: true,
   )
@@ -45,6 +46,24 @@ fn follow() {
   steps = (distance + step_minutes / 2).floor_div(step_minutes)
   station = station_at(@drag.pointer.y)
   workspace.preview(plan => pull(edit plan, hold.id, hold.grip, steps, station))
+}
+
+task scroll_at_edges {
+  run while @held is some(hold)
+
+  var last_frame = await Window.next_frame()
+  var last_origin = ruler.minute_at(0.0)
+  loop {
+    frame = await Window.next_frame()
+
+    // The strip may have moved under a pointer that's still.
+    origin = ruler.minute_at(0.0)
+    if origin != last_origin { follow() }
+
+    // A hidden tab gets no frames, and shouldn't leap ahead when it comes back.
+    zoom.scroll_near_edge(@drag.pointer.x, hold.grabbed_x, min(frame - last_frame, 100.0) / 1000.0)
+    (last_frame, last_origin) = (frame, origin)
+  }
 }
 
 fn drop() {

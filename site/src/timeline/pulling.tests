@@ -1,4 +1,4 @@
-import test_tabs { css, open_blank_tab, open_tab }
+import test_tabs { BrowserTab, css, open_blank_tab, open_tab, wait }
 import ../helpers { in_lane }
 import ../rules/helpers as rules_helpers { observation, plan_of }
 
@@ -129,4 +129,67 @@ test "wherever a bar is held, pulling it past an end of the plan takes it right 
     expect tab.name_of(css("#bar-1")) == "Target 1, {landing}"
     tab.click("Undo")
   }
+}
+
+fn strip_x(tab: BrowserTab) -> F64 { tab.bounding_box(css(".ruler .track")).x }
+
+// The strip is zoomed in on one bar, which is held by its middle.
+fn hold_zoomed_bar() -> BrowserTab {
+  tab = helpers.open_plan(plan_of([observation(1, :camera, 2000, 2100)]))
+  tab.set_frame_rate(10)
+  tab.click(css("#bar-1"))
+  for _ in 0..2 { tab.click("Zoom in") }
+  tab.point_at(css("#bar-1"), tab.bounding_box(css("#bar-1")).width / 2.0, 8.0)
+  tab.pointer_down()
+  tab
+}
+
+test "a bar that's held at an edge scrolls the strip, and stays under the pointer" {
+  set_time_limit(120s)
+  (is_later, landing) = each((false, "Day 1 00:00 to 01:40"), (true, "Day 3 22:20 to 24:00"))
+  tab = hold_zoomed_bar()
+  (frame, heading) = (tab.bounding_box(css("#scroller")), tab.bounding_box(css(".ruler .heading")))
+  x = if is_later { frame.width - 5.0 } else { heading.width + 5.0 }
+  before = strip_x(tab)
+  tab.point_at(css("#scroller"), x, 110.0)
+  wait(1s)
+  expect if is_later { strip_x(tab) < before - 300.0 } else { strip_x(tab) > before + 300.0 }
+  bar = tab.bounding_box(css("#bar-1"))
+  expect bar.x < frame.x + x < bar.x + bar.width
+
+  wait(3s)
+  tab.pointer_up()
+  expect tab.name_of(css("#bar-1")) == "Target 1, {landing}"
+  tab.click("Undo")
+  expect tab.is_disabled("Undo")
+}
+
+test "the strip stops scrolling when the pointer leaves the edge, or the drag ends" {
+  set_time_limit(120s)
+  tab = hold_zoomed_bar()
+  width = tab.bounding_box(css("#scroller")).width
+  tab.point_at(css("#scroller"), width - 5.0, 110.0)
+  wait(500ms)
+  way = each("leave", "drop", "escape")
+  match way {
+    "leave" => tab.point_at(css("#scroller"), width - 40.0, 110.0)
+    "drop" => tab.pointer_up()
+    else => tab.press("escape")
+  }
+
+  stopped_at = strip_x(tab)
+  wait(1s)
+  expect strip_x(tab) == stopped_at
+  expect (tab.name_of(css("#bar-1")) == "Target 1, Day 2 09:20 to 11:00") == (way == "escape")
+}
+
+test "a bar that's picked up at an edge and pulled away from it doesn't scroll the strip" {
+  tab = helpers.open_plan(plan_of([observation(1, :camera, 0, 4000)]))
+  tab.click("Zoom in")
+  (width, before) = (tab.bounding_box(css("#scroller")).width, strip_x(tab))
+  tab.point_at(css("#scroller"), width - 5.0, 115.0)
+  tab.pointer_down()
+  tab.point_at(css("#scroller"), width - 20.0, 115.0)
+  wait(500ms)
+  expect tab.count(css(".held")) == 1 and strip_x(tab) == before
 }

@@ -7,6 +7,10 @@ import ./pulling
 
 pub const max_scale = 8
 
+// A drag scrolls the strip from this many pixels inside the view, and speeds up to the edge.
+const edge_width = 32.0
+const pixels_per_second = 600.0
+
 pub var scale = 1
 
 // It closes in on what's selected, or else on the playhead.
@@ -46,5 +50,17 @@ fn place_in_view(minute: Int) -> Place? {
 fn bring_to(fraction: F64, minute: Int) {
   place = place_in_view(minute) else return
   left = place.scrolled + place.x - place.width * fraction
+  Window.scroll("scroller", left.round().to_int() else return, 0)
+}
+
+// Scrolls for some seconds if a drag is near an edge of the view, or past it. A bar that was picked
+// up there has to be pulled toward the edge first.
+pub fn scroll_near_edge(client_x: F64, grabbed_x: F64, seconds: F64) {
+  (some(heading), some(origin)) = (page.rect(".ruler .heading"), place_in_view(0)) else return
+  x = client_x - heading.x - heading.width
+  depth = if client_x < grabbed_x { edge_width - x } else { x - origin.width + edge_width }
+  if depth <= 0.0 or client_x == grabbed_x { return }
+  pixels = (min(depth / edge_width, 1.0) * pixels_per_second * seconds).ceil()
+  left = origin.scrolled + if client_x < grabbed_x { -pixels } else { pixels }
   Window.scroll("scroller", left.round().to_int() else return, 0)
 }
