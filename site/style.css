@@ -23,7 +23,7 @@
   --unused: #39435c;
   --overflow: repeating-linear-gradient(135deg, #ff5d73a0 0 2px, #ff5d7330 2px 5px);
   --blackout: #c2603a1f;
-  --below-horizon: repeating-linear-gradient(135deg, #090c14 0 5px, #1a2030 5px 6px);
+  --below-horizon: repeating-linear-gradient(135deg, #020308 0 4px, #4a5678 4px 6px);
 }
 
 .tone-camera { --tone: #f5b454; }

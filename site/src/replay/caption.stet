@@ -8,8 +8,7 @@ pub fn caption(forecast: Forecast, now: Minute) -> Text {
   (sky, passes) = (forecast.plan.sky, forecast.plan.passes())
   if now == plan_minutes { return "The plan has ended" }
   if not sky.is_clear(now) { return "Mars is blocking the signal" }
-  at = flows.receiver(sky, passes, now)
-    else return "No station will be listening in {sky.light_time} min"
+  at = flows.receiver(sky, passes, now) else return "No station would hear a signal sent now"
   station = passes[at].lane.label()
   sender = main_sender(forecast, now) else return "There's nothing to send to {station}"
   "Sending {sender.name} data to {station}"

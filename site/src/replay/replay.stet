@@ -28,7 +28,7 @@ view Gauge(partition: Partition) {
   stored = workspace.forecast.history(partition.instrument).tallies[playhead.now].stored()
 
   <div class="gauge tone-{partition.instrument.name}">
-    {partition.instrument.label}
+    <div class="label">{partition.instrument.label}</div>
     <span class.bad={stored == partition.capacity}>
       if stored == partition.capacity { "Full" } else { {words.megabits(stored)} }
     </span>

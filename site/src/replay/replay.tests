@@ -1,6 +1,7 @@
 import test_tabs { css, open_tab, wait }
 import ../helpers
 import ../rules/helpers as rules_helpers { observation, pass, plan_of }
+import ../scenarios { Scenario }
 
 with test_tabs
 
@@ -21,7 +22,7 @@ test "halfway through an overflow, half of it has been lost" {
 
 test "the caption says why the radio is silent" {
   captions = [
-    (285, "No station will be listening in 14 min"),
+    (285, "No station would hear a signal sent now"),
     (286, "Sending weather data to Madrid"),
     (369, "Sending camera data to Madrid"),
     (370, "Mars is blocking the signal"),
@@ -50,7 +51,7 @@ test "the caption names the station that has the radio, and only a dish that can
     (499, "Sending camera data to Madrid", "M"),
     (500, "Sending camera data to Goldstone", "M"),
     (510, "Sending camera data to Goldstone", "MG"),
-    (610, "No station will be listening in 10 min", ""),
+    (610, "No station would hear a signal sent now", ""),
   ]
   for (minute, words, dishes) in moments {
     tab.type("Playhead", "{minute}")
@@ -108,4 +109,28 @@ test "the gauges and the ledger's bar are to scale" {
   // These are 1,860 Mb against 3,000, and 2,227 against 18,000.
   expect (widths[0] / widths[1]).to_fixed(2) == "0.62"
   expect (widths[2] / widths[3]).to_fixed(2) == "0.12"
+}
+
+test "in a window of any width, each figure is on one line and clear of its label" {
+  set_time_limit(120s)
+
+  // This holds 24,000 Mb in the partition with the longest name, and loses over two million.
+  var largest = plan_of([observation(1, :spectrometer, 0, 4320, rate: 500)])
+  for (rank, amount) in [(0, -24_000), (1, -24_000), (2, 24_000)] {
+    largest.recorder.move_boundary(rank, amount)
+  }
+
+  tab = helpers.open_plan(each(Scenario.busy.plan(), largest))
+  for minute in ["47", "1940", "4320"] {
+    tab.type("Playhead", minute)
+    for width in [320, 360, 390, 1280] {
+      tab.resize(width, 800)
+      figures = tab.bounding_boxes(css("#replay :is(.gauge span, dd)"))
+      for at, label in tab.bounding_boxes(css("#replay :is(.label, dt)")) {
+        is_beside = figures[at].x >= label.x + label.width + 4.0
+        is_below = figures[at].y >= label.y + label.height - 0.5
+        expect (is_beside or is_below) and figures[at].height < 24.0 and label.height < 24.0
+      }
+    }
+  }
 }

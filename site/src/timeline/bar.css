@@ -34,9 +34,12 @@
 .name.inside { font-weight: 600; }
 .name.inside span { left: var(--heading-width); }
 
-/* A name that follows its bar backs onto it at the right edge, where its outline keeps it legible. */
+/* A name that follows its bar backs onto it at the right edge. */
 .name:not(.inside)::before { content: ""; flex: none; width: var(--bar-width); }
-.name:not(.inside) span { right: 0; padding-right: 2px; -webkit-text-stroke: 3px var(--card); paint-order: stroke; }
+.name:not(.inside) span { right: 0; padding-right: 2px; }
+
+/* An outline keeps a light name legible over a bar, or the stripes where Mars has set. */
+:is(.name:not(.inside), .pass + .name) span { -webkit-text-stroke: 3px var(--card); paint-order: stroke; }
 
 .bar:not(.pass, .canceled) + .name.inside { color: var(--background); }
 .canceled + .name { color: var(--muted-foreground); text-decoration: line-through; }
