@@ -71,6 +71,14 @@ test "the shortcuts rest while the help is open" {
   expect tab.is_disabled("Undo") and not tab.is_visible(role(:dialog))
 }
 
+test "the opening hints and the help mention deadlines and finding a pass" {
+  tab = open_tab("/")
+  features = ["Needed by", "Find a pass"]
+  expect features.all(it => tab.has_text(css(".hints"), it))
+  tab.click("Help")
+  expect features.all(it => tab.has_text(role(:dialog), it))
+}
+
 test "the page fits a phone" {
   tab = open_tab("/")
   tab.resize(360, 740)

@@ -23,6 +23,17 @@ pub view Help(on.close) {
         "If two overlap, the faster one gets the data."
       </li>
     </ol>
+    <h3>"Deadlines"</h3>
+    <p>
+      "Select an observation and set " <b>"Needed by"</b> ". "
+      "The deadline is met if every megabit has landed by then. It never changes what's sent first."
+    </p>
+    <h3>"Finding a pass"</h3>
+    <p>
+      "If an observation loses data, leaves some aboard or is late, select it and press "
+      <b>"Find a pass"</b> ". "
+      "Each station offers the shortest new pass that gets it all home in time, and you can book one."
+    </p>
     <h3>"Keys"</h3>
     <p>"On a bar, the left and right arrows move it, and with Shift they change its length."</p>
     <shortcuts.Sheet commands={commands}/>

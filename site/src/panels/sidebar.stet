@@ -40,6 +40,8 @@ view Details() {
       <li><b>"Double-click a lane"</b> " to add an observation or a pass."</li>
       <li><b>"Select an observation"</b> " to see when it reaches Earth."</li>
       <li><b>"Select a pass"</b> " to see what canceling it would cost."</li>
+      <li><b>"Set \"Needed by\""</b> " on an observation to give it a deadline."</li>
+      <li><b>"Find a pass"</b> " for an observation that loses data or is late."</li>
     </ul>
   }
 }
