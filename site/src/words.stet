@@ -122,7 +122,10 @@ fn harm(lost: Int, left_aboard: Int, deadlines_missed: Int = 0) -> Text? {
   var parts = List<Text>()
   if lost > 0 { parts.push("{megabits(lost)} lost") }
   if left_aboard > 0 { parts.push("{megabits(left_aboard)} left aboard") }
-  if deadlines_missed > 0 { parts.push("{deadlines_missed.with_noun("deadline", "deadlines")} missed") }
+  if deadlines_missed > 0 {
+    parts.push("{deadlines_missed.with_noun("deadline", "deadlines")} missed")
+  }
+
   if parts.is_empty() { none } else { parts.join(", ") }
 }
 

@@ -18,7 +18,9 @@ pub view Fate(observation: Activity) {
   if observation.needed_by is some(deadline) and Standing.of(observation, ending) is some(judged) {
     <p id="standing">
       <span>"Needed by {words.moment(deadline)}"</span>
-      <b class={if judged.is_met() { "good" } else { "bad" }}>{words.standing(judged)}</b>
+      <b class={if judged.is_met() { "good" } else { "bad" }}>
+        {words.standing(judged)}
+      </b>
     </p>
   }
   if rescue.is_needed(workspace.forecast, observation) { <Finder/> }

@@ -29,6 +29,7 @@ pub view Summary() {
 view Deadlines() {
   counted = deadlines.judgments(workspace.forecast)
   unmet = counted.filter(it => not it.standing.is_met())
+
   if counted.is_empty() { return }
 
   <p id="deadlines-met" class={if unmet.is_empty() { "good" } else { "bad" }} role="status">

@@ -35,9 +35,10 @@ pub data Activity is Json {
   rate: Rate,
   is_canceled: Bool = false,
   needed_by: Deadline? = none,
-} where span.minutes() >= shortest_activity
-  and rate > 0
-  and (needed_by is none or lane is :instrument(_))
+}
+  where span.minutes() >= shortest_activity
+    and rate > 0
+    and (needed_by is none or lane is :instrument(_))
 
 pub fn Activity.is_pass(self) -> Bool { @lane is :station(_) }
 

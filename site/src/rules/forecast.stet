@@ -64,7 +64,11 @@ pub fn Forecast.with_pass(self, pass: Activity) -> Forecast {
   var plan = copy @plan
   _ = plan.put(pass)
   link: List<Rate> = List.filled_by(plan_minutes, minute => {
-    if flows.can_reach(plan.sky, pass, minute) { max(@link[minute], pass.rate) } else { @link[minute] }
+    if flows.can_reach(plan.sky, pass, minute) {
+      max(@link[minute], pass.rate)
+    } else {
+      @link[minute]
+    }
   })
 
   Forecast.over(plan, link)
