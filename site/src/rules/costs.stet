@@ -94,3 +94,18 @@ pub proof fn more_aboard_is_a_delay(
 
   prove endings(flown, canceled).has(setback)
 }
+
+// A cost counts just the deadlines that are met with the pass and not without it.
+pub proof fn missed_deadlines_are_counted(cost: Cost, flown: Forecast, canceled: Forecast) {
+  require flown.total(plan_minutes) returns _ and canceled.total(plan_minutes) returns _
+  require is_cost(cost, flown, canceled)
+  claim cost.deadlines_missed() == flown.plan.activities.count(it => {
+    deadlines.standing(flown, it) is some(:met(_))
+      and deadlines.standing(canceled, it) is not some(:met(_))
+  })
+
+  spec all = endings(flown, canceled)
+  prove cost.deadlines_missed()
+    == all.filter(it => it.flown != it.canceled).count(it => it.misses_deadline())
+  prove cost.deadlines_missed() == all.count(it => it.misses_deadline())
+}

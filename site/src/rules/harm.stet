@@ -60,16 +60,81 @@ pub proof fn no_observation_gains(
   claim canceled.ledger(observation, now).lost >= flown.ledger(observation, now).lost
   claim canceled.ledger(observation, now).delivered <= flown.ledger(observation, now).delivered
 
+  canceling_slows_the_link(flown, canceled, pass)
+  slower_link_never_helps(flown, canceled, observation, now)
+}
+
+// The two have the same orbit and recorder and record the same, and `worse` can never send faster.
+pub spec fn has_slower_link(worse: Forecast, better: Forecast) -> Bool {
+  worse.plan.sky == better.plan.sky
+    and worse.plan.recorder == better.plan.recorder
+    and (every minute in 0..plan_minutes { worse.link[minute] <= better.link[minute] })
+    and every rank in 0..better.histories.size {
+      every minute in 0..plan_minutes {
+        worse.histories[rank].inflow[minute] == better.histories[rank].inflow[minute]
+      }
+    }
+}
+
+proof fn canceling_slows_the_link(flown: Forecast, canceled: Forecast, pass: Activity) {
+  require is_without_pass(canceled, flown, pass)
+  claim has_slower_link(canceled, flown)
+
+  prove every minute in 0..plan_minutes { canceled.link[minute] <= flown.link[minute] } by {
+    link_is_no_faster(flown, canceled, pass, minute)
+  }
+
+  prove every rank in 0..flown.histories.size {
+    every minute in 0..plan_minutes {
+      canceled.histories[rank].inflow[minute] == flown.histories[rank].inflow[minute]
+    }
+  } by {
+    records_the_same(flown, canceled, pass, rank, minute)
+  }
+}
+
+pub proof fn slower_link_never_helps(
+  better: Forecast,
+  worse: Forecast,
+  observation: Activity,
+  now: Minute,
+) {
+  require has_slower_link(worse, better)
+  claim worse.ledger(observation, now).lost >= better.ledger(observation, now).lost
+  claim worse.ledger(observation, now).delivered <= better.ledger(observation, now).delivered
+
   if observation.lane is :instrument(instrument) {
-    spec rank = flown.plan.recorder.rank(instrument)
-    every_partition_is_offered_less(flown, canceled, pass, rank)
+    spec rank = better.plan.recorder.rank(instrument)
+    every_partition_is_offered_less(better, worse, rank)
     ledger_falls_behind(
-      flown.histories[rank],
-      canceled.histories[rank],
+      better.histories[rank],
+      worse.histories[rank],
       observation.span,
       now,
-      flown.plan.sky.light_time,
+      better.plan.sky.light_time,
     )
+  }
+}
+
+// If neither link is ever the faster, then each partition keeps, loses and sends just the same.
+pub proof fn same_link_same_histories(one: Forecast, other: Forecast) {
+  require has_slower_link(one, other) and has_slower_link(other, one)
+  claim one.link == other.link and one.histories == other.histories
+
+  prove every rank in 0..one.histories.size { one.histories[rank] == other.histories[rank] } by {
+    every_partition_is_offered_less(one, other, rank)
+    every_partition_is_offered_less(other, one, rank)
+    same_offer_same_history(one.histories[rank], other.histories[rank])
+  }
+}
+
+proof fn same_offer_same_history(one: History, other: History) {
+  require is_offered_less(one, other) and is_offered_less(other, one)
+  claim one == other
+
+  prove every now in 0..=plan_minutes { one.tallies[now] == other.tallies[now] } by {
+    falls_behind(one, other, 0, now)
+    falls_behind(other, one, 0, now)
   }
 }
 
@@ -123,7 +188,8 @@ proof fn partitions_fall_behind(
 
   if count > 0 {
     partitions_fall_behind(flown, canceled, pass, count - 1, now)
-    every_partition_is_offered_less(flown, canceled, pass, count - 1)
+    canceling_slows_the_link(flown, canceled, pass)
+    every_partition_is_offered_less(flown, canceled, count - 1)
     falls_behind(flown.histories[count - 1], canceled.histories[count - 1], 0, now)
   }
 }
@@ -136,31 +202,18 @@ spec fn is_offered_less(worse: History, better: History) -> Bool {
   }
 }
 
-proof fn every_partition_is_offered_less(
-  flown: Forecast,
-  canceled: Forecast,
-  pass: Activity,
-  rank: Size,
-) {
-  require is_without_pass(canceled, flown, pass) and rank < flown.histories.size
-  claim is_offered_less(canceled.histories[rank], flown.histories[rank])
+proof fn every_partition_is_offered_less(better: Forecast, worse: Forecast, rank: Size) {
+  require has_slower_link(worse, better) and rank < better.histories.size
+  claim is_offered_less(worse.histories[rank], better.histories[rank])
 
   decreases rank
 
-  spec better = flown.histories[rank]
-  spec worse = canceled.histories[rank]
-  prove every minute in 0..plan_minutes { worse.inflow[minute] == better.inflow[minute] } by {
-    records_the_same(flown, canceled, pass, rank, minute)
-  }
-
-  if rank == 0 {
-    prove every minute in 0..plan_minutes { worse.offered[minute] <= better.offered[minute] } by {
-      link_is_no_faster(flown, canceled, pass, minute)
-    }
-  } else {
-    every_partition_is_offered_less(flown, canceled, pass, rank - 1)
-    prove every minute in 0..plan_minutes { worse.offered[minute] <= better.offered[minute] } by {
-      falls_behind(flown.histories[rank - 1], canceled.histories[rank - 1], 0, minute)
+  if rank > 0 {
+    every_partition_is_offered_less(better, worse, rank - 1)
+    prove every minute in 0..plan_minutes {
+      worse.histories[rank].offered[minute] <= better.histories[rank].offered[minute]
+    } by {
+      falls_behind(better.histories[rank - 1], worse.histories[rank - 1], 0, minute)
     }
   }
 }
