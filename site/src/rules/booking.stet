@@ -78,6 +78,7 @@ pub proof fn an_offer_is_kept(
   require is_booking(booked.plan, forecast.plan, station, offered.span, rate)
   claim is_home_in_time(booked, observation) and Verdict.of(booked) == offered.verdict
 
+  // The search tried the same pass under another name, which has the same link.
   prove every tried: Forecast {
     if is_booking(tried.plan, forecast.plan, station, offered.span, rate) {
       tried.histories == booked.histories
@@ -110,6 +111,7 @@ pub proof fn booking_does_no_harm(
   booking_speeds_the_link(forecast, booked, station, span, rate)
   slower_link_never_helps(booked, forecast, bystander, plan_minutes)
   if bystander.needed_by is some(deadline) and not bystander.is_canceled {
+    // In both plans "met" means that all has landed, and what had landed still has.
     met_means_landed(forecast, bystander)
     met_means_landed(booked, bystander)
     stays_home(booked, forecast, bystander, deadline)
@@ -150,6 +152,8 @@ proof fn stays_home(better: Forecast, worse: Forecast, observation: Activity, no
   claim if is_home_by(worse, observation, now) { is_home_by(better, observation, now) }
 
   slower_link_never_helps(better, worse, observation, now)
+
+  // No less is delivered, and there can't be more than was recorded.
   every_megabit_is_accounted_for(better, observation, plan_minutes)
   arrives_when_it_is_home(better, observation, now)
 }

@@ -92,7 +92,6 @@ pub proof fn met_means_landed(forecast: Forecast, observation: Activity) {
 
   if observation.needed_by is some(deadline) {
     standing_is_exact(forecast, observation, deadline)
-    standing_is_exact(forecast, observation, plan_minutes)
     every_megabit_is_accounted_for(forecast, observation, plan_minutes)
     nothing_ends_in_flight(forecast)
   }
@@ -104,6 +103,7 @@ pub proof fn deadlines_change_nothing(one: Forecast, other: Forecast) {
   require differ_only_in_deadlines(one.plan, other.plan)
   claim one.link == other.link and one.histories == other.histories
 
+  // Neither link is faster than the other.
   deadlines_slow_nothing(one, other)
   deadlines_slow_nothing(other, one)
   same_link_same_histories(one, other)

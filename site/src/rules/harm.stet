@@ -80,10 +80,6 @@ proof fn canceling_slows_the_link(flown: Forecast, canceled: Forecast, pass: Act
   require is_without_pass(canceled, flown, pass)
   claim has_slower_link(canceled, flown)
 
-  prove every minute in 0..plan_minutes { canceled.link[minute] <= flown.link[minute] } by {
-    link_is_no_faster(flown, canceled, pass, minute)
-  }
-
   prove every rank in 0..flown.histories.size {
     every minute in 0..plan_minutes {
       canceled.histories[rank].inflow[minute] == flown.histories[rank].inflow[minute]
@@ -121,6 +117,7 @@ pub proof fn same_link_same_histories(one: Forecast, other: Forecast) {
   require has_slower_link(one, other) and has_slower_link(other, one)
   claim one.link == other.link and one.histories == other.histories
 
+  // Each partition is offered no more than its twin, and no less.
   prove every rank in 0..one.histories.size { one.histories[rank] == other.histories[rank] } by {
     every_partition_is_offered_less(one, other, rank)
     every_partition_is_offered_less(other, one, rank)
@@ -132,6 +129,7 @@ proof fn same_offer_same_history(one: History, other: History) {
   require is_offered_less(one, other) and is_offered_less(other, one)
   claim one == other
 
+  // Neither gets ahead of the other.
   prove every now in 0..=plan_minutes { one.tallies[now] == other.tallies[now] } by {
     falls_behind(one, other, 0, now)
     falls_behind(other, one, 0, now)
@@ -235,11 +233,6 @@ proof fn records_the_same(
     it.is_recording(instrument, minute)
       == canceled.plan.activities[at].is_recording(instrument, minute)
   }
-}
-
-proof fn link_is_no_faster(flown: Forecast, canceled: Forecast, pass: Activity, minute: Minute) {
-  require is_without_pass(canceled, flown, pass) and minute < plan_minutes
-  claim canceled.link[minute] <= flown.link[minute]
 }
 
 // Take the data that's recorded from `start` on. By `now`, the partition that's offered less has
