@@ -2,9 +2,10 @@
 
 A Mars orbiter gathers data faster than it can send it home. On this page you plan three days for one. Observations fill the recorder's partitions, ground station passes drain them, and you see what gets lost and when the rest reaches Earth. The first plan loses 3,827 Mb. Can you get it all home?
 
-- **Drag** a bar to move it, or its ends to stretch it. A pass can be dragged to another station.
-- **Double-click** a gap of ten minutes or more for a new activity in that gap, which is shortened if it has to be. After a double click elsewhere in a lane, or **Add**, it goes in the nearest gap that's long enough, or is shortened if none is. A double click on a bar or an arrival's mark adds nothing.
+- **Drag** a bar to move it, or its ends to stretch it. A pass can be dragged to another station. If the strip is wider than the window, holding the pointer near its edge scrolls it, and a name slides along its bar to stay in view.
+- **Double-click** a gap of ten minutes or more for a new activity in that gap, which is shortened if it has to be. After a double click elsewhere in a lane, or **Add**, it goes in the nearest gap that's long enough, or is shortened if none is. A double click on a bar, an arrival's mark or the head of a deadline's adds nothing.
 - **Select an observation** to see its layer in the recorder and its arrival time. **Select a pass** to see what canceling it would cost. The tables below the timeline list both, and cut a name short after three lines.
+- **Needed by** gives an observation a deadline, and **Find a pass** looks for the one new pass that would save it.
 - **Play**, or drag along the ruler, to watch the data cross to Earth.
 - **Recorder** sets the partitions' shares, in steps of 250 Mb, and their priorities, and **Orbit** sets the light time and the blackouts.
 
@@ -21,11 +22,12 @@ It's written in Stet, whose pages are experimental, and has been tried only in C
 
 ## Deadlines
 
-An observation's **Needed by**, in Details, is any minute from Day 1 00:00 to Day 3 23:59. It's marked in the lane and stays put when the bar moves. A file with one out of range, or on a pass, is invalid.
+An observation's **Needed by**, in Details, is any minute from Day 1 00:00 to Day 3 23:59. It's marked in the lane and stays put when the bar moves. Choosing a day alone means 23:59, and typing a time alone means the day when the observation ends. Old saves and files have none, and a file with one out of range, or on a pass, is invalid.
 
 - A deadline is met just when every megabit that the observation records has landed by then. It reads "33 min to spare", "Just in time" or "5 min late", or "Missed" if any data is lost or left aboard. A canceled observation's isn't judged or counted.
 - Deadlines never change what's sent, or in what order.
 - A pass's cost counts the deadlines that are met with it and not without it.
+- Those that aren't met are listed under the verdict, soonest first. The arrival table has a column for deadlines only while the plan has one.
 
 ## Finding a pass
 
@@ -33,7 +35,10 @@ An observation that loses data, leaves some aboard or is late has **Find a pass*
 
 - An offer starts and ends on multiples of ten minutes, lies within the plan, has Mars above its horizon throughout, and overlaps no pass in its lane, even a canceled one. "No single pass will do" means that no such pass would.
 - Booking an offer gets all of that observation home in time, and never makes any observation lose more or miss a deadline that it met.
-- Changing the rate, the selection or the plan, even from another tab, ends the search and withdraws its offers.
+- Changing the rate, the selection or the plan, even from another tab, ends the search and withdraws its offers. That includes a drag that's then abandoned, and Undo doesn't bring them back.
+- The rate starts at 40 Mb/min, and stays as you set it until the page is reloaded.
+
+The search runs in a worker, so the page keeps responding. In Chromium it took about half a second in the sample. It took under a second with 2,430 activities, which is every lane full except while a station sees Mars, and so leaves the most passes to try.
 
 ## Keeping your work
 
@@ -86,6 +91,20 @@ The figures that a planner reads (verdict.stet, events.stet, credits.stet, costs
 - Canceling a pass never helps. Its cost is never negative, no observation loses less or has more delivered at any minute, and each one that's listed loses more, leaves more aboard or arrives later.
 - The words for a pass's delay (../words.stet) are never "–" when canceling it would leave more of some observation aboard, or make one arrive later. Which words stand in its place is only tested.
 
+Deadlines (deadlines.stet and costs.stet):
+
+- **A deadline is met just when every megabit of its observation has landed by then.** The minutes to spare or late are exact, and it's "missed" just when some data is lost or left aboard. Just the deadlines of observations that aren't canceled are counted. Putting that into words is only tested.
+- **Deadlines never change what's sent.** In plans that differ only in their deadlines, each partition keeps, loses and sends the same in every minute.
+- A pass's cost counts just the deadlines that are met with it and not without it. Which lines of its details say so is only tested.
+
+Finding a pass (rescue.stet and booking.stet):
+
+- An observation needs a pass just when it loses data, leaves some aboard or is late.
+- **An offer works.** Its times are allowed, and the plan with that pass added gets all of the observation home in time, and has the verdict that the offer gave.
+- **Adding a pass does no harm.** No observation loses more, or misses a deadline that it met.
+- **An offer is the best.** No shorter pass that's allowed at that station and rate would do, nor an earlier one that's as short. A station has no offer only if no allowed pass would do.
+- That "Book it" adds the pass that was offered, and that offers are withdrawn when something changes, are only tested.
+
 Changes to a plan (plan.stet, recorder.stet and placing.stet):
 
 - No two activities in a lane overlap, and one is refused only if it would. Each instrument has one partition, and the shares add up to the recorder.
@@ -102,24 +121,25 @@ Files and saves (plan.stet and ../app.stet):
 
 **Where the proofs stop.** Apart from that last one, they're about the values that the rules give, and not about what the page passes to the rules or draws from them. They also show that working out a forecast, its totals, arrivals, verdict, overflows, receptions and costs never panics, if memory lasts and Stet's library is right. They don't show that of the other code, or say how long anything takes.
 
-This is **checked at run time**: a saved or opened plan is refused as it's read if it has an overlap, a repeated id, a wrong set of partitions or a number that's out of range.
+This is **checked at run time**: a saved or opened plan is refused as it's read if it has an overlap, a repeated id, a wrong set of partitions, a deadline on a pass or a number that's out of range.
 
 These are **only tested**:
 
-- All that the page draws and does, including its words, colors, figures, charts, gestures, fields and files. The exceptions are those above, and that the timeline's loss labels are proved to add up to the overflows that they're given. That labels don't overlap and tables fit is measured in windows from 320 to 1,280 pixels wide.
+- All that the page draws and does, including its words, colors, figures, charts, gestures, fields and files. The exceptions are those above, and that the timeline's loss labels are proved to add up to the overflows that they're given. That labels don't overlap and tables fit is measured in windows from 320 to 1,280 pixels wide. How well "Mars has set" stands out was only judged by eye.
 - Undo, redo and saving, which are compared with a plain model while two tabs take turns. Ten kinds of edit are also tried in a tab that has missed a save, and drags are interrupted to see that what's left on show is what's saved.
 - The offer of a save that can't be read, including with two tabs, a missed save and full storage.
 
-As a check on the claims themselves, the forecast is also compared, on generated plans, with a plain model that keeps real queues.
+As a check on the claims themselves, the forecast is also compared, on generated plans, with a plain model that keeps real queues, and the search with one that tries every pass.
 
 The sample's forecast keeps up with a drag. With 200 activities a change took about a tenth of a second, and with every lane full (3,024) about one second. While the table of pass costs is showing, those are about half a second and three seconds.
 
 ## The code
 
-Under site/src, rules/ has no page in it, and workspace.stet holds the plan and derives the forecast. The views are in timeline/, replay/, panels/ and tables/, with their styles and tests beside them.
+Under site/src, rules/ has no page in it, workspace.stet holds the plan and derives the forecast, and search.stet holds the offers. The views are in timeline/, replay/, panels/ and tables/, with their styles and tests beside them.
 
-The page uses Stet's look, data_table, sortable and its dragging helper, the divider from panes, the buttons from zoomable, undo, uploads, icons, dialog, toasts, tabs, menus, tooltips and shortcuts. It leaves out three parts that might seem to fit:
+The page uses Stet's look, data_table, sortable and its dragging helper, the divider from panes, the buttons from zoomable, undo, uploads, icons, dialog, toasts, tabs, menus, tooltips and shortcuts. It leaves out four parts that might seem to fit:
 
 - `dialog.confirm` has two answers, and "Replace this plan?" has three, so that's an `AlertDialog`.
 - `Zoomable` scales a picture both ways, and pans when it's dragged. Here only time should stretch, and a drag moves a bar.
+- The dragging helper's `scroll_near_edges` goes by a box's own edges, and the strip's left edge is hidden under the lanes' headings.
 - `Panes` keeps its sizes in pixels, but the recorder's shares have to be exact megabits.
