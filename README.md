@@ -7,7 +7,7 @@ A Mars orbiter gathers data faster than it can send it home. On this page you pl
 - **Select an observation** to see its layer in the recorder and its arrival time. **Select a pass** to see what canceling it would cost. The tables below the timeline list both, and cut a name short after three lines.
 - **Needed by** gives an observation a deadline, and **Find a pass** looks for the one new pass that would save it.
 - **Play**, or drag along the ruler, to watch the data cross to Earth.
-- **Recorder** sets the partitions' shares, in steps of 250 Mb, and their priorities, and **Orbit** sets the light time and the blackouts.
+- **Recorder** sets the partitions' shares, in steps of 250 Mb, and their priorities, and **Orbit** sets the light time, the blackouts and the low sky.
 
 Escape abandons any drag that would change the plan. Help lists the other keys.
 
@@ -40,6 +40,15 @@ An observation that loses data, leaves some aboard or is late has **Find a pass*
 
 The search runs in a worker, so the page keeps responding. In Chromium it took about half a second in the sample. It took under a second with 2,430 activities, which is every lane full except while a station sees Mars, and so leaves the most passes to try.
 
+## Low sky
+
+A dish hears poorly near the horizon. **Low sky**, in Orbit, is from 0 to 120 whole minutes. At each station, Mars is low for that long after it rises, and for as long before it sets. Like a pass's times, these are times on Earth.
+
+- While Mars is low, a pass at that station receives at half its rate, rounded up to a whole megabit a minute. Its Mb/min field keeps the rate that was typed.
+- Arrivals, losses, costs, offers, the radio's chart and a pass's "possible" figure all go by the halved rate. So does the choice between passes that overlap: a slower pass under open sky takes the radio from a faster one if it beats that one's half.
+- The low minutes are shaded in the station lanes, and the legend has "Mars is low: half rate" while the slider is above 0.
+- At 0, Mars is never low. It's 0 in the starting plans, old saves and old files, and a file with it out of range is invalid.
+
 ## Keeping your work
 
 The plan is saved in your browser, and can be downloaded and opened again. The last 1,000 changes can be undone, until the page is reloaded or another tab changes the plan. A tab that has missed another's change refuses the next edit, says so and shows the newer plan.
@@ -60,7 +69,7 @@ Time is in whole minutes, on one clock for both planets, and data is in whole me
 
 - The recorder starts empty. When a partition is full, it keeps what it has and loses the new data. Data can be sent from the minute after it's recorded.
 - A pass's times are those on Earth, so the orbiter sends one light time earlier. A station listens only while it has a pass and Mars is above its horizon, which is eleven hours a day.
-- The orbiter has one radio. Where passes overlap it sends to the fastest, or in a tie to the one that was added first.
+- The orbiter has one radio. Where passes overlap it sends to the one that's fastest in that minute, or in a tie to the one that was added first.
 - An observation's arrival time is when the last of its data that wasn't lost lands. If some is still aboard when the plan ends, it shows "After day 3", and if all was lost, "Never".
 - A pass's cost is the difference between the plan with it and the same plan without it. A canceled activity keeps its place in its lane, so that it can be restored.
 - A pass's longest delay is among the observations that arrive with it and without it. If any observation ends with more aboard without the pass, it reads "Past day 3", or adds ", some past day 3". Data that's lost isn't delayed.
