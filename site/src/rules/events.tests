@@ -1,4 +1,4 @@
-import ./helpers { Sketch, observation, pass, plan_of, sketched_plan }
+import ./helpers { Sketch, observation, pass, plan_of, sketched_plan, with_low_sky }
 import ./sky { Sky }
 
 test "an overflow pauses while a pass keeps up with it" {
@@ -43,6 +43,23 @@ test "of two passes that are equally fast, the one that was added first is credi
   expect plan.put(first)
   expect reception(Forecast(plan), first).spans == [Span { start: 560, end: 590 }]
   expect reception(Forecast(plan), second).spans == [Span { start: 500, end: 560 }]
+}
+
+test "while Mars is low, a pass keeps the radio only if half its rate is still the fastest" {
+  // Mars is low at Goldstone until minute 540. Half of 59 ties with 30, so the first added wins.
+  (rate, is_added_first, takes_over, possible) = each(
+    (58, true, 540, 30 * 58),
+    (59, false, 540, 30 * 59),
+    (59, true, 520, 20 * 30 + 30 * 59),
+    (61, false, 520, 20 * 31 + 30 * 61),
+  )
+  (high, low) = (pass(2, :madrid, 500, 570, rate: 30), pass(3, :goldstone, 520, 570, rate: rate))
+  passes: List<Activity> = if is_added_first { [low, high] } else { [high, low] }
+  forecast =
+    Forecast(with_low_sky(plan_of(passes + [observation(1, :camera, 0, 100, rate: 100)]), 30))
+  expect reception(forecast, high).spans == [Span { start: 500, end: takes_over }]
+  expect reception(forecast, low)
+    == Reception { received: possible, possible, spans: [Span { start: takes_over, end: 570 }] }
 }
 
 test "a pass could receive what's sent in the plan's first minute, when nothing is aboard yet" {

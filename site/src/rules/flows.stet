@@ -33,27 +33,43 @@ pub fn can_reach(sky: Sky, pass: Activity, minute: Minute) -> Bool {
   pass.is_listening(minute + sky.light_time) and sky.is_clear(minute)
 }
 
-// The orbiter has one radio, so it sends to the fastest pass that it can reach. In a tie that's the
-// one that was added first.
+// How fast this pass could take what the orbiter sent during `minute`. That's half its rate,
+// rounded up, if Mars is low when the signal arrives.
+pub fn rate_at(sky: Sky, pass: Activity, minute: Minute) -> Rate {
+  claim never panics
+
+  is_low = pass.lane is :station(station) and sky.is_low(station, minute + sky.light_time)
+  if is_low { pass.rate.ceil_div(2) } else { pass.rate }
+}
+
+// The orbiter has one radio, so it sends to the pass that's fastest in that minute, of those that
+// it can reach. In a tie that's the one that was added first.
 pub fn receiver(sky: Sky, passes: [Activity], minute: Minute) -> Size? {
   claim never panics
   claim match result {
     some(at) => at < passes.size and can_reach(sky, passes[at], minute) and every pass in passes {
-      if can_reach(sky, pass, minute) { pass.rate <= passes[at].rate }
+      if can_reach(sky, pass, minute) {
+        rate_at(sky, pass, minute) <= rate_at(sky, passes[at], minute)
+      }
     }
     none => every pass in passes { not can_reach(sky, pass, minute) }
   }
 
   claim if result is some(at) {
     every earlier in 0..at {
-      if can_reach(sky, passes[earlier], minute) { passes[earlier].rate < passes[at].rate }
+      if can_reach(sky, passes[earlier], minute) {
+        rate_at(sky, passes[earlier], minute) < rate_at(sky, passes[at], minute)
+      }
     }
   }
 
   var fastest: Size? = none
   for at, pass in passes {
     if not can_reach(sky, pass, minute) { continue }
-    if fastest is some(best) and passes[best].rate >= pass.rate { continue }
+    if fastest is some(best) and rate_at(sky, passes[best], minute) >= rate_at(sky, pass, minute) {
+      continue
+    }
+
     fastest = at
   }
 
@@ -69,7 +85,8 @@ pub fn link(plan: Plan) -> List<Rate> {
   for minute in 0..plan_minutes {
     invariant rates.size == minute
 
-    rates.push(if receiver(plan.sky, passes, minute) is some(at) { passes[at].rate } else { 0 })
+    fastest = receiver(plan.sky, passes, minute)
+    rates.push(if fastest is some(at) { rate_at(plan.sky, passes[at], minute) } else { 0 })
   }
 
   rates
@@ -80,11 +97,12 @@ pub spec fn is_link(rates: [Rate], plan: Plan) -> Bool {
     and every minute in 0..plan_minutes { is_link_rate(rates[minute], plan, minute) }
 }
 
-// It's the rate of the fastest pass that can be reached, or 0 if none can.
+// It's the best rate in that minute of any pass that can be reached, or 0 if none can.
 pub spec fn is_link_rate(rate: Int, plan: Plan, minute: Minute) -> Bool {
   (every pass in plan.activities {
-    if can_reach(plan.sky, pass, minute) { pass.rate <= rate }
+    if can_reach(plan.sky, pass, minute) { rate_at(plan.sky, pass, minute) <= rate }
   })
-    and (rate == 0
-      or any pass in plan.activities { can_reach(plan.sky, pass, minute) and pass.rate == rate })
+    and (rate == 0 or any pass in plan.activities {
+      can_reach(plan.sky, pass, minute) and rate_at(plan.sky, pass, minute) == rate
+    })
 }

@@ -65,7 +65,7 @@ pub fn Forecast.with_pass(self, pass: Activity) -> Forecast {
   _ = plan.put(pass)
   link: List<Rate> = List.filled_by(plan_minutes, minute => {
     if flows.can_reach(plan.sky, pass, minute) {
-      max(@link[minute], pass.rate)
+      max(@link[minute], flows.rate_at(plan.sky, pass, minute))
     } else {
       @link[minute]
     }

@@ -1,4 +1,4 @@
-import ./helpers { Sketch, observation, pass, plan_of, sketched_plan }
+import ./helpers { Sketch, observation, pass, plan_of, sketched_plan, with_low_sky }
 import ./sky { Sky, Station }
 
 fn sending_times(forecast: Forecast, instrument: Instrument) -> List<(Int, Int)> {
@@ -36,6 +36,13 @@ test "two stations at once are no faster than the faster one" {
     pass(2, :goldstone, 540, 590, rate: 50),
   ]))
   expect [489, 490, 530, 579, 580].map(minute => forecast.link[minute]) == [0, 30, 50, 50, 0]
+}
+
+test "the link is halved for what will arrive while Mars is low" {
+  // Mars is low at Madrid from minute 60 to 90 and from 690 to 720, and the light time is ten.
+  forecast = Forecast(with_low_sky(plan_of([pass(1, :madrid, 0, 800, rate: 41)]), 30))
+  expect [49, 50, 79, 80, 679, 680, 699].map(minute => forecast.link[minute])
+    == [0, 21, 21, 41, 41, 21, 21]
 }
 
 test "an empty plan has nothing to account for" {
@@ -78,9 +85,10 @@ fn model_link(plan: Plan, minute: Int) -> Int {
   var best = 0
   for it in plan.activities {
     :station(station) = it.lane else continue
-    is_up = (heard + 1440 - station.rise) % 1440 < 660
-    if is_up and not it.is_canceled and it.span.start <= heard < it.span.end {
-      best = max(best, it.rate)
+    minutes_up = (heard + 1440 - station.rise) % 1440
+    if minutes_up < 660 and not it.is_canceled and it.span.start <= heard < it.span.end {
+      is_low = min(minutes_up + 1, 660 - minutes_up) <= plan.sky.low_sky
+      best = max(best, if is_low { it.rate - it.rate / 2 } else { it.rate })
     }
   }
 

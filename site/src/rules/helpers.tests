@@ -1,7 +1,7 @@
 import ./activity { Activity, Deadline, Lane, Rate }
 import ./plan { Plan }
 import ./recorder { Instrument }
-import ./sky { Sky, Station }
+import ./sky { LowSky, Sky, Station }
 import ./timing { Span }
 
 // Earth is hidden during minutes 100 to 120, 220 to 240, and so on.
@@ -34,6 +34,11 @@ pub fn needed_by(activity: Activity, deadline: Deadline) -> Activity {
 pub fn plan_of(activities: [Activity]) -> Plan {
   var plan = Plan(test_sky)
   for activity in activities { expect plan.put(activity) }
+  plan
+}
+
+pub fn with_low_sky(take plan: Plan, minutes: LowSky) -> Plan {
+  plan.sky.low_sky = minutes
   plan
 }
 

@@ -1,4 +1,4 @@
-import ./helpers { needed_by, observation, pass, plan_of }
+import ./helpers { needed_by, observation, pass, plan_of, with_low_sky }
 
 test "activities may overlap only in different lanes" {
   var plan = plan_of([observation(1, :camera, 100, 200)])
@@ -56,6 +56,16 @@ test "a deadline reads back from JSON, unless it's out of range or on a pass" {
   expect Plan.from_json(text.replace(`"id":2`, `"id":2,"needed_by":300`)) is none
 }
 
+test "a low sky reads back from JSON, unless it's out of range" {
+  text = json.encode(with_low_sky(plan_of([]), 60))
+  for (written, read) in [
+    ("0", some(0)), ("120", 120), ("-1", none), ("121", none), ("1.5", none),
+  ] {
+    changed = text.replace(`"low_sky":60`, `"low_sky":` + written)
+    expect changed != text and Plan.from_json(changed).map(it => Int(it.sky.low_sky)) == read
+  }
+}
+
 test "a plan that was written before there were deadlines has none" {
   text = `{"sky":{"light_time":10,"period":120,"blackout":20},"recorder":{"partitions":[`
     + `{"instrument":"weather","capacity":3000},{"instrument":"camera","capacity":10000},`
@@ -64,4 +74,5 @@ test "a plan that was written before there were deadlines has none" {
     + `"span":{"start":100,"end":200},"rate":10,"is_canceled":false}]}`
   plan = plan_of([observation(1, :camera, 100, 200)])
   expect Plan.from_json(text) == plan and json.encode(plan) == text
+  expect Plan.from_json(text)?.sky.low_sky == 0
 }

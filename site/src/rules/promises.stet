@@ -57,7 +57,7 @@ pub proof fn no_pass_is_overlooked(forecast: Forecast, pass: Activity, minute: M
       and pass.span.start <= arrives < pass.span.end
       and pass.lane is :station(station)
       and station.sees_mars(arrives) {
-    forecast.link[minute] >= pass.rate
+    forecast.link[minute] * (if sky.is_low(station, arrives) { 2 } else { 1 }) >= pass.rate
   }
 }
 

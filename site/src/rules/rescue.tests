@@ -1,7 +1,7 @@
 import random
 import ../scenarios { Scenario }
 import ../words
-import ./helpers { needed_by, observation, pass, plan_of }
+import ./helpers { needed_by, observation, pass, plan_of, with_low_sky }
 import ./recorder { Instrument }
 import ./sky { Sky }
 
@@ -65,6 +65,17 @@ test "an offer can be ten minutes, fill a gap or a station's whole day, or end w
   expect offered(plan, 1, rate: 32)[0] == "none"
 }
 
+test "an offer keeps out of a low sky if that's shorter, and is longer if it can't" {
+  set_time_limit(120s)
+  camera = observation(1, :camera, 0, 100, rate: 40)
+  expect offered(with_low_sky(blank_with([camera]), 60), 1)
+    == ["Day 1 03:50 to 05:30", "Day 1 10:50 to 12:30", "Day 1 17:50 to 19:30"]
+
+  // These 1,600 Mb take an hour at 20 and ten minutes at 40.
+  urgent = needed_by(observation(1, :camera, 0, 40, rate: 40), 130)
+  expect offered(with_low_sky(blank_with([urgent]), 60), 1)[0] == "Day 1 01:00 to 02:10"
+}
+
 // This follows the ticket's words. It tries every pass, shortest and then earliest first, on a
 // forecast that's made afresh.
 fn plain_offer(plan: Plan, chosen: Activity, station: Station, rate: Rate) -> Offer? {
@@ -119,10 +130,11 @@ fn busy_plan(edit rng: random.Rng, station: Station) -> Plan {
 
 test "the search agrees with trying every pass" {
   set_time_limit(120s)
-  station = Station.all[each(0..3)]
+  (station, has_low_sky) = (Station.all[each(0..3)], each(false, true))
   var rng = random.new(Int(station)), lengths = List<Int>()
   for _ in 0..36 {
     var plan = busy_plan(edit rng, station)
+    if has_low_sky { plan.sky.low_sky = 1 + rng.below(120) }
     observations = plan.observations()
     var chosen = copy observations[rng.below(observations.size)]
     if rng.below(2) == 0 { chosen.needed_by = chosen.span.end + rng.below(1700) }

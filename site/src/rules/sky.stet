@@ -6,9 +6,13 @@ import ./timing { Span, minutes_per_day, whole_plan }
 pub type LightTime = Int where 3 <= it <= 22
 pub type Period = Int where 120 <= it <= 480
 pub type Blackout = Int where 0 <= it <= 60
+pub type LowSky = Int where 0 <= it <= 120
 
-// Each orbit takes `period` minutes, and Mars hides Earth for the last `blackout` of them.
-pub data Sky is Json { light_time: LightTime, period: Period, blackout: Blackout }
+// Each orbit takes `period` minutes, and Mars hides Earth for the last `blackout` of them. Mars is
+// low at a station for `low_sky` minutes after it rises, and for as many before it sets.
+pub data Sky { light_time: LightTime, period: Period, blackout: Blackout, low_sky: LowSky = 0 }
+
+pub Sky is Json { omits_defaults = true }
 
 // Whether the orbiter has a clear view of Earth during this minute.
 pub fn Sky.is_clear(self, minute: Int) -> Bool { minute.floor_mod(@period) < @period - @blackout }
@@ -31,12 +35,18 @@ pub Station is Json
 
 const minutes_in_view = 11 * 60
 
-pub fn Station.sees_mars(self, minute: Int) -> Bool {
-  (minute - @rise).floor_mod(minutes_per_day) < minutes_in_view
-}
+fn Station.since_rising(self, minute: Int) -> Int { (minute - @rise).floor_mod(minutes_per_day) }
+
+pub fn Station.sees_mars(self, minute: Int) -> Bool { @since_rising(minute) < minutes_in_view }
 
 pub fn Station.below_horizon(self) -> List<Span> {
   whole_plan.runs_where(minute => not @sees_mars(minute))
+}
+
+// Whether Mars is up but near this station's horizon, during a minute on Earth.
+pub fn Sky.is_low(self, station: Station, minute: Int) -> Bool {
+  since_rising = station.since_rising(minute)
+  since_rising < @low_sky or minutes_in_view - @low_sky <= since_rising < minutes_in_view
 }
 
 // On any day, a station sees Mars for the first eleven hours after it rises, and not for the rest.

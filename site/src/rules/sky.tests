@@ -20,3 +20,22 @@ test "Canberra's view of Mars runs over midnight" {
 test "some station can always see Mars" {
   for minute in 0..minutes_per_day { expect Station.all.any(station => station.sees_mars(minute)) }
 }
+
+fn low_on_day_1(station: Station, low_sky: LowSky) -> List<(Int, Int)> {
+  sky = Sky { light_time: 10, period: 120, blackout: 40, low_sky }
+  Span { start: 0, end: minutes_per_day }
+    .runs_where(minute => sky.is_low(station, minute))
+    .map(it => (Int(it.start), Int(it.end)))
+}
+
+test "Mars is low just after it rises and just before it sets" {
+  expect low_on_day_1(:madrid, 0).is_empty()
+  expect low_on_day_1(:madrid, 1) == [(60, 61), (719, 720)]
+  expect low_on_day_1(:madrid, 60) == [(60, 120), (660, 720)]
+  expect low_on_day_1(:goldstone, 120) == [(510, 630), (1050, 1170)]
+}
+
+test "at Canberra, Mars is low before it first sets, and not because the plan has just begun" {
+  expect low_on_day_1(:canberra, 60) == [(60, 120), (900, 960)]
+  expect low_on_day_1(:canberra, 120) == [(0, 120), (900, 1020)]
+}
