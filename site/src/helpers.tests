@@ -33,6 +33,11 @@ pub fn set_deadline(tab: BrowserTab, name: Str, day: Int, time: Str) {
   tab.press("enter")
 }
 
+pub fn set_low_sky(tab: BrowserTab, minutes: Int) {
+  tab.click("Orbit")
+  tab.type("Low sky", "{minutes}")
+}
+
 // Picks out something in one lane of the timeline.
 pub fn in_lane(lane: Str, selector: Str) -> Text { css("[aria-label='{lane} lane'] {selector}") }
 

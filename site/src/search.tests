@@ -1,6 +1,6 @@
 import json
 import test_tabs { BrowserTab, css, open_tab, wait }
-import ./helpers { drawn_spans, in_lane, open_activities, set_deadline }
+import ./helpers { drawn_spans, in_lane, open_activities, set_deadline, set_low_sky }
 import ./rules/helpers as rules_helpers { needed_by, observation, pass }
 import ./scenarios { Scenario }
 
@@ -117,6 +117,39 @@ test "data that's left aboard can be brought home just in time" {
   tab.click("Book it at Canberra")
   expect tab.texts(css("#standing b")) == ["Just in time"]
     and tab.is_visible("Deadlines met: 1 of 1")
+}
+
+test "offers allow for a low sky, and moving its slider withdraws them" {
+  set_time_limit(120s)
+  tab = open_camera()
+  set_low_sky(tab, 60)
+  select(tab, "Target 1")
+  expect find(tab) == ["03:50 to 05:30", "10:50 to 12:30", "17:50 to 19:30"].map(
+    times => "Day 1 {times}: It all gets home"
+  )
+  tab.click("Orbit")
+  expect shows_a_search(tab)
+  for minutes in [61, 60] { set_low_sky(tab, minutes) }
+  select(tab, "Target 1")
+  expect tab.is_visible("Find a pass") and not shows_a_search(tab)
+}
+
+test "a low sky spoils the offer that began as Mars rose, and a later one takes its place" {
+  set_time_limit(120s)
+  tab = open_tab("/")
+  select(tab, "Valles Marineris")
+  _ = find(tab)
+  tab.click("Book it at Madrid")
+  expect verdict(tab) == "627 Mb lost"
+  set_low_sky(tab, 60)
+  expect verdict(tab) == "1,822 Mb lost"
+
+  for _ in 0..2 { tab.click("Undo") }
+  set_low_sky(tab, 60)
+  select(tab, "Valles Marineris")
+  expect find(tab) == ["Day 2 04:10 to 06:10: 627 Mb lost", no_offer, no_offer]
+  tab.click("Book it at Madrid")
+  expect verdict(tab) == "627 Mb lost"
 }
 
 test "only an observation that's in trouble has Find a pass" {

@@ -31,6 +31,15 @@ pub view OrbitPanel() {
   >
     "The instruments go on recording, but nothing can be sent."
   </Slider>
+  <Slider
+    label="Low sky"
+    minutes={sky.low_sky}
+    least={0}
+    most={120}
+    on.slide={workspace.preview(plan => plan.sky.low_sky = value)}
+  >
+    "A pass gets half its rate for this long after Mars rises, and before it sets."
+  </Slider>
 }
 
 // The forecast follows the slider, and the whole slide is one step for Undo.

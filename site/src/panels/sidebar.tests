@@ -64,7 +64,12 @@ test "the orbit's sliders change the forecast, and are saved" {
 test "each slider runs over just the values that an orbit can have" {
   tab = open_tab("/")
   tab.click("Orbit")
-  limits = [("Light time to Earth", 3, 22), ("One orbit", 120, 480), ("Time behind Mars", 0, 60)]
+  limits = [
+    ("Light time to Earth", 3, 22),
+    ("One orbit", 120, 480),
+    ("Time behind Mars", 0, 60),
+    ("Low sky", 0, 120),
+  ]
   for (label, least, most) in limits {
     expect tab.attribute(label, "min") == "{least}" and tab.attribute(label, "max") == "{most}"
     for minutes in [least, most] {
@@ -73,7 +78,7 @@ test "each slider runs over just the values that an orbit can have" {
     }
   }
 
-  expect tab.texts(css("aside label b")) == ["22 min", "8 h", "1 h"]
+  expect tab.texts(css("aside label b")) == ["22 min", "8 h", "1 h", "2 h"]
 }
 
 test "a slide that's interrupted is abandoned" {
