@@ -24,6 +24,9 @@
   --overflow: repeating-linear-gradient(135deg, #ff5d73a0 0 2px, #ff5d7330 2px 5px);
   --blackout: #c2603a1f;
   --below-horizon: repeating-linear-gradient(135deg, #020308 0 4px, #4a5678 4px 6px);
+
+  /* A blackout or a pass's data shows between these lines. */
+  --low-sky: repeating-linear-gradient(#e6cf4ab0 0 1.5px, #e6cf4a18 1.5px 4px);
 }
 
 .tone-camera { --tone: #f5b454; }

@@ -1,11 +1,13 @@
 import json
 import test_tabs { BrowserTab, css, open_tab }
-import ./helpers { open_activities, open_file, set_low_sky }
+import ./helpers { drawn_spans, in_lane, open_activities, open_file, set_low_sky }
 import ./rules/activity { Activity }
 import ./rules/helpers as rules_helpers { observation, pass }
 import ./scenarios { Scenario }
 
 with test_tabs
+
+const legend_entry = "Mars is low: half rate"
 
 // The camera records 4,000 Mb at the start of the plan.
 fn open_camera_and(passes: [Activity]) -> BrowserTab {
@@ -72,6 +74,25 @@ test "a pass is halved before Mars sets" {
   expect reception(tab, 2) == "It receives {halved} of a possible {halved} Mb."
 }
 
+test "each station's low minutes are shaded, and the legend explains them while there are any" {
+  tab = open_camera_and([pass(2, :canberra, 30, 120, rate: 40)])
+  set_low_sky(tab, 60)
+  expect drawn_spans(tab, in_lane("Canberra", ".low-sky"))
+    == [(60, 120), (900, 960), (1500, 1560), (2340, 2400), (2940, 3000), (3780, 3840)]
+  expect drawn_spans(tab, in_lane("Madrid", ".low-sky"))[..2] == [(60, 120), (660, 720)]
+  expect drawn_spans(tab, in_lane("Goldstone", ".low-sky"))[..2] == [(510, 570), (1110, 1170)]
+
+  // The shading shows above and below a pass too.
+  band = tab.bounding_boxes(in_lane("Canberra", ".low-sky"))[0]
+  bar = tab.bounding_box(css("#bar-2"))
+  expect band.y < bar.y - 4.0 and band.y + band.height > bar.y + bar.height + 4.0
+
+  for (minutes, bands) in [(1, 18), (0, 0)] {
+    set_low_sky(tab, minutes)
+    expect tab.count(css(".low-sky")) == bands and tab.is_visible(legend_entry) == (minutes > 0)
+  }
+}
+
 test "the caption names the station that's fastest after halving" {
   // Mars is low at Goldstone until minute 570, which is 556 at the orbiter.
   tab = open_camera_and([
@@ -118,10 +139,12 @@ test "the sample's figures under the lowest sky survive a reload and a download"
 test "a file from before there was a low sky opens with none, and so does each starting plan" {
   tab = open_tab("/")
   set_low_sky(tab, 120)
+  expect tab.is_visible(legend_entry)
   file = json.encode(Scenario.far.plan())
   expect file.starts_with(`{"sky":{"light_time":22,"period":210,"blackout":50},`)
   open_file(tab, file)
   tab.click("Replace")
   expect tab.value("Low sky") == "0" and tab.is_visible("22 min to Earth")
+  expect not tab.is_visible(legend_entry)
   expect Scenario.all.all(it => it.plan().sky.low_sky == 0)
 }

@@ -116,7 +116,13 @@ test "a press that changes nothing isn't a step to undo" {
 }
 
 // Between them, these show any change to the times, the shares or the orbit.
-fn figures(tab: BrowserTab) -> List<Text> { tab.texts(css(".heading, #summary, tbody")) }
+fn figures(tab: BrowserTab) -> List<Text> {
+  texts = tab.texts(css(".heading, #summary, tbody"))
+
+  // The sample's passes mostly keep out of a low sky, so only the shading shows a change to that.
+  if tab.count(css(".low-sky")) == 0 { return texts }
+  texts + helpers.drawn_spans(tab, css(".low-sky")).map(((start, end)) => "{start} to {end}")
+}
 
 // Each control that changes the plan as it's dragged, and the panel to have open for it.
 fn draggable_controls() -> List<(Text, Text)> {
@@ -127,6 +133,7 @@ fn draggable_controls() -> List<(Text, Text)> {
     ("Orbit", "Light time to Earth"),
     ("Orbit", "One orbit"),
     ("Orbit", "Time behind Mars"),
+    ("Orbit", "Low sky"),
   ]
 }
 
@@ -186,7 +193,8 @@ test "Escape abandons any drag of the plan, wherever the pointer then goes" {
     expect figures(tab) == before and tab.is_disabled("Undo")
 
     // The control works again, even without another press.
-    tab.press_in(if panel == "Details" { css("#bar-4") } else { control }, "left")
+    key = if control == "Low sky" { "right" } else { "left" }  // That slider starts at its least.
+    tab.press_in(if panel == "Details" { css("#bar-4") } else { control }, key)
     expect figures(tab) != before
     tab.click("Undo")
   }

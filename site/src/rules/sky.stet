@@ -49,6 +49,10 @@ pub fn Sky.is_low(self, station: Station, minute: Int) -> Bool {
   since_rising < @low_sky or minutes_in_view - @low_sky <= since_rising < minutes_in_view
 }
 
+pub fn Sky.low_spans(self, station: Station) -> List<Span> {
+  whole_plan.runs_where(minute => @is_low(station, minute))
+}
+
 // On any day, a station sees Mars for the first eleven hours after it rises, and not for the rest.
 pub proof fn mars_is_up_for_eleven_hours(station: Station, day: i8, since_rising: Int) {
   require 0 <= since_rising < 24 * 60

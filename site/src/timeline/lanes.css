@@ -3,6 +3,7 @@
 .blackout { background: var(--blackout); }
 .below-horizon { background: var(--below-horizon); }
 .receiving { --band-top: 0.45rem; height: 1.25rem; background: var(--tone); opacity: 0.4; }
+.low-sky { background: var(--low-sky); }
 .offer {
   --band-top: 0.45rem;
   z-index: 1;

@@ -37,6 +37,7 @@ pub view InstrumentLane(partition: Partition, rank: Int) {
 
 pub view StationLane(station: Station) {
   live below_horizon = station.below_horizon()
+  live low_spans = @sky.low_spans(station)
   live passes = workspace.plan.activities.filter(it => it.lane == :station(station))
   live receiving = @passes.flat_map(pass => events.reception(workspace.forecast, pass).spans)
 
@@ -50,6 +51,7 @@ pub view StationLane(station: Station) {
     for i, span in @silences key i { <Band span={span} class="blackout"/> }
     for i, span in @below_horizon key i { <Band span={span} class="below-horizon"/> }
     for i, span in @receiving key i { <Band span={span} class="receiving"/> }
+    for i, span in @low_spans key i { <Band span={span} class="low-sky"/> }
     <Bars lane={:station(station)}/>
     if search.offers?.get(station) is some(offer) { <Band span={offer.span} class="offer"/> }
   </Track>

@@ -16,6 +16,7 @@ select { width: auto; min-height: 0; height: 1.75rem; padding-block: 0; border-c
 .legend i { width: 0.8rem; height: 0.8rem; border-radius: 2px; }
 .legend .blocked { background: #c2603a55; }
 .legend .set { border: 1px solid var(--unused); background: var(--below-horizon); }
+.legend .low { background: var(--low-sky); }
 .legend .unused { background: var(--unused); }
 .legend .arrives { rotate: 45deg; scale: 0.6; background: var(--foreground); }
 .legend .needed { clip-path: polygon(5% 15%, 95% 15%, 50% 85%); background: var(--foreground); }
@@ -26,6 +27,12 @@ select { width: auto; min-height: 0; height: 1.75rem; padding-block: 0; border-c
 @media (max-width: 82rem) {
   .legend { order: 1; width: 100%; }
   .zoom { margin-left: auto; }
+}
+
+/* A longer legend needs a wider window before it fits beside the buttons. */
+@media (82rem < width <= 92rem) {
+  .legend:has(.low) { order: 1; width: 100%; }
+  .legend:has(.low) + .zoom { margin-left: auto; }
 }
 
 @media (max-width: 28rem) {

@@ -6,6 +6,7 @@ import ../replay/playhead { Speed }
 import ../rules/recorder { Instrument }
 import ../rules/sky { Station }
 import ../words
+import ../workspace
 import ./zoom
 
 pub view Toolbar() {
@@ -24,6 +25,7 @@ pub view Toolbar() {
     <ul class="legend" aria-label="Legend">
       <li><i class="blocked"/>"Mars blocks the signal"</li>
       <li><i class="set"/>"Mars has set"</li>
+      if workspace.plan.sky.low_sky > 0 { <li><i class="low"/>"Mars is low: half rate"</li> }
       <li><i class="unused"/>"Spare link"</li>
       <li><i class="arrives"/>"Reaches Earth"</li>
       <li><i class="needed"/>"Needed by"</li>

@@ -33,3 +33,12 @@ test "zooming closes in on the selection, and a drag still goes by the ruler" {
   wait(300ms)
   expect is_in_view(tab, ".playhead")
 }
+
+test "the low sky's entry in the legend doesn't push the zoom buttons onto another row" {
+  tab = open_tab("/")
+  helpers.set_low_sky(tab, 60)
+  for width in [600, 1280, 1320, 1366, 1440, 1473, 1920] {
+    tab.resize(width, 800)
+    expect (tab.bounding_box("Zoom in").y - tab.bounding_box("Play").y).abs() < 4.0
+  }
+}
