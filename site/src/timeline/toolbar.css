@@ -39,3 +39,9 @@ select { width: auto; min-height: 0; height: 1.75rem; padding-block: 0; border-c
   .toolbar { display: grid; grid-template-columns: auto 1fr auto; }
   .legend { grid-column: span 2; order: 0; }
 }
+
+/* With Add beside it, the speed would be cut short. */
+@media (width < 22.5rem) {
+  .toolbar { grid-template-columns: auto 1fr; }
+  .legend { order: 1; }
+}

@@ -1,4 +1,4 @@
-import test_tabs { BrowserTab, css, open_tab, wait }
+import test_tabs { BrowserTab, css, open_blank_tab, open_tab, wait }
 import ../helpers
 
 with test_tabs
@@ -40,5 +40,20 @@ test "the low sky's entry in the legend doesn't push the zoom buttons onto anoth
   for width in [600, 1280, 1320, 1366, 1440, 1473, 1920] {
     tab.resize(width, 800)
     expect (tab.bounding_box("Zoom in").y - tab.bounding_box("Play").y).abs() < 4.0
+  }
+}
+
+test "on the narrowest phone, the speed menu has all the room that it takes in a wide window" {
+  tab = open_blank_tab()
+
+  // A touch screen has larger words.
+  if each(false, true) { tab.add_touch_screen() }
+  tab.visit("/")
+  tab.type("Speed", "10 min/s")
+  whole = tab.bounding_box("Speed").width
+  for width in [320, 340, 359, 360, 390] {
+    tab.resize(width, 800)
+    expect tab.bounding_box("Speed").width >= whole
+    expect not tab.overflows_horizontally(css(".toolbar"))
   }
 }
