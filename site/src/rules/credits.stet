@@ -107,3 +107,28 @@ pub proof fn no_pass_is_overfilled(forecast: Forecast, pass: Activity) {
     the_link_is_used_in_full(forecast, sent)
   }
 }
+
+// In a minute when Mars is low at its station, a pass never receives more than half its rate,
+// rounded up, and isn't said to be able to.
+pub proof fn no_more_than_half_while_low(forecast: Forecast, pass: Activity, heard: Minute) {
+  require forecast.plan.activities.has(pass) and heard < plan_minutes
+  require pass.lane is :station(station) and forecast.plan.sky.is_low(station, heard)
+  claim received_by_minute(forecast, pass)[heard] <= (pass.rate + 1) / 2
+  claim possible_by_minute(forecast, pass)[heard] <= (pass.rate + 1) / 2
+
+  no_pass_is_overfilled(forecast, pass)
+  the_rate_follows_the_sky(forecast, pass, heard)
+}
+
+// A pass that has the radio could receive just that half while Mars is low, and all of its rate
+// otherwise.
+pub proof fn the_rate_follows_the_sky(forecast: Forecast, pass: Activity, heard: Minute) {
+  require forecast.plan.activities.has(pass) and heard < plan_minutes
+
+  spec sky = forecast.plan.sky
+  claim if pass.lane is :station(station)
+      and has_the_radio(forecast.plan, pass, heard - sky.light_time) {
+    possible_by_minute(forecast, pass)[heard]
+      == if sky.is_low(station, heard) { (pass.rate + 1) / 2 } else { Int(pass.rate) }
+  }
+}

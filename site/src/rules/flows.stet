@@ -106,3 +106,23 @@ pub spec fn is_link_rate(rate: Int, plan: Plan, minute: Minute) -> Bool {
       can_reach(plan.sky, pass, minute) and rate_at(plan.sky, pass, minute) == rate
     })
 }
+
+// With no low sky, only the rates that were typed decide how fast the radio sends, and to whom.
+pub proof fn no_low_sky_changes_nothing(plan: Plan, rate: Rate, minute: Minute) {
+  require plan.sky.low_sky == 0
+
+  spec passes = plan.activities.filter(it => it.lane is :station(_))
+  claim is_link_rate(rate, plan, minute)
+    == ((every pass in plan.activities {
+      if can_reach(plan.sky, pass, minute) { pass.rate <= rate }
+    })
+      and (rate == 0
+        or any pass in plan.activities { can_reach(plan.sky, pass, minute) and pass.rate == rate }))
+  claim if receiver(plan.sky, passes, minute) is some(at) {
+    every other, pass in passes {
+      if can_reach(plan.sky, pass, minute) {
+        pass.rate < passes[at].rate or (pass.rate == passes[at].rate and other >= at)
+      }
+    }
+  }
+}

@@ -64,9 +64,27 @@ pub proof fn no_observation_gains(
   slower_link_never_helps(flown, canceled, observation, now)
 }
 
-// The two have the same orbit and recorder and record the same, and `worse` can never send faster.
+// Lengthening the low sky never promises more. At every moment, each observation has lost at least
+// as much, and has had no more delivered.
+pub proof fn more_low_sky_never_helps(
+  less: Forecast,
+  more: Forecast,
+  observation: Activity,
+  now: Minute,
+) {
+  require more.plan.activities == less.plan.activities and more.plan.recorder == less.plan.recorder
+  require more.plan.sky == Sky { ..less.plan.sky, low_sky: more.plan.sky.low_sky }
+  require more.plan.sky.low_sky >= less.plan.sky.low_sky
+  claim more.ledger(observation, now).lost >= less.ledger(observation, now).lost
+  claim more.ledger(observation, now).delivered <= less.ledger(observation, now).delivered
+
+  slower_link_never_helps(less, more, observation, now)
+}
+
+// The two have the same light time and recorder and record the same, and `worse` can never send
+// faster.
 pub spec fn has_slower_link(worse: Forecast, better: Forecast) -> Bool {
-  worse.plan.sky == better.plan.sky
+  worse.plan.sky.light_time == better.plan.sky.light_time
     and worse.plan.recorder == better.plan.recorder
     and (every minute in 0..plan_minutes { worse.link[minute] <= better.link[minute] })
     and every rank in 0..better.histories.size {

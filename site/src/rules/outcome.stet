@@ -8,7 +8,7 @@ import ./forecast {
 import ./history { History }
 import ./ledger { Ledger, Place }
 import ./plan { is_with_canceled }
-import ./sky { LightTime }
+import ./sky { LightTime, Sky }
 import ./timing { Minute, Span, plan_minutes }
 
 part costs

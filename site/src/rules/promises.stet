@@ -47,7 +47,8 @@ pub proof fn nothing_is_sent_unheard(forecast: Forecast, history: History, minut
   prove forecast.link[minute] > 0
 }
 
-// The other way round, a pass that's under way is never overlooked.
+// The other way round, a pass that's under way is never overlooked. While Mars is low, it counts
+// for half its rate.
 pub proof fn no_pass_is_overlooked(forecast: Forecast, pass: Activity, minute: Minute) {
   require forecast.plan.activities.has(pass) and not pass.is_canceled and minute < plan_minutes
 

@@ -59,3 +59,12 @@ pub proof fn mars_is_up_for_eleven_hours(station: Station, day: i8, since_rising
   claim station.sees_mars(Int(day) * 24 * 60 + station.rise + since_rising)
     == (since_rising < 11 * 60)
 }
+
+// Mars is low just when it's up, but hadn't risen `low_sky` minutes ago or will have set in as
+// many.
+pub proof fn mars_is_low_near_the_horizon(sky: Sky, station: Station, minute: i32) {
+  spec now = Int(minute)
+  claim sky.is_low(station, now)
+    == (station.sees_mars(now)
+      and not (station.sees_mars(now - sky.low_sky) and station.sees_mars(now + sky.low_sky)))
+}
