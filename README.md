@@ -88,7 +88,7 @@ The recorder and the radio (history.stet, flows.stet and promises.stet):
 
 - A partition never holds more than its share, and loses data only when it's full.
 - A partition sends only when all those of higher priority have sent everything that they had.
-- The radio sends at the rate of the fastest pass that it can reach, unless the recorder runs out. In a tie, the pass that was added first gets the data.
+- The radio sends at the rate of the fastest pass that it can reach, after any halving for a low sky, unless the recorder runs out. In a tie, the pass that was added first gets the data.
 - An arrival time is the first minute by which all of the data that was kept has been delivered. An observation has none only if some is still aboard, or none was kept.
 
 The figures that a planner reads (verdict.stet, events.stet, credits.stet, costs.stet and harm.stet):
@@ -114,6 +114,13 @@ Finding a pass (rescue.stet and booking.stet):
 - **An offer is the best.** No shorter pass that's allowed at that station and rate would do, nor an earlier one that's as short. A station has no offer only if no allowed pass would do.
 - That "Book it" adds the pass that was offered, and that offers are withdrawn when something changes, are only tested.
 
+A low sky (sky.stet, credits.stet, flows.stet and harm.stet):
+
+- Mars is low at a station just when it's up, and within that many minutes of rising or setting.
+- **In a minute when Mars is low at its station, a pass never receives more than half its rate, rounded up.** A pass that has the radio could receive exactly that much then, and its whole rate at other times.
+- **At 0, only the rates that were typed decide how fast the radio sends, and to which pass,** just as before there was a low sky. That the page's other answers are then as before is only tested.
+- Raising Low sky never helps. No observation loses less, or has more delivered at any minute.
+
 Changes to a plan (plan.stet, recorder.stet and placing.stet):
 
 - No two activities in a lane overlap, and one is refused only if it would. Each instrument has one partition, and the shares add up to the recorder.
@@ -134,7 +141,7 @@ This is **checked at run time**: a saved or opened plan is refused as it's read 
 
 These are **only tested**:
 
-- All that the page draws and does, including its words, colors, figures, charts, gestures, fields and files. The exceptions are those above, and that the timeline's loss labels are proved to add up to the overflows that they're given. That labels don't overlap and tables fit is measured in windows from 320 to 1,280 pixels wide. How well "Mars has set" stands out was only judged by eye.
+- All that the page draws and does, including its words, colors, figures, charts, gestures, fields and files. The exceptions are those above, and that the timeline's loss labels are proved to add up to the overflows that they're given. That labels don't overlap and tables fit is measured in windows from 320 to 1,280 pixels wide. How well "Mars has set" and "Mars is low" stand out was only judged by eye.
 - Undo, redo and saving, which are compared with a plain model while two tabs take turns. Ten kinds of edit are also tried in a tab that has missed a save, and drags are interrupted to see that what's left on show is what's saved.
 - The offer of a save that can't be read, including with two tabs, a missed save and full storage.
 
