@@ -76,12 +76,12 @@ Time is in whole minutes, on one clock for both planets, and data is in whole me
 
 ## The rules, and how they're checked
 
-These are **proved** for every plan. The files named are in site/src/rules.
+The rules below are **proved** for every plan. The proofs cover the calculations, and not the page around them. So turning a click, a drag or typed text into a change, and turning the answers into words and pictures, are only tested, unless a rule says otherwise. The times when Mars rises at each station are only tested too. The files named are in site/src/rules.
 
 The brief's rules (promises.stet, totals.stet and ledger.stet):
 
 - **Every megabit is accounted for.** At any minute, what an observation has recorded equals what's delivered, in flight, still stored and lost, and none of those is negative. The same goes for the totals over all partitions, and each total is the sum of the observations' figures. Nothing is in flight when the plan ends.
-- **Nothing is sent unheard.** Data is sent only when the orbiter has a clear view, and a pass that isn't canceled will be under way at a station that sees Mars when it arrives. It's delivered exactly one light time later. A station sees Mars for eleven hours after it rises. The times when it rises are only tested.
+- **Nothing is sent unheard.** Data is sent only when the orbiter has a clear view, and a pass that isn't canceled will be under way at a station that sees Mars when it arrives. It's delivered exactly one light time later. A station sees Mars for eleven hours after it rises.
 - **The oldest data goes first.** Within a partition, no newer data leaves while older data is aboard, or lands while older data is in flight.
 
 The recorder and the radio (history.stet, flows.stet and promises.stet):
@@ -95,54 +95,54 @@ The figures that a planner reads (verdict.stet, events.stet, credits.stet, costs
 
 - The verdict is that it all gets home just when something is recorded and all of it is delivered. Every observation that isn't canceled then has an arrival time.
 - The overflows cover just the minutes in which an observation loses data, come earliest first, and add up to what's lost.
-- A pass is credited with just what's sent while it has the radio, and never with more than its rate allows. What the passes receive adds up to what's delivered.
-- A pass's cost is the difference between the plan with it and the plan with only that pass canceled. It lists just the observations that end differently, those that lose the most first, and their changes add up to it.
+- A pass receives just what the radio sends to it, and never more than its rate allows. What the passes receive adds up to what's delivered.
+- A pass's cost is the difference between the plan with it and the plan with only that pass canceled. It lists just the observations that would end differently, with the greatest extra loss first, and their changes add up to it. The page doesn't show it when one would leave less aboard, so the "left aboard" lines in Details can add up to more than the cost.
 - Canceling a pass never helps. Its cost is never negative, no observation loses less or has more delivered at any minute, and each one that's listed loses more, leaves more aboard or arrives later.
-- The words for a pass's delay (../words.stet) are never "–" when canceling it would leave more of some observation aboard, or make one arrive later. Which words stand in its place is only tested.
+- A pass's longest delay never reads "–" when canceling it would leave more of some observation aboard, or make one arrive later (../words.stet).
 
 Deadlines (deadlines.stet and costs.stet):
 
-- **A deadline is met just when every megabit of its observation has landed by then.** The minutes to spare or late are exact, and it's "missed" just when some data is lost or left aboard. Just the deadlines of observations that aren't canceled are counted. Putting that into words is only tested.
+- **A deadline is met just when every megabit of its observation has landed by then.** The minutes to spare or late are exact, and it's "missed" just when some data is lost or left aboard. Every deadline is counted, unless its observation is canceled.
 - **Deadlines never change what's sent.** In plans that differ only in their deadlines, each partition keeps, loses and sends the same in every minute.
-- A pass's cost counts just the deadlines that are met with it and not without it. Which lines of its details say so is only tested.
+- A pass's cost counts just the deadlines that are met with it and not without it.
 
 Finding a pass (rescue.stet and booking.stet):
 
 - An observation needs a pass just when it loses data, leaves some aboard or is late.
-- **An offer works.** Its times are allowed, and the plan with that pass added gets all of the observation home in time, and has the verdict that the offer gave.
+- **An offer works.** Its times are allowed: they're on multiples of ten minutes, with Mars up and the lane free throughout. With that pass added, all of the observation gets home in time, and the plan has the verdict that the offer gave.
 - **Adding a pass does no harm.** No observation loses more, or misses a deadline that it met.
 - **An offer is the best.** No shorter pass that's allowed at that station and rate would do, nor an earlier one that's as short. A station has no offer only if no allowed pass would do.
 - That "Book it" adds the pass that was offered, and that offers are withdrawn when something changes, are only tested.
 
 A low sky (sky.stet, credits.stet, flows.stet and harm.stet):
 
-- Mars is low at a station just when it's up, and within that many minutes of rising or setting.
-- **In a minute when Mars is low at its station, a pass never receives more than half its rate, rounded up.** A pass that has the radio could receive exactly that much then, and its whole rate at other times.
-- **At 0, only the rates that were typed decide how fast the radio sends, and to which pass,** just as before there was a low sky. That the page's other answers are then as before is only tested.
+- Mars is low at a station just when it's up, and near to rising or setting. Low sky says how near, in minutes.
+- **In a minute when Mars is low at its station, a pass never receives more than half its rate, rounded up.** Of the minutes when the radio is pointed at it, its "possible" figure counts each low one at exactly that half, and the others at its whole rate.
+- **With Low sky at 0, no rate is halved.** The radio's speed and its choice of pass go by the rates that were typed. That every other answer is the same as before Low sky was added is only tested.
 - Raising Low sky never helps. No observation loses less, or has more delivered at any minute.
 
 Changes to a plan (plan.stet, recorder.stet and placing.stet):
 
-- No two activities in a lane overlap, and one is refused only if it would. Each instrument has one partition, and the shares add up to the recorder.
+- No two activities in a lane overlap, and a valid activity is refused only if it would overlap another. Each instrument has one partition, and the shares add up to the recorder.
 - Adding, changing, canceling or deleting an activity leaves the rest of the plan as it was, and in the same order.
-- Moving a boundary changes only the two shares beside it, by the amount asked for or until one is empty. Changing a priority moves only that partition.
+- Moving a divider changes only the two shares beside it, by the amount asked for or until one is empty. Changing a priority moves only that partition.
 - A place is found for a new activity whenever its lane has ten free minutes in a row. If there's room for all of it, it keeps its length and takes the nearest such place. Which gap a shortened one fills is only tested.
-- Given a minute in a gap of ten minutes or more, a double click's activity goes inside that gap. It has its usual length, as near to the click as fits, or fills the gap if that's shorter. Turning the pointer into a minute is only tested.
-- A bar that's pulled by some minutes lands in the nearest place that the plan will accept, and only its times change. Turning a gesture into minutes and a station is only tested.
+- A double click in a gap of ten minutes or more puts the new activity inside that gap. It has its usual length, as near to the click as fits, or fills the gap if that's shorter.
+- A bar that's moved or stretched lands in the nearest place where it fits in its lane, and only its times change. Dragging a pass to another station is only tested.
 
 Files and saves (plan.stet and ../app.stet):
 
-- A plan that's read has no blank name. Each becomes "Unnamed", nothing else changes, and no plan is refused for one.
-- The function that replaces the whole plan is only called after the page has found that no work would be lost, or its question has been answered with "Replace" or "Download and replace". Which plans count as work, what the buttons answer, the download, and the refusal after another tab's change are only tested.
+- When a file or a save is read, a name that's empty or all spaces becomes "Unnamed". Nothing else changes, and no plan is refused for such a name.
+- The step that replaces your plan runs only if the page has found that no work would be lost, or has asked you and been told to replace it. The rest is only tested: that **Start from** and **Open a plan** use that step, which plans count as work, what each button answers, the download, and the refusal after another tab's change.
 
-**Where the proofs stop.** Apart from that last one, they're about the values that the rules give, and not about what the page passes to the rules or draws from them. They also show that working out a forecast, its totals, arrivals, verdict, overflows, receptions and costs never panics, if memory lasts and Stet's library is right. They don't show that of the other code, or say how long anything takes.
+It's also proved that the timeline's loss labels add up to the overflows that they're given, and that working out the totals, arrivals, verdict, overflows, and what each pass receives and costs never crashes, if memory lasts and Stet's library is right. Nothing proves that the search for a pass or the rest of the page never crashes, or how long anything takes.
 
 This is **checked at run time**: a saved or opened plan is refused as it's read if it has an overlap, a repeated id, a wrong set of partitions, a deadline on a pass or a number that's out of range.
 
 These are **only tested**:
 
-- All that the page draws and does, including its words, colors, figures, charts, gestures, fields and files. The exceptions are those above, and that the timeline's loss labels are proved to add up to the overflows that they're given. That labels don't overlap and tables fit is measured in windows from 320 to 1,280 pixels wide. How well "Mars has set" and "Mars is low" stand out was only judged by eye.
-- Undo, redo and saving, which are compared with a plain model while two tabs take turns. Ten kinds of edit are also tried in a tab that has missed a save, and drags are interrupted to see that what's left on show is what's saved.
+- Apart from the rules above, all that the page draws and does, including its words, colors, figures, charts, gestures, fields and files. That labels don't overlap and tables fit is measured in windows from 320 to 1,280 pixels wide. How well "Mars has set" and "Mars is low" stand out was only judged by eye.
+- Undo, redo and saving, which are compared with a plain model while two tabs take turns. Ten kinds of edit are also tried in a tab that has missed a save, and drags are interrupted by Escape or a canceled touch to see that what's left on show is what's saved. That isn't always so after Undo during a slide (see REVIEWS.md).
 - The offer of a save that can't be read, including with two tabs, a missed save and full storage.
 
 As a check on the claims themselves, the forecast is also compared, on generated plans, with a plain model that keeps real queues, and the search with one that tries every pass.
