@@ -45,3 +45,33 @@ README.md names the first three, and I saw each happen.
 - **A second unreadable save erases the first,** even if it was never downloaded.
 - **A pass's details can seem not to add up.** The radar records from Day 1 00:00 and from 12:00, each for 100 minutes at 50, and Madrid has a pass from 04:00 to 08:00 at 40. Its cost is "5,000 Mb lost", but the lines below say "5,000 Mb lost" and "5,000 Mb left aboard". The observation that would be lost would leave 5,000 Mb less aboard, and that isn't shown.
 - **A name can still be invisible.** One that's only a text direction mark (U+200E) isn't taken for blank, so its row has nothing to click.
+
+## 2027-01-08, second review, of 9988294
+
+One more bug, in dragging a pass. No wrong figure or chart was found. The code hasn't changed since the review above, and I didn't try its findings again.
+
+### What I tried
+
+All of it was on the built page, in Chromium. Touch, window sizes and high contrast were emulated.
+
+- The replay and the drawings, on 40 generated plans, against a model written for this review. The replay's totals, gauges, captions and waves, the layers, the radio's chart, the dashed lines, the lanes' shading and Recorder's peaks all agreed (3,680 comparisons).
+- Drags while the page is scrolled, with two fingers, with a shaky press, and with a key or the right button pressed midway.
+- Keys in fields, menus, dividers and the priority list, and sorting and paging the tables.
+- A search with the connection down and then back, 40 searches in a row, and typing during a search or the replay.
+- Blocked storage, Back after another tab's change, the same file twice, files in other encodings, and huge or negative ids.
+- Printing, and high contrast.
+
+### Bugs
+
+**1. A pass that's dragged straight along its lane can land at another station.**
+
+- Input: the sample, in a window of 1,024 by 1,366, as on a large tablet held upright. Choose "Pass costs", select Pass 1, and scroll to the foot of the page, where the station lanes, Details and the costs are all in view. Drag Pass 2 to the right by 18 pixels, keeping the pointer level. A mouse and a finger do the same.
+- Right: Pass 2 stays at Canberra, Day 1 18:30 to 23:30, and the verdict is "2,875 Mb lost". The same drag gives that when the page is scrolled less far. The pointer never moved toward another lane.
+- Seen: the page slides down 73 pixels under the pointer during the drag. Pass 2 is saved at Goldstone, where Mars sets at 19:30, and the verdict is "7,949 Mb lost". There's no notice, though Undo is there for someone who sees it.
+
+### For the owner to decide
+
+- **Ctrl+Z just after Enter in a field takes back only the text.** Set Valles Marineris to 77 Mb/min, press Enter and then Ctrl+Z. The field reads 40, but the verdict is still that of 77, "10,487 Mb lost", until the field is left. Clicking Undo at that point puts 77 back, and it takes a second Undo to get 40. Should Ctrl+Z undo the change there, as Help suggests?
+- **An arrow key during a drag throws the drag away.** Drag Valles Marineris from 06:00 to 09:20, press the right arrow to nudge it, and let go. It's saved at 06:10. Escape in place of letting go also leaves it at 06:10, and not where it began.
+- **The timeline can't be used in high contrast** (forced colors, light or dark). Blackouts, "Mars has set" and the arrival marks vanish, and most names are unreadable blots. In the dark one I also tried Low sky and Recorder, whose shading, shares and dividers are invisible. Is that mode meant to work?
+- **A printout has no observation bars,** and no blackouts or arrival marks, unless backgrounds are printed, which by default they aren't. The names and tables do print.
