@@ -61,3 +61,5 @@ pub fn pull(tab: BrowserTab, target: Str, minutes_later: Int, onto: Str) {
   tab.point_at(in_lane(onto, ".track"), x, 15.0)
   wait(50ms)
 }
+
+pub fn verdict(tab: BrowserTab) -> Text { tab.texts(css("#summary strong"))[0] }

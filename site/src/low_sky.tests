@@ -1,6 +1,6 @@
 import json
 import test_tabs { BrowserTab, css, open_tab }
-import ./helpers { drawn_spans, in_lane, open_activities, open_file, set_low_sky }
+import ./helpers { drawn_spans, in_lane, open_activities, open_file, set_low_sky, verdict }
 import ./rules/activity { Activity }
 import ./rules/helpers as rules_helpers { observation, pass }
 import ./scenarios { Scenario }
@@ -13,8 +13,6 @@ const legend_entry = "Mars is low: half rate"
 fn open_camera_and(passes: [Activity]) -> BrowserTab {
   open_activities([observation(1, :camera, 0, 100, rate: 40)] + passes)
 }
-
-fn verdict(tab: BrowserTab) -> Text { tab.texts(css("#summary strong"))[0] }
 
 fn arrival(tab: BrowserTab, id: Int) -> Text {
   tab.press_in(css("#bar-{id}"), "enter")

@@ -1,6 +1,6 @@
 import json
 import test_tabs { BrowserTab, css, open_tab, wait }
-import ./helpers { drawn_spans, in_lane, open_activities, set_deadline, set_low_sky }
+import ./helpers { drawn_spans, in_lane, open_activities, set_deadline, set_low_sky, verdict }
 import ./rules/helpers as rules_helpers { needed_by, observation, pass }
 import ./scenarios { Scenario }
 
@@ -23,8 +23,6 @@ fn find(tab: BrowserTab) -> List<Text> {
   expect tab.texts(css("#offers b")) == ["Madrid", "Goldstone", "Canberra"]
   [1, 2, 3].map(line => tab.texts(css("#offers li:nth-child({line}) :is(p, span)")).join(": "))
 }
-
-fn verdict(tab: BrowserTab) -> Text { tab.texts(css("#summary strong"))[0] }
 
 fn shows_a_search(tab: BrowserTab) -> Bool {
   tab.count(css("#offers, .offer")) > 0 or tab.is_visible("Searching…")
