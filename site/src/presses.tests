@@ -1,5 +1,8 @@
 import test_tabs { BrowserTab, css, open_tab, wait }
-import ./helpers { in_lane, verdict }
+import ./helpers { in_lane, open_plan, verdict }
+import ./rules/recorder { Instrument }
+import ./rules/sky { Station }
+import ./scenarios { Scenario }
 
 with test_tabs
 
@@ -34,4 +37,45 @@ test "a double click in a menu or the help adds nothing to the lane behind, but 
   tab.double_click(lane)
   expect tab.count(css(".bar")) == 25
   expect tab.name_of(in_lane("Camera", "#bar-25")) == "Observation 1, Day 3 17:00 to 19:00"
+}
+
+// The way to each dialog's button and each menu's item.
+fn routes_to_buttons_that_close() -> List<List<Text>> {
+  var routes: List<List<Text>> = [["Help", "Close"]]
+  for scenario in Scenario.all { routes.push(["Start from", scenario.label]) }
+  for answer in ["Keep this plan", "Replace", "Download and replace"] {
+    routes.push(["Start from", "Mars at its farthest", answer])
+  }
+
+  for instrument in Instrument.all { routes.push(["Add", "{instrument.label} observation"]) }
+  for station in Station.all { routes.push(["Add", "{station.label} pass"]) }
+  routes
+}
+
+test "whatever is behind a dialog's button or a menu's item, a double click does what one click does" {
+  set_time_limit(120s)
+
+  // The first window has lanes behind the dialogs, and the others have Orbit's sliders.
+  (width, height) = each((1280, 800), (1024, 1330), (1024, 1950))
+  var plan = Scenario.busy.plan()
+  plan.set_canceled(19, true)
+  tab = open_plan(plan)
+  tab.resize(width, height)
+  before = tab.stored(:local, "plan")
+  for route in routes_to_buttons_that_close() {
+    var results = List<Text?>()
+    for is_double in [false, true] {
+      tab.click("Orbit")
+      last = route.size - 1
+      for target in route[..last] { tab.click(target) }
+      if is_double { tab.double_click(route[last]) } else { tab.click(route[last]) }
+      results.push(tab.stored(:local, "plan"))
+
+      if tab.is_visible("Keep this plan") { tab.click("Keep this plan") }
+      if tab.is_enabled("Undo") { tab.click("Undo") }
+      expect tab.stored(:local, "plan") == before
+    }
+
+    expect results[1] == results[0]
+  }
 }
