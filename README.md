@@ -11,6 +11,10 @@ A Mars orbiter gathers data faster than it can send it home. On this page you pl
 
 Escape abandons any drag that would change the plan. Help lists the other keys.
 
+A press acts on what you pressed, and never on what the page then puts under the pointer:
+
+- If the first half of a double click or tap closes a dialog or a menu, or moves what was pressed, the second half does nothing.
+
 Losses that are close together share a label, which gives their total. They're spaced for the narrowest window, so zoom in to part them.
 
 It's written in Stet, whose pages are experimental, and has been tried only in Chromium. It has no server.

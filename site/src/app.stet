@@ -4,6 +4,7 @@ import ./commands
 import ./masthead { Masthead }
 import ./panels/sidebar { Sidebar }
 import ./plan_files
+import ./presses  // Its task watches every press.
 import ./replay/replay { Replay }
 import ./scenarios
 import ./tables/tables { Tables }
