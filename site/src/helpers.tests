@@ -63,3 +63,32 @@ pub fn pull(tab: BrowserTab, target: Str, minutes_later: Int, onto: Str) {
 }
 
 pub fn verdict(tab: BrowserTab) -> Text { tab.texts(css("#summary strong"))[0] }
+
+pub type Pointer = mouse | finger
+
+// These take a point of the window, so the pointer stays put if the page moves under it.
+pub fn Pointer.down(self, tab: BrowserTab, x: F64, y: F64) {
+  page = tab.bounding_box(css("html"))
+  if self == :finger { return tab.finger_down(css("html"), x - page.x, y - page.y) }
+  tab.point_at(css("html"), x - page.x, y - page.y)
+  tab.pointer_down()
+}
+
+pub fn Pointer.move(self, tab: BrowserTab, x: F64, y: F64) {
+  page = tab.bounding_box(css("html"))
+  match self {
+    :mouse => tab.point_at(css("html"), x - page.x, y - page.y)
+    :finger => tab.finger_move(css("html"), x - page.x, y - page.y)
+  }
+
+  wait(50ms)
+}
+
+pub fn Pointer.up(self, tab: BrowserTab) {
+  if self == :finger { tab.finger_up() } else { tab.pointer_up() }
+}
+
+pub fn middle_of(tab: BrowserTab, target: Str) -> (F64, F64) {
+  box = tab.bounding_box(target)
+  (box.x + box.width / 2.0, box.y + box.height / 2.0)
+}

@@ -1,5 +1,5 @@
 import test_tabs { BrowserTab, css, open_blank_tab, open_tab, wait }
-import ../helpers { in_lane }
+import ../helpers { Pointer, in_lane, middle_of, verdict }
 import ../rules/helpers as rules_helpers { observation, plan_of }
 
 with test_tabs
@@ -192,4 +192,36 @@ test "a bar that's picked up at an edge and pulled away from it doesn't scroll t
   tab.point_at(css("#scroller"), width - 20.0, 115.0)
   wait(500ms)
   expect tab.count(css(".held")) == 1 and strip_x(tab) == before
+}
+
+// On a tablet held upright, the foot of the page has the station lanes, Details and the costs.
+fn open_on_tablet() -> BrowserTab {
+  tab = open_blank_tab()
+  tab.resize(1024, 1366)
+  tab.visit("/")
+  for target in ["Pass costs", css("#bar-19")] { tab.click(target) }
+  tab
+}
+
+fn scroll_to_foot(tab: BrowserTab) { tab.scroll_by(css("#summary"), 0.0, 9000.0) }
+
+test "a pass that's dragged level at the foot of the page stays at its station" {
+  pointer = each(Pointer.mouse, Pointer.finger)
+  tab = open_on_tablet()
+  scroll_to_foot(tab)
+  (x, y) = middle_of(tab, css("#bar-20"))
+  pointer.down(tab, x, y)
+  for pixels in [25.0, 18.0] { pointer.move(tab, x + pixels, y) }
+  pointer.up(tab)
+  expect tab.texts(in_lane("Canberra", ".name")) == ["Pass 2", "Pass 4", "Pass 6"]
+  expect tab.name_of(css("#bar-20")) == "Pass 2, Day 1 18:30 to 23:30"
+  expect verdict(tab) == "2,875 Mb lost"
+}
+
+test "a pass that's dragged up a lane changes station" {
+  tab = open_on_tablet()
+  helpers.pull(tab, css("#bar-20"), 90, "Goldstone")
+  tab.pointer_up()
+  expect tab.name_of(in_lane("Goldstone", "#bar-20")) == "Pass 2, Day 1 18:30 to 23:30"
+  expect verdict(tab) == "7,949 Mb lost"
 }
