@@ -1,6 +1,7 @@
 import test_tabs { BrowserTab, css, open_blank_tab, open_tab, wait }
 import ../helpers { Pointer, in_lane, middle_of, verdict }
 import ../rules/helpers as rules_helpers { observation, plan_of }
+import ../rules/sky { Station }
 
 with test_tabs
 
@@ -224,4 +225,60 @@ test "a pass that's dragged up a lane changes station" {
   tab.pointer_up()
   expect tab.name_of(in_lane("Goldstone", "#bar-20")) == "Pass 2, Day 1 18:30 to 23:30"
   expect verdict(tab) == "7,949 Mb lost"
+}
+
+// Returns the station whose lane is at this height in the window, and the one that has the bar.
+fn stations_at_and_of(tab: BrowserTab, y: F64, bar: Str) -> (Station?, Station?) {
+  under = Station.all.first_where(station => {
+    lane = tab.bounding_box(css("#lane-{station.name}"))
+    lane.y <= y < lane.y + lane.height
+  })
+
+  (under, Station.all.first_where(it => tab.count(in_lane(it.label, bar)) == 1))
+}
+
+type Disturbance = details_shrink | notice_appears | notice_goes
+
+test "however the page changes during a level drag, the lanes stay under the pointer" {
+  set_time_limit(120s)
+  (disturbance, is_at_foot) = each(
+    (Disturbance.details_shrink, true),
+    (Disturbance.notice_appears, false),
+    (Disturbance.notice_appears, true),
+    (Disturbance.notice_goes, false),
+  )
+  tab = open_on_tablet()
+  if disturbance == :notice_goes { tab.store(:local, "plan.unread", "?") }
+  if is_at_foot { scroll_to_foot(tab) }
+  for (bar, station) in [("#bar-20", Station.canberra), ("#bar-21", Station.goldstone)] {
+    lanes = tab.bounding_boxes(css(".station")).map(it => it.y.round())
+    (x, y) = middle_of(tab, css(bar))
+    Pointer.mouse.down(tab, x, y)
+
+    // What a pass would cost, and so the length of Details, changes as it goes along.
+    for stop, pixels in [20.0, -150.0, 100.0, 400.0, 0.0] {
+      Pointer.mouse.move(tab, x + pixels, y)
+      expect tab.bounding_boxes(css(".station")).map(it => it.y.round()) == lanes
+      expect stations_at_and_of(tab, y, bar) == (station, station)
+      if disturbance != :details_shrink and stop < 4 {
+        is_shown = (stop % 2 == 0) == (disturbance == :notice_appears)
+        tab.store(:local, "plan.unread", if is_shown { "?" } else { none })
+      }
+    }
+
+    tab.pointer_up()
+  }
+}
+
+test "a held pass goes to the lane that the planner scrolls under the pointer" {
+  tab = open_on_tablet()
+  scroll_to_foot(tab)
+  (x, y) = middle_of(tab, css("#bar-20"))
+  Pointer.mouse.down(tab, x, y)
+  Pointer.mouse.move(tab, x + 18.0, y)
+  for station in [Station.goldstone, Station.madrid] {
+    tab.scroll_by(css("#bar-20"), 0.0, -36.0)
+    wait(50ms)
+    expect stations_at_and_of(tab, y, "#bar-20") == (station, station)
+  }
 }
