@@ -14,6 +14,7 @@ Escape abandons any drag that would change the plan. Help lists the other keys.
 A press acts on what you pressed, and never on what the page then puts under the pointer:
 
 - If the first half of a double click or tap closes a dialog or a menu, or moves what was pressed, the second half does nothing.
+- The lanes keep still while a bar is dragged. A pass changes station only when you move the pointer to another lane, or scroll one under it.
 
 Losses that are close together share a label, which gives their total. They're spaced for the narrowest window, so zoom in to part them.
 

@@ -7,6 +7,7 @@ import ../rules/plan { Plan }
 import ../rules/sky { Station }
 import ../workspace
 import ./ruler
+import ./steady
 import ./zoom
 
 const step_minutes = 10
@@ -42,6 +43,7 @@ fn lift(hold: Hold) {
 
 fn follow() {
   hold = @held else return
+  steady.hold()
   distance = ruler.minute_at(@drag.pointer.x) - hold.grabbed_at
   steps = (distance + step_minutes / 2).floor_div(step_minutes)
   station = station_at(@drag.pointer.y)
@@ -52,12 +54,13 @@ task scroll_at_edges {
   run while @held is some(hold)
 
   var last_frame = await Window.next_frame()
-  var last_origin = ruler.minute_at(0.0)
+  var last_origin = scrolled_to()
   loop {
     frame = await Window.next_frame()
+    steady.hold()
 
-    // The strip may have moved under a pointer that's still.
-    origin = ruler.minute_at(0.0)
+    // The strip or the page may have been scrolled under a pointer that's still.
+    origin = scrolled_to()
     if origin != last_origin { follow() }
 
     // A hidden tab gets no frames, and shouldn't leap ahead when it comes back.
@@ -66,14 +69,18 @@ task scroll_at_edges {
   }
 }
 
+fn scrolled_to() -> (Int, F64) { (ruler.minute_at(0.0), window.scroll_y) }
+
 fn drop() {
   hold = @held.take() else return
+  steady.release()
   workspace.keep_preview()
   Window.focus("bar-{hold.id}")
 }
 
 pub fn cancel() {
   @drag.stop()
+  steady.release()
   if @held.take() is not none { workspace.drop_preview() }
 }
 
