@@ -1,4 +1,4 @@
-import test_tabs { css, open_blank_tab, open_tab }
+import test_tabs { BrowserTab, css, open_blank_tab, open_tab }
 import ../helpers { in_lane, open_plan }
 import ../rules/helpers as rules_helpers { plan_of }
 import ../words
@@ -178,4 +178,38 @@ test "in a window of any width, a key moves a divider as little as a pointer can
     expect tab.texts(css(".usage span")) == dragged
     tab.click("Undo")
   }
+}
+
+// Returns what Details and then "Pass costs" say that Pass 1 costs.
+fn first_pass_costs(tab: BrowserTab) -> List<Text> {
+  for target in [css("#bar-19"), "Pass costs"] { tab.click(target) }
+  costs = tab.texts(css("#inspector .headline strong, tbody tr:first-child b"))
+  tab.click("Orbit")
+  costs
+}
+
+test "Undo abandons a slide, and then undoes the one before" {
+  tab = open_tab("/")
+  tab.click("Orbit")
+  width = tab.bounding_box("Low sky").width
+  tab.point_at("Low sky", 8.0, 8.0)
+  tab.pointer_down()
+  tab.point_at("Low sky", width, 8.0)
+  tab.pointer_up()
+
+  tab.point_at("Low sky", width - 8.0, 8.0)
+  tab.pointer_down()
+  tab.point_at("Low sky", width / 2.0, 8.0)
+  tab.press("ctrl+z")
+  tab.point_at("Low sky", width, 8.0)
+  tab.pointer_up()
+  expect tab.value("Low sky") == "0"
+  expect first_pass_costs(tab) == ["8,042 Mb lost", "8,042 Mb lost"]
+
+  tab.click("Redo")
+  expect tab.value("Low sky") == "120"
+  expect first_pass_costs(tab) == ["9,002 Mb lost", "9,002 Mb lost"]
+  tab.reload()
+  tab.click("Orbit")
+  expect tab.value("Low sky") == "120"
 }
