@@ -1,8 +1,9 @@
 import json
 import random
 import test_tabs { BrowserTab, css, open_blank_tab, open_tab }
-import ./helpers { open_file, open_plan }
+import ./helpers { Pointer, middle_of, open_file, open_plan }
 import ./rules/helpers as rules_helpers { observation, plan_of }
+import ./scenarios { Scenario }
 
 with test_tabs
 
@@ -198,6 +199,64 @@ test "Escape abandons any drag of the plan, wherever the pointer then goes" {
     expect figures(tab) != before
     tab.click("Undo")
   }
+}
+
+test "a key that changes the plan during a slide does what it would with no slide" {
+  set_time_limit(120s)
+  pointer = each(Pointer.mouse, Pointer.finger)
+  (slider, keys) = each(
+    ("Light time to Earth", ["pageup", "ctrl+z", "ctrl+shift+z", "x", "home"]),
+    ("One orbit", ["pagedown", "ctrl+z", "ctrl+shift+z", "delete", "up"]),
+    ("Time behind Mars", ["end", "ctrl+z", "ctrl+shift+z", "backspace", "down"]),
+    ("Low sky", ["ctrl+z", "left", "right", "ctrl+z", "ctrl+shift+z"]),
+  )
+  (sliding, plain) = (open_tab("/"), open_tab("/", browser: "plain"))
+  for tab in [sliding, plain] {
+    for target in [css("#bar-4"), "Orbit"] { tab.click(target) }
+    tab.focus(slider)
+  }
+
+  (x, y) = middle_of(sliding, slider)
+  for key in keys {
+    pointer.down(sliding, x, y)
+    pointer.move(sliding, x + 40.0, y)
+    expect sliding.value(slider) != plain.value(slider)
+    for tab in [sliding, plain] { tab.press(key) }
+    pointer.move(sliding, x - 40.0, y)
+    pointer.up(sliding)
+    expect sliding.stored(:local, "plan") == plain.stored(:local, "plan")
+    expect sliding.value(slider) == plain.value(slider) and figures(sliding) == figures(plain)
+  }
+}
+
+type Interruption = undo | other_tab | other_panel
+
+test "whatever interrupts a drag in a panel, what's left on show is what's saved" {
+  set_time_limit(120s)
+  (title, control) = each(("Orbit", "Time behind Mars"), ("Recorder", "Camera's share"))
+  interruption = Interruption.all[each(0..Interruption.all.size)]
+  tab = open_tab("/")
+  tab.click(title)
+
+  // This makes a change to take back, and leaves the control's handle under the pointer.
+  (x, y) = middle_of(tab, control)
+  Pointer.mouse.down(tab, x, y)
+  Pointer.mouse.move(tab, x - 30.0, y)
+  tab.pointer_up()
+
+  tab.pointer_down()
+  Pointer.mouse.move(tab, x - 60.0, y)
+  match interruption {
+    :undo => tab.press("ctrl+z")
+    :other_tab => tab.store(:local, "plan", json.encode(Scenario.far.plan()))
+    :other_panel => tab.press_in(title, "home")
+  }
+
+  Pointer.mouse.move(tab, x - 30.0, y)
+  tab.pointer_up()
+  shown = figures(tab)
+  tab.reload()
+  expect figures(tab) == shown
 }
 
 // The model below has one observation, and keeps every version of it for each of two tabs.
