@@ -9,7 +9,7 @@ A Mars orbiter gathers data faster than it can send it home. On this page you pl
 - **Play**, or drag along the ruler, to watch the data cross to Earth.
 - **Recorder** sets the partitions' shares, in steps of 250 Mb, and their priorities, and **Orbit** sets the light time, the blackouts and the low sky.
 
-Escape abandons any drag that would change the plan. Help lists the other keys.
+Escape abandons any drag that would change the plan. During a slide in Orbit, Undo, Redo and any other key that changes the plan abandon it too, and then act. So does another tab's change. Help lists the other keys.
 
 A press acts on what you pressed, and never on what the page then puts under the pointer:
 
@@ -147,7 +147,7 @@ This is **checked at run time**: a saved or opened plan is refused as it's read 
 These are **only tested**:
 
 - Apart from the rules above, all that the page draws and does, including its words, colors, figures, charts, gestures, fields and files. That labels don't overlap and tables fit is measured in windows from 320 to 1,280 pixels wide. How well "Mars has set" and "Mars is low" stand out was only judged by eye.
-- Undo, redo and saving, which are compared with a plain model while two tabs take turns. Ten kinds of edit are also tried in a tab that has missed a save, and drags are interrupted by Escape or a canceled touch to see that what's left on show is what's saved. That isn't always so after Undo during a slide (see REVIEWS.md).
+- Undo, redo and saving, which are compared with a plain model while two tabs take turns. Ten kinds of edit are also tried in a tab that has missed a save, and drags are interrupted by Escape, a canceled touch, a key, a change of panel or another tab to see that what's left on show is what's saved.
 - The offer of a save that can't be read, including with two tabs, a missed save and full storage.
 
 As a check on the claims themselves, the forecast is also compared, on generated plans, with a plain model that keeps real queues, and the search with one that tries every pass.

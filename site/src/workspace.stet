@@ -33,6 +33,9 @@ pub var outside_changes = 0
 // While something is being dragged, this is the plan as it would be if that were let go.
 var draft: Plan? = none
 
+// This rises whenever a drag's preview is kept, dropped or overtaken by another change.
+pub var previews_ended = 0
+
 var selected_id: Int? = none
 pub var panel = Panel.details
 
@@ -59,11 +62,15 @@ pub live selected_cost: Cost? = if @selected is some(pass) and @alternative is s
   none
 }
 
-pub fn show_panel(chosen: Panel) { @panel = chosen }
+pub fn show_panel(chosen: Panel) {
+  // A slider or a divider that goes with its panel will never be let go.
+  if chosen != @panel { drop_preview() }
+  @panel = chosen
+}
 
 pub fn select(id: Int?) {
   @selected_id = id
-  if id is not none { @panel = :details }
+  if id is not none { show_panel(:details) }
 }
 
 // Selects an activity from a list, and takes the person to its bar.
@@ -79,7 +86,7 @@ fn commit(next: Plan) -> Bool {
   before = copy @settled
   is_changed = next != before and save(next)
   if is_changed { @history.record(before) }
-  @draft = none
+  drop_preview()
   is_changed
 }
 
@@ -105,18 +112,21 @@ pub fn preview(make_change: fn(edit Plan)) {
 
 pub fn keep_preview() { _ = commit(@plan) }
 
-pub fn drop_preview() { @draft = none }
+pub fn drop_preview() {
+  @draft = none
+  @previews_ended += 1
+}
 
 pub fn step_back() {
   var next = copy @settled
   if @history.undo(edit next) { _ = save(next) }
-  @draft = none
+  drop_preview()
 }
 
 pub fn step_forward() {
   var next = copy @settled
   if @history.redo(edit next) { _ = save(next) }
-  @draft = none
+  drop_preview()
 }
 
 // A tab that was frozen may have missed another's save. Returns false if so, and then shows that
@@ -160,5 +170,5 @@ pub fn erase_unreadable_text() {
 fn note_outside_change() {
   @outside_changes += 1
   @history.clear()
-  @draft = none
+  drop_preview()
 }
