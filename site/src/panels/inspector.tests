@@ -1,6 +1,6 @@
 import json
 import test_tabs { BrowserTab, css, open_blank_tab, open_tab, wait }
-import ../helpers { in_lane, open_plan }
+import ../helpers { in_lane, open_plan, verdict }
 import ../rules/activity { Activity }
 import ../rules/helpers as rules_helpers { observation, pass, plan_of }
 import ../rules/plan { Plan }
@@ -171,4 +171,20 @@ test "a double click adds a pass there, which can be set to bring everything hom
   expect tab.texts(css("#summary strong")) == ["It all gets home"]
   tab.press("escape")
   expect tab.is_visible("No partition overflows.")
+}
+
+test "after Enter, Ctrl+Z undoes the change, and after more typing it undoes just that" {
+  tab = open_tab("/")
+  tab.click(css("#bar-4"))
+  enter(tab, "Mb/min", "77")
+  expect verdict(tab) == "10,487 Mb lost"
+  tab.press("ctrl+z")
+  expect tab.value("Mb/min") == "40" and verdict(tab) == "3,827 Mb lost"
+  tab.press("ctrl+shift+z")
+  expect tab.value("Mb/min") == "77" and verdict(tab) == "10,487 Mb lost"
+
+  tab.press("1")
+  expect tab.value("Mb/min") == "771"
+  tab.press("ctrl+z")
+  expect tab.value("Mb/min") == "77" and verdict(tab) == "10,487 Mb lost"
 }
