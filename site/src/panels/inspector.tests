@@ -188,3 +188,59 @@ test "after Enter, Ctrl+Z undoes the change, and after more typing it undoes jus
   tab.press("ctrl+z")
   expect tab.value("Mb/min") == "77" and verdict(tab) == "10,487 Mb lost"
 }
+
+// What a field shows, and the plan that's saved.
+fn field_and_save(tab: BrowserTab, field: Str) -> (Text, Text?) {
+  (tab.value(field), tab.stored(:local, "plan"))
+}
+
+test "in each field, the undo keys act on the typing while there is some, and otherwise on the plan" {
+  set_time_limit(120s)
+  (field, entry) = each(
+    ("Name", "Phobos"),
+    ("Start", "02:00"),
+    ("Minutes", "30"),
+    ("Mb/min", "7"),
+    ("Time needed by", "20:00"),
+  )
+  tab = open_plan(plan_of([observation(1, :camera, 0, 200)]))
+  tab.click(css("#bar-1"))
+  first = field_and_save(tab, field)
+  enter(tab, field, entry)
+  second = field_and_save(tab, field)
+  expect second.0 == entry and second.1 != first.1
+
+  // An x would cancel the observation if it weren't typing.
+  typed = (entry + "x", second.1)
+  for (key, wanted) in [
+    ("x", typed),
+    ("ctrl+shift+z", typed),
+    ("ctrl+z", second),
+    ("ctrl+z", first),
+    ("ctrl+z", first),
+    ("ctrl+shift+z", second),
+    ("ctrl+shift+z", second),
+    ("ctrl+z", first),
+    ("tab", first),
+  ] {
+    expect tab.is_focused(field)
+    tab.press(key)
+    expect field_and_save(tab, field) == wanted
+  }
+
+  expect tab.is_disabled("Undo") and tab.is_enabled("Redo")
+}
+
+test "the undo keys in one field undo and redo a change that was made elsewhere" {
+  tab = open_tab("/")
+  for target in ["Add", "Madrid pass"] { tab.click(target) }
+  enter(tab, "Mb/min", "77")
+  tab.press_in("Name", "ctrl+z")
+  expect tab.value("Mb/min") == "40"
+
+  // This takes the field away with its pass.
+  tab.press("ctrl+z")
+  expect tab.count(css(".bar")) == 24
+  for _ in 0..2 { tab.press("ctrl+shift+z") }
+  expect tab.value("Mb/min") == "77"
+}
