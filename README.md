@@ -58,6 +58,7 @@ A dish hears poorly near the horizon. **Low sky**, in Orbit, is from 0 to 120 wh
 
 The plan is saved in your browser, and can be downloaded and opened again. The last 1,000 changes can be undone, until the page is reloaded or another tab changes the plan. A tab that has missed another's change refuses the next edit, says so and shows the newer plan.
 
+- While an activity's text field shows its saved value, Ctrl+Z and Ctrl+Shift+Z in it are Undo and Redo. While it shows anything else, they act on the typing alone.
 - **Start from** and **Open a plan** ask before they replace your plan, and offer to download it. They don't ask if it equals a starting plan or the incoming one. If another tab changes the plan before you answer, nothing is replaced or downloaded, and the page says so.
 - A save that can't be read is offered as a download, exactly as it was saved, until you discard it. If that happens twice, only the later one is kept. A tab that's already open goes on showing the last plan that it could read.
 - A blank name in a file or a save is read as "Unnamed".

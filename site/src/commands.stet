@@ -21,9 +21,15 @@ const backspace = Command<Action> { id: :delete, label: "", keys: "backspace" }
 
 var listener = shortcuts.Listener()
 
-pub fn press(event: KeyEvent) {
-  chosen = @listener.press(event, commands + [backspace]) else return
+pub fn press(event: KeyEvent) { run(@listener.press(event, commands + [backspace]) else return) }
 
+// A text field usually keeps the keys for Undo and Redo. One with no typing in it passes them here.
+pub fn press_undo_or_redo(event: KeyEvent) {
+  offered = commands.filter(it => it.id is :undo | :redo)
+  run(@listener.press(KeyEvent { ..event, in_text_field: false }, offered) else return)
+}
+
+fn run(chosen: Action) {
   // A drag mustn't go on over a plan that has changed under it.
   pulling.cancel()
   match chosen {

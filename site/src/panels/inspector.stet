@@ -1,5 +1,7 @@
 // The selected activity: its settings, and what comes of it.
+import browser
 import icons { Icon }
+import ../commands
 import ../editing
 import ../rules/activity { Activity }
 import ../rules/sky { Station }
@@ -43,7 +45,7 @@ view Fields(activity: Activity) {
 
   <div class="fields">
     <label class="name" class.whole-row={not activity.is_pass()}>
-      "Name" <input value={activity.name} on.change={editing.rename(activity, value)}/>
+      "Name" <Field saved={activity.name} on.change={editing.rename(activity, value)}/>
     </label>
     if activity.lane is :station(station) {
       <label class="name">
@@ -62,20 +64,20 @@ view Fields(activity: Activity) {
         for choice in 1..=plan_days { <option value="{choice}">"{choice}"</option> }
       </select>
     </label>
-    <label>"Start" <input value={time} on.change={editing.set_start(activity, day, value)}/></label>
+    <label>"Start" <Field saved={time} on.change={editing.set_start(activity, day, value)}/></label>
     <label>
       "Minutes"
-      <input
+      <Field
         inputmode="numeric"
-        value="{activity.span.minutes()}"
+        saved="{activity.span.minutes()}"
         on.change={editing.set_length(activity, value)}
       />
     </label>
     <label>
       "Mb/min"
-      <input
+      <Field
         inputmode="numeric"
-        value="{activity.rate}"
+        saved="{activity.rate}"
         on.change={editing.set_rate(activity, value)}
       />
     </label>
@@ -105,9 +107,9 @@ view DeadlineFields(observation: Activity) {
   </label>
   <label>
     "Time"
-    <input
+    <Field
       aria-label="Time needed by"
-      value={time}
+      saved={time}
       on.change={
         on_day = words.day_of(observation.needed_by else observation.span.end)
         editing.set_deadline(observation, on_day, value)
@@ -122,4 +124,24 @@ view DeadlineFields(observation: Activity) {
   >
     "Clear"
   </button>
+}
+
+// A text field. The keys for Undo and Redo act on its typing while it has any, and otherwise on the
+// plan.
+view Field(saved: Str, on.change: Text, ...input) {
+  <input
+    value={saved}
+    on.change={on.change(value)}
+    on.keydown={
+      if value == saved { commands.press_undo_or_redo(event) }
+      if event.key == "Enter" { end_typing_step(event) }
+    }
+    ...
+  />
+}
+
+// The browser undoes a run of typing as one step, even past an Enter. Setting the caret ends a run.
+fn end_typing_step(event: KeyEvent) {
+  field = browser.event_of(event.handle)?.target?.as<HTMLInputElement>() else return
+  field.set_selection_range(field.selection_start, field.selection_end)
 }
