@@ -1,4 +1,4 @@
-import test_tabs { BrowserTab, css, open_tab, wait }
+import test_tabs { BrowserTab, css, open_blank_tab, open_tab, wait }
 import ./helpers { in_lane, open_plan, verdict }
 import ./rules/recorder { Instrument }
 import ./rules/sky { Station }
@@ -78,4 +78,38 @@ test "whatever is behind a dialog's button or a menu's item, a double click does
 
     expect results[1] == results[0]
   }
+}
+
+fn open_phone() -> BrowserTab {
+  tab = open_blank_tab()
+  tab.add_touch_screen()
+  tab.resize(390, 800)
+  tab.visit("/")
+  tab
+}
+
+test "one click after typing a deadline sets it and finds a pass" {
+  tab = open_tab("/")
+  tab.click(css("#bar-4"))
+  tab.type("Time needed by", "20:00")
+  tab.hover("Find a pass")
+  tab.pointer_down()
+  wait(100ms)
+  tab.pointer_up()
+  wait(100ms)
+  expect tab.texts(css("#standing span")) == ["Needed by Day 2 20:00"]
+  expect tab.texts(css("#offers p"))
+    == ["Day 2 01:00 to 02:40", "No single pass will do", "Day 1 23:10 to Day 2 01:40"]
+}
+
+test "one tap after typing a deadline sets it and cancels the observation" {
+  tab = open_phone()
+  tab.tap(css("#bar-4"))
+  tab.type("Time needed by", "20:00")
+
+  // With the verdict in view, its new lines push the button down.
+  tab.scroll_by("Time needed by", 0.0, -150.0)
+  tab.tap("Cancel this observation")
+  expect tab.is_visible("Restore this observation") and verdict(tab) == "627 Mb lost"
+  expect tab.value("Day needed by") == "2" and tab.value("Time needed by") == "20:00"
 }
