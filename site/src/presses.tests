@@ -1,5 +1,5 @@
 import test_tabs { BrowserTab, css, open_blank_tab, open_tab, wait }
-import ./helpers { in_lane, open_plan, verdict }
+import ./helpers { Pointer, in_lane, open_plan, verdict }
 import ./rules/recorder { Instrument }
 import ./rules/sky { Station }
 import ./scenarios { Scenario }
@@ -112,4 +112,56 @@ test "one tap after typing a deadline sets it and cancels the observation" {
   tab.tap("Cancel this observation")
   expect tab.is_visible("Restore this observation") and verdict(tab) == "627 Mb lost"
   expect tab.value("Day needed by") == "2" and tab.value("Time needed by") == "20:00"
+}
+
+// Selects a bar, types in a field, and presses a control at the foot of a tablet's page. Returns
+// what the page then shows and has saved, and whether a field has the focus.
+fn press_after_typing(
+  tab: BrowserTab,
+  entry: (Str, Str, Str, Text),
+  pointer: Pointer,
+  is_entered: Bool,
+) -> (Text, Text?, Bool) {
+  (bar, field, text, control) = entry
+  tab.resize(1024, 1366)
+  for target in ["Pass costs", css(bar)] { tab.click(target) }
+  tab.type(field, text)
+  if is_entered { tab.press("enter") }
+  tab.scroll_by(css("#summary"), 0.0, 9000.0)
+  (x, y) = helpers.middle_of(tab, control)
+  pointer.down(tab, x, y)
+  wait(50ms)
+  pointer.up(tab)
+  wait(100ms)
+  (tab.screen(), tab.stored(:local, "plan"), tab.count(css("input:focus")) > 0)
+}
+
+test "a press after typing does what it would after Enter, wherever the saving moves its control" {
+  set_time_limit(120s)
+  pointer = each(Pointer.mouse, Pointer.finger)
+  deadline = "Time needed by"
+  entry = each(
+    ("#bar-4", deadline, "20:00", "Find a pass"),
+    ("#bar-4", deadline, "20:00", "Delete"),
+    ("#bar-4", deadline, "20:00", "Orbit"),
+    ("#bar-4", deadline, "20:00", css("label", text: "Minutes")),
+    ("#bar-4", deadline, "20:00", css("tbody button", text: "Pass 3")),
+    ("#bar-4", "New pass's Mb/min", "80", "Find a pass"),
+    ("#bar-19", "Mb/min", "1", css("#bar-20")),
+    ("#bar-19", "Mb/min", "1", "Cancel this pass"),
+  )
+  expect press_after_typing(open_tab("/"), entry, pointer, false)
+    == press_after_typing(open_tab("/", browser: "other"), entry, pointer, true)
+}
+
+test "a button that's pressed after typing works on the plan with that typing saved" {
+  tab = open_tab("/")
+  helpers.set_deadline(tab, "Valles Marineris", 2, "20:00")
+  tab.type("Name", "Canyon")
+  tab.click("Clear the deadline")
+  expect tab.value("Name") == "Canyon" and tab.value("Time needed by") == ""
+
+  tab.type("Name", "Rift")
+  tab.click("Undo")
+  expect tab.value("Name") == "Canyon" and tab.value("Time needed by") == ""
 }
