@@ -15,6 +15,7 @@ A press acts on what you pressed, and never on what the page then puts under the
 
 - If the first half of a double click or tap closes a dialog or a menu, or moves what was pressed, the second half does nothing.
 - The lanes keep still while a bar is dragged. A pass changes station only when you move the pointer to another lane, or scroll one under it.
+- One click or tap after typing saves the field, and then works the control that was pressed, even if the saving moves it. If the saving withdraws an offer or ends the need for a pass, "Book it" or "Find a pass" does nothing more.
 
 Losses that are close together share a label, which gives their total. They're spaced for the narrowest window, so zoom in to part them.
 
@@ -149,6 +150,7 @@ These are **only tested**:
 
 - Apart from the rules above, all that the page draws and does, including its words, colors, figures, charts, gestures, fields and files. That labels don't overlap and tables fit is measured in windows from 320 to 1,280 pixels wide. How well "Mars has set" and "Mars is low" stand out was only judged by eye.
 - Undo, redo and saving, which are compared with a plain model while two tabs take turns. Ten kinds of edit are also tried in a tab that has missed a save, and drags are interrupted by Escape, a canceled touch, a key, a change of panel or another tab to see that what's left on show is what's saved.
+- That a press acts on what was pressed. Every dialog's button and menu's item is double-clicked, passes are dragged level while the page changes round them, and a press after typing is compared with the same press after Enter. The undo keys are tried in each of an activity's text fields.
 - The offer of a save that can't be read, including with two tabs, a missed save and full storage.
 
 As a check on the claims themselves, the forecast is also compared, on generated plans, with a plain model that keeps real queues, and the search with one that tries every pass.
@@ -157,7 +159,7 @@ The sample's forecast keeps up with a drag. With 200 activities a change took ab
 
 ## The code
 
-Under site/src, rules/ has no page in it, workspace.stet holds the plan and derives the forecast, and search.stet holds the offers. The views are in timeline/, replay/, panels/ and tables/, with their styles and tests beside them.
+Under site/src, rules/ has no page in it, workspace.stet holds the plan and derives the forecast, search.stet holds the offers, and presses.stet keeps each press to its target. The views are in timeline/, replay/, panels/ and tables/, with their styles and tests beside them.
 
 The page uses Stet's look, data_table, sortable and its dragging helper, the divider from panes, the buttons from zoomable, undo, uploads, icons, dialog, toasts, tabs, menus, tooltips and shortcuts. It leaves out four parts that might seem to fit:
 

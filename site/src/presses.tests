@@ -165,3 +165,12 @@ test "a button that's pressed after typing works on the plan with that typing sa
   tab.click("Undo")
   expect tab.value("Name") == "Canyon" and tab.value("Time needed by") == ""
 }
+
+test "there's no search if the typing that the press saves leaves no need for a pass" {
+  tab = open_tab("/")
+  tab.click(css("#bar-4"))
+  tab.type("Mb/min", "1")
+  tab.click("Find a pass")
+  wait(100ms)
+  expect verdict(tab) == "627 Mb lost" and tab.count(css("#finder, .offer")) == 0
+}

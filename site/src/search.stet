@@ -27,7 +27,11 @@ pub fn set_rate(typed: Str) { @rate = editing.rate_or_refuse(typed) else return 
 pub action start() {
   restart if running
 
-  search = Search { plan: workspace.plan, observation: workspace.selected else return, rate: @rate }
+  // The press that asks for this may have saved a field, and so ended the need.
+  observation = workspace.selected else return
+  if not rescue.is_needed(workspace.forecast, observation) { return }
+
+  search = Search { plan: workspace.plan, observation, rate: @rate }
   @latest = search
   found = await worker.run(() => rescue.offers(search.plan, search.observation, search.rate))
     else return toasts.show("The search couldn't start. Check your connection.", kind: :error)

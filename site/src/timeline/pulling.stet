@@ -26,8 +26,6 @@ live drag = dragging.drag<Hold>(
 pub live held_id = @held?.id
 
 pub fn press(id: Int, grip: Grip, event: PointerEvent) {
-  // A finger doesn't move the focus, and what's typed in a field is only kept once that has left.
-  if document.active_element is some(focused) { focused.blur() }
   @drag.begin(
     Hold { id, grip, grabbed_at: ruler.minute_at(event.client_x), grabbed_x: event.client_x },
     event.handle,
@@ -35,8 +33,15 @@ pub fn press(id: Int, grip: Grip, event: PointerEvent) {
   )
 }
 
-fn lift(hold: Hold) {
+action lift(hold: Hold) {
+  restart if running
+
   @held = hold
+  steady.hold()
+
+  // What's typed in a field is only kept if the focus leaves before the field is taken away.
+  if document.active_element is some(focused) { focused.blur() }
+  await next_draw()
   workspace.select(hold.id)
   follow()
 }

@@ -88,6 +88,8 @@ test "a half-typed name isn't lost when its bar is dragged" {
   helpers.pull(tab, css("#bar-4"), 480, "Camera")
   tab.pointer_up()
   expect tab.name_of(css("#bar-4")) == "Canyon, Day 2 14:00 to 17:00"
+  tab.click("Undo")
+  expect tab.name_of(css("#bar-4")) == "Canyon, Day 2 06:00 to 09:00"
 }
 
 test "a half-typed name isn't lost when a finger drags another bar" {
