@@ -21,7 +21,9 @@ const backspace = Command<Action> { id: :delete, label: "", keys: "backspace" }
 
 var listener = shortcuts.Listener()
 
-pub fn press(event: KeyEvent) { run(@listener.press(event, commands + [backspace]) else return) }
+pub fn press(event: KeyEvent) {
+  run(@listener.press(event, commands + [backspace]) else return)
+}
 
 // A text field usually keeps the keys for Undo and Redo. One with no typing in it passes them here.
 pub fn press_undo_or_redo(event: KeyEvent) {
