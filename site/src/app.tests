@@ -1,42 +1,39 @@
 import json
 import test_tabs { css, open_tab, role }
+import ./helpers { open_file, start_from, verdict }
 import ./scenarios { Scenario }
 
 with test_tabs
 
 test "a blank plan says what to do, and Undo brings back the old one" {
   tab = open_tab("/")
-  tab.click("Start from")
-  tab.click("A blank plan")
-  expect tab.texts(css("#summary strong")) == ["No data yet"] and tab.count(css(".bar")) == 0
+  start_from(tab, :blank)
+  expect verdict(tab) == "No data yet" and tab.count(css(".bar")) == 0
   expect tab.is_visible("There are no observations. Double-click an instrument's lane to add one.")
   tab.click("Pass costs")
   expect tab.is_visible("There are no passes. Double-click a station's lane to add one.")
 
   tab.click("Add")
   tab.click("Camera observation")
-  expect tab.texts(css("#summary strong")) == ["4,800 Mb left aboard"]
+  expect verdict(tab) == "4,800 Mb left aboard"
   for _ in 0..2 { tab.click("Undo") }
-  expect tab.texts(css("#summary strong")) == ["3,827 Mb lost"]
+  expect verdict(tab) == "3,827 Mb lost"
 }
 
 test "a downloaded plan can be opened again" {
   tab = open_tab("/")
-  tab.click("Start from")
-  tab.click("Mars at its farthest")
+  start_from(tab, :far)
   tab.click("Download this plan")
   tab.click("Undo")
   expect tab.is_visible("14 min to Earth")
 
-  tab.add_file("plan.json", "application/json", tab.downloads()[0].body)
-  tab.type(css("input[type=file]"), "plan.json")
+  open_file(tab, tab.downloads()[0].text())
   expect tab.is_visible("22 min to Earth") and tab.is_visible("Up to 40 Mb/min")
 }
 
 test "a file that isn't a plan changes nothing" {
   tab = open_tab("/")
-  tab.add_file("other.json", "application/json", "[1, 2]".bytes)
-  tab.type(css("input[type=file]"), "other.json")
+  open_file(tab, "[1, 2]")
   expect tab.is_visible("That file isn't a valid plan.") and tab.is_disabled("Undo")
 }
 
@@ -51,8 +48,7 @@ test "a plan that breaks a rule is refused, whether it's opened or was saved" {
   broken = text.replace(good, bad)
 
   tab = open_tab("/")
-  tab.add_file("plan.json", "application/json", broken.bytes)
-  tab.type(css("input[type=file]"), "plan.json")
+  open_file(tab, broken)
   expect tab.is_visible("That file isn't a valid plan.") and tab.is_visible("14 min to Earth")
 
   tab.store(:local, "plan", broken)

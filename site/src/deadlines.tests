@@ -1,6 +1,9 @@
 import json
 import test_tabs { BrowserTab, css, open_tab }
-import ./helpers { drawn_spans, in_lane, open_activities, open_file, set_deadline }
+import ./helpers {
+  begin_drag, drawn_spans, enter, headline, in_lane, open_activities, open_file, select,
+  set_deadline, verdict,
+}
 import ./rules/helpers as rules_helpers { needed_by, observation, pass, plan_of }
 
 with test_tabs
@@ -9,11 +12,6 @@ fn standing(tab: BrowserTab) -> List<Text> { tab.texts(css("#standing > *")) }
 
 fn marked_minutes(tab: BrowserTab, lane: Str) -> List<Int> {
   drawn_spans(tab, in_lane(lane, ".deadline")).map(((left, right)) => (left + right) / 2)
-}
-
-fn enter_time(tab: BrowserTab, time: Str) {
-  tab.type("Time needed by", time)
-  tab.press("enter")
 }
 
 test "a deadline is set, saved and undone like any edit, and only an observation has one" {
@@ -28,7 +26,7 @@ test "a deadline is set, saved and undone like any edit, and only an observation
 
   for _ in 0..2 { tab.click("Redo") }
   tab.reload()
-  tab.click(css("tbody button", text: "Jezero delta"))
+  select(tab, "Jezero delta")
   expect (tab.value("Day needed by"), tab.value("Time needed by")) == ("1", "09:00")
   tab.press_in(css("#bar-19"), "enter")
   expect tab.is_visible("Cancel this pass") and not tab.is_visible("Time needed by")
@@ -39,7 +37,7 @@ test "a deadline can be the plan's first minute or its last, and a bad time is r
   set_deadline(tab, "Jezero delta", 1, "0:00")
   expect standing(tab) == ["Needed by Day 1 00:00", "8 h 27 min late"]
   set_deadline(tab, "Jezero delta", 3, "23:59")
-  enter_time(tab, "24:00")
+  enter(tab, "Time needed by", "24:00")
   expect tab.is_visible("Write a time from 00:00 to 23:59.")
   expect tab.value("Time needed by") == "23:59"
   expect standing(tab) == ["Needed by Day 3 23:59", "63 h 32 min to spare"]
@@ -47,14 +45,14 @@ test "a deadline can be the plan's first minute or its last, and a bad time is r
 
 test "a time alone is on the day when the observation ends, and there are three ways to clear it" {
   tab = open_tab("/")
-  tab.click(css("tbody button", text: "Gale crater"))
+  select(tab, "Gale crater")
   for way in 0..3 {
-    enter_time(tab, "12:32")
+    enter(tab, "Time needed by", "12:32")
     expect standing(tab) == ["Needed by Day 2 12:32", "5 min late"]
     match way {
       0 => tab.click("Clear the deadline")
       1 => tab.type("Day needed by", "No deadline")
-      else => enter_time(tab, " ")
+      else => enter(tab, "Time needed by", " ")
     }
 
     expect standing(tab).is_empty() and tab.count(css(".deadline")) == 0
@@ -68,7 +66,7 @@ test "a deadline is marked in its lane, and stays put when its bar is moved or c
     pass(2, :madrid, 240, 480, rate: 40),
   ])
   expect marked_minutes(tab, "Camera") == [480] and tab.count(css(".deadline.met")) == 1
-  helpers.pull(tab, css("#bar-1"), 600, "Camera")
+  begin_drag(tab, css("#bar-1"), 600, "Camera")
   tab.pointer_up()
   expect tab.name_of(css("#bar-1")) == "Target 1, Day 1 10:00 to 11:40"
   expect marked_minutes(tab, "Camera") == [480] and tab.count(css(".deadline.unmet")) == 1
@@ -112,16 +110,15 @@ test "the table and the summary give each deadline, and a canceled one isn't cou
       "Day 1 09:00", "33 min to spare", "Day 2 00:00", "15 h 40 min late",
       "Day 1 21:15", "Just in time", "Day 3 00:00", "Missed",
     ]
-    expect tab.texts(css("#summary strong, #deadlines-met"))
-      == ["3,827 Mb lost", "Deadlines met: 2 of 4"]
+    expect verdict(tab) == "3,827 Mb lost"
+    expect tab.texts(css("#deadlines-met")) == ["Deadlines met: 2 of 4"]
     expect tab.texts(css("#unmet li > *"))
       == ["North polar cap", "15 h 40 min late", "Valles Marineris", "Missed"]
     tab.reload()
   }
 
   tab.click(css("#unmet button", text: "Valles Marineris"))
-  expect tab.is_focused(css("#bar-4"))
-    and tab.texts(css("#inspector .headline strong")) == ["Day 2 13:27"]
+  expect tab.is_focused(css("#bar-4")) and headline(tab) == "Day 2 13:27"
   tab.click("Cancel this observation")
   expect tab.is_visible("Deadlines met: 2 of 3")
     and tab.texts(css("#unmet button")) == ["North polar cap"]
@@ -136,7 +133,7 @@ test "the table can be sorted by deadline, and outlasts the last of them" {
   tab.click(css("th button", text: "Needed by"))
   expect tab.texts(css("tbody button")) == ["Target 2", "Target 1"]
   for name in ["Target 1", "Target 2"] {
-    tab.click(css("tbody button", text: name))
+    select(tab, name)
     tab.click("Clear the deadline")
   }
 
@@ -167,12 +164,12 @@ test "a pass's cost counts the deadlines that depend on it, even once it's cance
     "10,500 Mb left aboard",
   ]
 
-  tab.click(css("tbody button", text: "Pass 1"))
+  select(tab, "Pass 1")
   expect blamed(tab).sorted() == ["Jezero delta", "Olympus Mons"]
-  tab.click(css("tbody button", text: "Pass 2"))
+  select(tab, "Pass 2")
   tab.click("Cancel this pass")
   expect costs(tab)[1] == "6,522 Mb lost, 1 deadline missed" and blamed(tab) == ["Olympus Mons"]
-  expect tab.texts(css("#inspector .headline strong")) == ["6,522 Mb lost, 1 deadline missed"]
+  expect headline(tab) == "6,522 Mb lost, 1 deadline missed"
   expect tab.texts(css("#unmet li > *")) == ["Olympus Mons", "12 h 42 min late"]
 }
 
@@ -182,12 +179,12 @@ test "a missed deadline is more than a delay, unless it's missed either way" {
     pass(2, :madrid, 240, 480, rate: 40),
     pass(3, :goldstone, 600, 840, rate: 40),
   ])
-  tab.click(css("tbody button", text: "Target 1"))
+  select(tab, "Target 1")
   expect standing(tab) == ["Needed by Day 1 08:00", "2 h 20 min to spare"]
   tab.click("Pass costs")
   expect tab.texts(css("tbody tr > :nth-child(n+5)"))
     == ["1 deadline missed", "6 h 44 min", "Nothing", "–"]
 
-  enter_time(tab, "05:39")
+  enter(tab, "Time needed by", "05:39")
   expect standing(tab)[1] == "1 min late" and costs(tab) == ["Only delays", "Nothing"]
 }

@@ -1,3 +1,4 @@
+// What the page's tests share: opening it, working it and reading it back.
 import json
 import test_tabs { BrowserTab, css, open_blank_tab, wait }
 import ./rules/activity { Activity }
@@ -12,11 +13,28 @@ pub fn open_activities(activities: [Activity]) -> BrowserTab {
 }
 
 // Opens the page with this plan saved in the browser.
-pub fn open_plan(plan: Plan) -> BrowserTab {
+pub fn open_plan(plan: Plan) -> BrowserTab { open_save(json.encode(plan)) }
+
+// Opens the page with this text saved in the plan's place.
+pub fn open_save(text: Str) -> BrowserTab {
   tab = open_blank_tab()
-  tab.store(:local, "plan", json.encode(plan))
+  tab.store(:local, "plan", text)
   tab.visit("/")
   tab
+}
+
+// Saves a plan as another tab would. A tab that doesn't hear of that has missed the save.
+pub fn store_plan(tab: BrowserTab, plan: Plan, is_heard: Bool = true) {
+  tab.store(:local, "plan", json.encode(plan), is_heard: is_heard)
+}
+
+pub fn saved_text(tab: BrowserTab) -> Text? { tab.stored(:local, "plan") }
+
+pub fn saved_plan(tab: BrowserTab) -> Plan { json.decode<Plan>(saved_text(tab) else "") }
+
+pub fn start_from(tab: BrowserTab, scenario: Scenario) {
+  tab.click("Start from")
+  tab.click(scenario.label)
 }
 
 // Chooses a file that holds this text, as "Open a plan" does.
@@ -25,17 +43,36 @@ pub fn open_file(tab: BrowserTab, text: Str) {
   tab.type(css("input[type=file]"), "plan.json")
 }
 
+// Selects an activity by its name in the table that's showing.
+pub fn select(tab: BrowserTab, name: Str) { tab.click(css("tbody button", text: name)) }
+
+// Types in a field, and presses Enter.
+pub fn enter(tab: BrowserTab, field: Str, text: Str) {
+  tab.type(field, text)
+  tab.press("enter")
+}
+
 // Selects an observation, and types when it's needed.
 pub fn set_deadline(tab: BrowserTab, name: Str, day: Int, time: Str) {
-  tab.click(css("tbody button", text: name))
+  select(tab, name)
   tab.type("Day needed by", "Day {day}")
-  tab.type("Time needed by", time)
-  tab.press("enter")
+  enter(tab, "Time needed by", time)
 }
 
 pub fn set_low_sky(tab: BrowserTab, minutes: Int) {
   tab.click("Orbit")
   tab.type("Low sky", "{minutes}")
+}
+
+pub fn verdict(tab: BrowserTab) -> Text { only_text(tab, css("#summary strong")) }
+
+// What Details gives as the selected observation's arrival, or as the selected pass's cost.
+pub fn headline(tab: BrowserTab) -> Text { only_text(tab, css("#inspector .headline strong")) }
+
+fn only_text(tab: BrowserTab, target: Str) -> Text {
+  texts = tab.texts(target)
+  expect texts.size == 1
+  texts[0]
 }
 
 // Picks out something in one lane of the timeline.
@@ -52,7 +89,7 @@ pub fn drawn_spans(tab: BrowserTab, target: Str) -> List<(Int, Int)> {
 fn minutes(fraction: F64) -> Int { (fraction * 4320.0).round().to_int_clamped(-9999, 9999) }
 
 // Presses on something, and moves the pointer some minutes along the timeline without letting go.
-pub fn pull(tab: BrowserTab, target: Str, minutes_later: Int, onto: Str) {
+pub fn begin_drag(tab: BrowserTab, target: Str, minutes_later: Int, onto: Str) {
   box = tab.bounding_box(target)
   track = tab.bounding_box(in_lane(onto, ".track"))
   tab.point_at(target, box.width / 2.0, box.height / 2.0)
@@ -61,8 +98,6 @@ pub fn pull(tab: BrowserTab, target: Str, minutes_later: Int, onto: Str) {
   tab.point_at(in_lane(onto, ".track"), x, 15.0)
   wait(50ms)
 }
-
-pub fn verdict(tab: BrowserTab) -> Text { tab.texts(css("#summary strong"))[0] }
 
 pub type Pointer = mouse | finger
 

@@ -1,6 +1,8 @@
 import json
 import test_tabs { BrowserTab, css, open_tab }
-import ./helpers { drawn_spans, in_lane, open_activities, open_file, set_low_sky, verdict }
+import ./helpers {
+  drawn_spans, enter, headline, in_lane, open_activities, open_file, set_low_sky, verdict,
+}
 import ./rules/activity { Activity }
 import ./rules/helpers as rules_helpers { observation, pass }
 import ./scenarios { Scenario }
@@ -16,17 +18,12 @@ fn open_camera_and(passes: [Activity]) -> BrowserTab {
 
 fn arrival(tab: BrowserTab, id: Int) -> Text {
   tab.press_in(css("#bar-{id}"), "enter")
-  tab.texts(css("#inspector .headline strong"))[0]
+  headline(tab)
 }
 
 fn reception(tab: BrowserTab, id: Int) -> Text {
   tab.press_in(css("#bar-{id}"), "enter")
   tab.texts(css("#reception"))[0]
-}
-
-fn enter(tab: BrowserTab, field: Str, text: Str) {
-  tab.type(field, text)
-  tab.press("enter")
 }
 
 test "a low sky leaves data aboard, is one step to undo, and a longer pass makes up for it" {

@@ -1,5 +1,6 @@
+import json
 import test_tabs { BrowserTab, css, open_tab }
-import ./helpers { open_file, open_plan }
+import ./helpers { open_file, open_plan, saved_plan, start_from, store_plan }
 import ./rules/activity { Activity }
 import ./rules/helpers as rules_helpers { observation, plan_of }
 import ./scenarios { Scenario }
@@ -7,11 +8,6 @@ import ./scenarios { Scenario }
 with test_tabs
 
 const question = "Replace this plan?"
-
-fn choose(tab: BrowserTab, scenario: Scenario) {
-  tab.click("Start from")
-  tab.click(scenario.label)
-}
 
 fn cancel_pass_1(tab: BrowserTab) {
   tab.click(css("#bar-19"))
@@ -26,17 +22,17 @@ fn without_pass_1() -> Plan {
 
 test "an edited plan can be kept, or downloaded before it's replaced" {
   tab = open_tab("/")
-  choose(tab, :blank)
+  start_from(tab, :blank)
   expect not tab.is_visible(question) and tab.count(css(".bar")) == 0
   tab.click("Undo")
   cancel_pass_1(tab)
-  choose(tab, :blank)
+  start_from(tab, :blank)
   expect tab.is_visible(question)
   tab.click("Keep this plan")
   tab.reload()
   expect tab.texts(css(".canceled + .name")) == ["Pass 1"]
 
-  choose(tab, :blank)
+  start_from(tab, :blank)
   tab.click("Download and replace")
   expect tab.downloads().map(it => json.try_decode<Plan>(it.text())) == [without_pass_1()]
   expect tab.count(css(".bar")) == 0
@@ -58,10 +54,8 @@ fn own_plans() -> List<Plan> {
 }
 
 fn bring_in(tab: BrowserTab, scenario: Scenario, is_file: Bool) {
-  if is_file { open_file(tab, json.encode(scenario.plan())) } else { choose(tab, scenario) }
+  if is_file { open_file(tab, json.encode(scenario.plan())) } else { start_from(tab, scenario) }
 }
-
-fn saved(tab: BrowserTab) -> Plan { json.decode<Plan>(tab.stored(:local, "plan") else "") }
 
 type Reply = keep | escape | reload | replace | download
 
@@ -71,9 +65,9 @@ test "a plan of my own stays saved until I say to replace it, which is one step 
   tab = open_tab("/")
   for at, own in own_plans() {
     incoming = Scenario.all[at % Scenario.all.size]
-    tab.store(:local, "plan", json.encode(own))
+    store_plan(tab, own)
     bring_in(tab, incoming, is_file)
-    expect saved(tab) == own and tab.is_visible(question)
+    expect saved_plan(tab) == own and tab.is_visible(question)
 
     match reply {
       :keep => tab.click("Keep this plan")
@@ -85,11 +79,11 @@ test "a plan of my own stays saved until I say to replace it, which is one step 
 
     expect not tab.is_visible(question)
     if reply is :replace | :download {
-      expect saved(tab) == incoming.plan()
+      expect saved_plan(tab) == incoming.plan()
       tab.click("Undo")
     }
 
-    expect saved(tab) == own and tab.is_disabled("Undo")
+    expect saved_plan(tab) == own and tab.is_disabled("Undo")
   }
 
   downloaded = tab.downloads().map(it => json.decode<Plan>(it.text()))
@@ -101,14 +95,14 @@ test "nothing is asked about a starting plan, or one that's opened over itself" 
   tab = open_tab("/")
   for present in Scenario.all {
     for is_file in [false, true] {
-      tab.store(:local, "plan", json.encode(present.plan()))
+      store_plan(tab, present.plan())
       incoming = if present == :blank { Scenario.far } else { Scenario.blank }
       bring_in(tab, incoming, is_file)
-      expect saved(tab) == incoming.plan() and not tab.is_visible(question)
+      expect saved_plan(tab) == incoming.plan() and not tab.is_visible(question)
     }
   }
 
-  tab.store(:local, "plan", json.encode(without_pass_1()))
+  store_plan(tab, without_pass_1())
   open_file(tab, json.encode(without_pass_1()))
   expect not tab.is_visible(question) and tab.is_disabled("Undo")
 }
@@ -119,31 +113,31 @@ test "a yes doesn't replace what another tab has saved since the question, heard
   [ours, theirs, ..] = own_plans() else panic("there are five")
   tab = open_plan(ours)
   bring_in(tab, :far, each(false, true))
-  tab.store(:local, "plan", json.encode(theirs), is_heard: is_heard)
+  store_plan(tab, theirs, is_heard: is_heard)
   tab.click(reply)
-  expect saved(tab) == theirs and tab.downloads().is_empty() and tab.is_disabled("Undo")
+  expect saved_plan(tab) == theirs and tab.downloads().is_empty() and tab.is_disabled("Undo")
   expect tab.is_visible("Another tab has changed the plan, so your change wasn't made.")
   expect not tab.is_visible(question)
 }
 
 test "another tab's change counts even if it has been undone" {
   (first, second) = (open_plan(own_plans()[3]), open_tab("/"))
-  choose(first, :far)
+  start_from(first, :far)
   for key in ["right", "ctrl+z"] { second.press_in(css("#bar-1"), key) }
   first.click("Replace")
-  expect saved(first) == own_plans()[3]
+  expect saved_plan(first) == own_plans()[3]
 }
 
 test "two tabs that are both asked can't both replace the plan" {
   (first, second) = (open_plan(own_plans()[0]), open_tab("/"))
-  choose(first, :far)
-  choose(second, :blank)
+  start_from(first, :far)
+  start_from(second, :blank)
   for tab in [first, second] { tab.click("Replace") }
-  expect saved(second) == Scenario.far.plan()
+  expect saved_plan(second) == Scenario.far.plan()
 
   // The refused tab is free to ask again.
-  choose(second, :blank)
-  expect saved(first) == Scenario.blank.plan()
+  start_from(second, :blank)
+  expect saved_plan(first) == Scenario.blank.plan()
 }
 
 test "a blank name in a save is read as Unnamed, so the same file is the same plan" {
@@ -154,5 +148,6 @@ test "a blank name in a save is read as Unnamed, so the same file is the same pl
   expect not tab.is_visible(question) and tab.is_disabled("Undo")
 
   tab.press_in(css("#bar-1"), "right")
-  expect saved(tab).activities == [Activity { ..observation(1, :radar, 10, 20), name: "Unnamed" }]
+  expect saved_plan(tab).activities
+    == [Activity { ..observation(1, :radar, 10, 20), name: "Unnamed" }]
 }

@@ -1,5 +1,5 @@
 import test_tabs { BrowserTab, css, open_blank_tab, open_tab, wait }
-import ./helpers { Pointer, in_lane, open_plan, verdict }
+import ./helpers { Pointer, in_lane, middle_of, open_plan, saved_text, set_deadline, verdict }
 import ./rules/recorder { Instrument }
 import ./rules/sky { Station }
 import ./scenarios { Scenario }
@@ -61,7 +61,7 @@ test "whatever is behind a dialog's button or a menu's item, a double click does
   plan.set_canceled(19, true)
   tab = open_plan(plan)
   tab.resize(width, height)
-  before = tab.stored(:local, "plan")
+  before = saved_text(tab)
   for route in routes_to_buttons_that_close() {
     var results = List<Text?>()
     for is_double in [false, true] {
@@ -69,11 +69,11 @@ test "whatever is behind a dialog's button or a menu's item, a double click does
       last = route.size - 1
       for target in route[..last] { tab.click(target) }
       if is_double { tab.double_click(route[last]) } else { tab.click(route[last]) }
-      results.push(tab.stored(:local, "plan"))
+      results.push(saved_text(tab))
 
       if tab.is_visible("Keep this plan") { tab.click("Keep this plan") }
       if tab.is_enabled("Undo") { tab.click("Undo") }
-      expect tab.stored(:local, "plan") == before
+      expect saved_text(tab) == before
     }
 
     expect results[1] == results[0]
@@ -128,12 +128,12 @@ fn press_after_typing(
   tab.type(field, text)
   if is_entered { tab.press("enter") }
   tab.scroll_by(css("#summary"), 0.0, 9000.0)
-  (x, y) = helpers.middle_of(tab, control)
+  (x, y) = middle_of(tab, control)
   pointer.down(tab, x, y)
   wait(50ms)
   pointer.up(tab)
   wait(100ms)
-  (tab.screen(), tab.stored(:local, "plan"), tab.count(css("input:focus")) > 0)
+  (tab.screen(), saved_text(tab), tab.count(css("input:focus")) > 0)
 }
 
 test "a press after typing does what it would after Enter, wherever the saving moves its control" {
@@ -156,7 +156,7 @@ test "a press after typing does what it would after Enter, wherever the saving m
 
 test "a button that's pressed after typing works on the plan with that typing saved" {
   tab = open_tab("/")
-  helpers.set_deadline(tab, "Valles Marineris", 2, "20:00")
+  set_deadline(tab, "Valles Marineris", 2, "20:00")
   tab.type("Name", "Canyon")
   tab.click("Clear the deadline")
   expect tab.value("Name") == "Canyon" and tab.value("Time needed by") == ""

@@ -1,6 +1,9 @@
 import json
 import test_tabs { BrowserTab, css, open_tab, wait }
-import ./helpers { drawn_spans, in_lane, open_activities, set_deadline, set_low_sky, verdict }
+import ./helpers {
+  drawn_spans, enter, in_lane, open_activities, saved_text, select, set_deadline, set_low_sky,
+  verdict,
+}
 import ./rules/helpers as rules_helpers { needed_by, observation, pass }
 import ./scenarios { Scenario }
 
@@ -8,13 +11,6 @@ with test_tabs
 
 const no_offer = "No single pass will do"
 const rate_field = "New pass's Mb/min"
-
-fn select(tab: BrowserTab, name: Str) { tab.click(css("tbody button", text: name)) }
-
-fn enter(tab: BrowserTab, field: Str, text: Str) {
-  tab.type(field, text)
-  tab.press("enter")
-}
 
 // Searches, and returns Madrid's, Goldstone's and Canberra's answers.
 fn find(tab: BrowserTab) -> List<Text> {
@@ -74,7 +70,7 @@ test "two bookings get the whole sample home, and two Undos bring it back" {
   }
 
   tab.click("Undo")
-  expect tab.stored(:local, "plan") == json.encode(Scenario.busy.plan()) and tab.is_disabled("Undo")
+  expect saved_text(tab) == json.encode(Scenario.busy.plan()) and tab.is_disabled("Undo")
 }
 
 test "an offer meets a deadline, and goes when another tab changes the plan" {
@@ -195,7 +191,7 @@ fn change_and_restore(tab: BrowserTab, change: Change) {
     :selection => for key in ["escape", "enter"] { tab.press_in(css("#bar-1"), key) }
     :plan => for key in ["right", "ctrl+z"] { tab.press_in(css("#bar-1"), key) }
     :other_tab => {
-      saved = tab.stored(:local, "plan")
+      saved = saved_text(tab)
       for text in [saved?.replace("Target", "Site"), saved] { tab.store(:local, "plan", text) }
     }
   }
@@ -232,9 +228,9 @@ test "a tab that missed another's save books nothing" {
   set_time_limit(120s)
   tab = open_camera()
   _ = find(tab)
-  theirs = tab.stored(:local, "plan")?.replace(`"rate":40`, `"rate":50`)
+  theirs = saved_text(tab)?.replace(`"rate":40`, `"rate":50`)
   tab.store(:local, "plan", theirs, is_heard: false)
   tab.click("Book it at Madrid")
-  expect tab.stored(:local, "plan") == theirs and not shows_a_search(tab)
+  expect saved_text(tab) == theirs and not shows_a_search(tab)
   expect tab.is_visible("Another tab has changed the plan, so your change wasn't made.")
 }

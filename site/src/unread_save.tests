@@ -1,18 +1,12 @@
 import json
 import test_tabs { BrowserTab, css, open_blank_tab, open_tab }
+import ./helpers { open_save, saved_text }
 import ./scenarios { Scenario }
 
 with test_tabs
 
 const now_warning = "Your saved plan couldn't be read, so this is the sample."
 const earlier_warning = "An earlier plan couldn't be read."
-
-fn open_save(text: Str) -> BrowserTab {
-  tab = open_blank_tab()
-  tab.store(:local, "plan", text)
-  tab.visit("/")
-  tab
-}
 
 fn downloaded(tab: BrowserTab) -> Text? {
   tab.click("Download it")
@@ -106,7 +100,7 @@ test "a tab that missed another's save neither offers nor discards that" {
   expect downloaded(tab) == "damaged"
 
   tab.click("Discard it")
-  expect tab.stored(:local, "plan") == theirs and tab.count(css(".alert")) == 0
+  expect saved_text(tab) == theirs and tab.count(css(".alert")) == 0
 }
 
 test "discarding an earlier text spares a later one that this tab hasn't warned of" {

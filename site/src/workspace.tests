@@ -1,7 +1,9 @@
 import json
 import random
 import test_tabs { BrowserTab, css, open_blank_tab, open_tab }
-import ./helpers { Pointer, middle_of, open_file, open_plan }
+import ./helpers {
+  Pointer, drawn_spans, enter, middle_of, open_file, open_plan, saved_text, store_plan, verdict,
+}
 import ./rules/helpers as rules_helpers { observation, plan_of }
 import ./scenarios { Scenario }
 
@@ -32,7 +34,7 @@ test "a tab that missed another's change doesn't save over it" {
   ours = observation(1, :radar, 0, 10)
   tab = open_plan(plan_of([ours]))
   theirs = plan_of([ours, observation(2, :camera, 0, 10)])
-  tab.store(:local, "plan", json.encode(theirs), is_heard: false)
+  store_plan(tab, theirs, is_heard: false)
   tab.press_in(css("#bar-1"), "right")
   tab.reload()
   expect tab.count(css(".bar")) == 2
@@ -43,10 +45,7 @@ type Edit = nudge | rename | cancel | delete | add | slide | start_over | open |
 fn make(tab: BrowserTab, change: Edit) {
   match change {
     :nudge => tab.press_in(css("#bar-1"), "right")
-    :rename => {
-      tab.type("Name", "Phobos")
-      tab.press("enter")
-    }
+    :rename => enter(tab, "Name", "Phobos")
     :cancel => tab.click("Cancel this observation")
     :delete => tab.click("Delete")
     :add => for target in ["Add", "Weather observation"] { tab.click(target) }
@@ -74,7 +73,7 @@ test "no kind of edit replaces a saved plan that its tab hasn't shown" {
   theirs = json.encode(plan_of([observation(1, :radar, 60, 70), observation(2, :camera, 0, 10)]))
   tab.store(:local, "plan", theirs, is_heard: false)
   make(tab, Edit.all[each(0..Edit.all.size)])
-  expect tab.stored(:local, "plan") == theirs
+  expect saved_text(tab) == theirs
 
   // The tab says so and catches up, and can then be used again.
   expect tab.texts(css(".name[aria-hidden]")) == ["Target 2", "Target 1"]
@@ -122,7 +121,7 @@ fn figures(tab: BrowserTab) -> List<Text> {
 
   // The sample's passes mostly keep out of a low sky, so only the shading shows a change to that.
   if tab.count(css(".low-sky")) == 0 { return texts }
-  texts + helpers.drawn_spans(tab, css(".low-sky")).map(((start, end)) => "{start} to {end}")
+  texts + drawn_spans(tab, css(".low-sky")).map(((start, end)) => "{start} to {end}")
 }
 
 // Each control that changes the plan as it's dragged, and the panel to have open for it.
@@ -224,7 +223,7 @@ test "a key that changes the plan during a slide does what it would with no slid
     for tab in [sliding, plain] { tab.press(key) }
     pointer.move(sliding, x - 40.0, y)
     pointer.up(sliding)
-    expect sliding.stored(:local, "plan") == plain.stored(:local, "plan")
+    expect saved_text(sliding) == saved_text(plain)
     expect sliding.value(slider) == plain.value(slider) and figures(sliding) == figures(plain)
   }
 }
@@ -248,7 +247,7 @@ test "whatever interrupts a drag in a panel, what's left on show is what's saved
   Pointer.mouse.move(tab, x - 60.0, y)
   match interruption {
     :undo => tab.press("ctrl+z")
-    :other_tab => tab.store(:local, "plan", json.encode(Scenario.far.plan()))
+    :other_tab => store_plan(tab, Scenario.far.plan())
     :other_panel => tab.press_in(title, "home")
   }
 
@@ -313,8 +312,7 @@ fn follows_the_model(steps: [(Bool, Step)]) {
     for number, tab in tabs {
       time = "{(now.start / 60).zero_pad(2)}:{(now.start % 60).zero_pad(2)}"
       expect tab.texts(css("tbody tr > :nth-child(3)")) == ["Day 1 {time}"]
-      expect tab.texts(css("#summary strong"))
-        == [if now.is_canceled { "No data yet" } else { "100 Mb left aboard" }]
+      expect verdict(tab) == if now.is_canceled { "No data yet" } else { "100 Mb left aboard" }
       expect tab.is_disabled("Undo") == versions[number].earlier.is_empty()
       expect tab.is_disabled("Redo") == versions[number].later.is_empty()
     }

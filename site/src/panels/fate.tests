@@ -1,5 +1,5 @@
 import test_tabs { css }
-import ../helpers { open_plan }
+import ../helpers { open_plan, select, verdict }
 import ../rules/helpers as rules_helpers { observation, pass, plan_of }
 
 with test_tabs
@@ -24,7 +24,7 @@ test "each way that an observation can end is explained, and has its row in the 
     ("Canceled", "It records nothing."),
   ]
   for at, (headline, reason) in endings {
-    tab.click(css("tbody button", text: "Target {at + 1}"))
+    select(tab, "Target {at + 1}")
     expect tab.texts(css("#inspector .headline > *")) == [headline, reason]
   }
 
@@ -36,12 +36,12 @@ test "each way that an observation can end is explained, and has its row in the 
 
 test "a canceled observation is drawn as such, and can be restored" {
   tab = open_plan(plan_of([observation(1, :radar, 0, 10), observation(2, :radar, 20, 50)]))
-  tab.click(css("tbody button", text: "Target 2"))
+  select(tab, "Target 2")
   tab.click("Cancel this observation")
   expect tab.attribute(css(".bar.canceled"), "id") == "bar-2"
-  expect tab.texts(css("#summary strong")) == ["100 Mb left aboard"]
+  expect verdict(tab) == "100 Mb left aboard"
 
   tab.click("Restore this observation")
   expect tab.count(css(".bar.canceled")) == 0
-  expect tab.texts(css("#summary strong")) == ["400 Mb left aboard"]
+  expect verdict(tab) == "400 Mb left aboard"
 }

@@ -1,16 +1,11 @@
-import json
 import test_tabs { BrowserTab, css, open_blank_tab, open_tab, wait }
-import ../helpers { in_lane, open_plan, verdict }
+import ../helpers {
+  begin_drag, enter, headline, in_lane, open_plan, saved_plan, saved_text, store_plan, verdict,
+}
 import ../rules/activity { Activity }
 import ../rules/helpers as rules_helpers { observation, pass, plan_of }
-import ../rules/plan { Plan }
 
 with test_tabs
-
-fn enter(tab: BrowserTab, field: Str, text: Str) {
-  tab.type(field, text)
-  tab.press("enter")
-}
 
 test "the summary accounts for the whole plan, and leads to each overflow" {
   // The four instruments record 33,600, 15,600, 11,700 and 6,660 Mb.
@@ -36,7 +31,7 @@ test "an observation can be set by typing" {
   enter(tab, "Mb/min", "100")
   expect tab.name_of(css("#bar-1")) == "Phobos, Day 3 23:07 to 23:52"
   expect tab.texts(css("#inspector dd")) == ["0 Mb", "0 Mb", "4,500 Mb", "0 Mb"]
-  expect tab.texts(css("#inspector .headline strong")) == ["After day 3"]
+  expect headline(tab) == "After day 3"
 }
 
 test "the limits themselves can be typed" {
@@ -111,7 +106,7 @@ fn leave(tab: BrowserTab, way: Leaving, target: Str) {
     :click => tab.click(target)
     :tap => tab.tap(target)
     :mouse_drag => {
-      helpers.pull(tab, target, 300, "Radar")
+      begin_drag(tab, target, 300, "Radar")
       tab.pointer_up()
     }
     :finger_drag => {
@@ -137,7 +132,7 @@ test "whatever is typed is kept, however a pointer goes on to something else" {
   tab = open_blank_tab()
   tab.add_touch_screen()
   plan = plan_of([observation(1, :camera, 0, 200), observation(2, :radar, 300, 500)])
-  tab.store(:local, "plan", json.encode(plan))
+  store_plan(tab, plan)
   tab.visit("/")
   entries = [("Name", "Phobos"), ("Start", "2:00"), ("Minutes", "300"), ("Mb/min", "7")]
   for (field, text) in entries {
@@ -146,8 +141,8 @@ test "whatever is typed is kept, however a pointer goes on to something else" {
     leave(tab, way, target)
   }
 
-  saved = json.decode<Plan>(tab.stored(:local, "plan") else "")
-  expect saved.activity(1) == Activity { ..observation(1, :camera, 120, 420, 7), name: "Phobos" }
+  expect saved_plan(tab).activity(1)
+    == Activity { ..observation(1, :camera, 120, 420, 7), name: "Phobos" }
 }
 
 test "canceling or deleting an observation frees its room in the recorder" {
@@ -155,9 +150,9 @@ test "canceling or deleting an observation frees its room in the recorder" {
   for way in ["Cancel this observation", "Delete", "x", "delete", "backspace"] {
     tab.click(css("#bar-3"))
     if way is "x" | "delete" | "backspace" { tab.press(way) } else { tab.click(way) }
-    expect tab.texts(css("#summary strong")) == ["627 Mb lost"]
+    expect verdict(tab) == "627 Mb lost"
     tab.click("Undo")
-    expect tab.texts(css("#summary strong")) == ["3,827 Mb lost"]
+    expect verdict(tab) == "3,827 Mb lost"
   }
 }
 
@@ -168,7 +163,7 @@ test "a double click adds a pass there, which can be set to bring everything hom
   tab.type("Station", "Madrid")
   enter(tab, "Start", "1")
   enter(tab, "Mb/min", "80")
-  expect tab.texts(css("#summary strong")) == ["It all gets home"]
+  expect verdict(tab) == "It all gets home"
   tab.press("escape")
   expect tab.is_visible("No partition overflows.")
 }
@@ -191,7 +186,7 @@ test "after Enter, Ctrl+Z undoes the change, and after more typing it undoes jus
 
 // What a field shows, and the plan that's saved.
 fn field_and_save(tab: BrowserTab, field: Str) -> (Text, Text?) {
-  (tab.value(field), tab.stored(:local, "plan"))
+  (tab.value(field), saved_text(tab))
 }
 
 test "in each field, the undo keys act on the typing while there is some, and otherwise on the plan" {

@@ -1,5 +1,5 @@
 import test_tabs { BrowserTab, css, open_blank_tab, open_tab }
-import ../helpers { in_lane, open_plan }
+import ../helpers { headline, in_lane, open_plan, verdict }
 import ../rules/helpers as rules_helpers { plan_of }
 import ../words
 
@@ -36,7 +36,7 @@ test "giving the camera more room saves that much of its data" {
   for _ in 0..13 { tab.press_in("Weather's share", "left") }
   expect tab.texts(css(".usage span")) == ["0 Mb", "13,000 Mb", "6,000 Mb", "5,000 Mb"]
   tab.click(css("#bar-16"))
-  expect tab.texts(css("#inspector .headline strong")) == ["Never"]
+  expect headline(tab) == "Never"
 }
 
 test "putting the radar first moves its overflow to the spectrometer" {
@@ -55,7 +55,7 @@ test "the orbit's sliders change the forecast, and are saved" {
   tab.type("One orbit", "480")
   expect tab.count(in_lane("Camera", ".blackout")) == 9
   tab.type("Time behind Mars", "0")
-  expect tab.texts(css("#summary strong")) == ["3,200 Mb lost"]
+  expect verdict(tab) == "3,200 Mb lost"
   tab.type("Light time to Earth", "22")
   tab.reload()
   expect tab.is_visible("22 min to Earth") and tab.count(css(".blackout")) == 0

@@ -1,5 +1,5 @@
 import test_tabs { css }
-import ../helpers { open_plan }
+import ../helpers { open_plan, verdict }
 import ../rules/helpers as rules_helpers { observation, pass, plan_of }
 
 with test_tabs
@@ -16,7 +16,7 @@ test "only a plan that gets everything home is shown as a success" {
     (plan_of([fast, observation(1, :weather, 0, 301)]), "10 Mb lost", "bad"),
   )
   tab = open_plan(plan)
-  expect tab.texts(css("#summary strong")) == [words]
+  expect verdict(tab) == words
   expect tab.count(css(".verdict.good")) == if color == "good" { 1 } else { 0 }
   expect tab.count(css(".verdict.bad")) == if color == "bad" { 1 } else { 0 }
 }

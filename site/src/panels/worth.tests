@@ -1,5 +1,5 @@
 import test_tabs { css, open_tab }
-import ../helpers { drawn_spans, in_lane, open_plan }
+import ../helpers { drawn_spans, headline, in_lane, open_plan, select, verdict }
 import ../rules/helpers as rules_helpers { observation, pass, plan_of }
 
 with test_tabs
@@ -9,17 +9,17 @@ test "canceling a pass costs what the page said it would" {
   // backlog also makes the radar wait, which costs it 522 Mb a day later.
   tab = open_tab("/")
   tab.click(css("#bar-20"))
-  expect tab.texts(css("#inspector .headline strong")) == ["6,522 Mb lost"]
+  expect headline(tab) == "6,522 Mb lost"
   expect tab.texts(css("#setbacks li > *"))[..4]
     == ["Valles Marineris", "4,000 Mb lost", "Gale crater", "2,000 Mb lost"]
 
   tab.click("Cancel this pass")
-  expect tab.texts(css("#summary strong")) == ["10,349 Mb lost"]
+  expect verdict(tab) == "10,349 Mb lost"
   expect tab.is_visible("Canceling it has cost")
-  expect tab.texts(css("#inspector .headline strong")) == ["6,522 Mb lost"]
+  expect headline(tab) == "6,522 Mb lost"
 
   tab.click("Restore this pass")
-  expect tab.texts(css("#summary strong")) == ["3,827 Mb lost"]
+  expect verdict(tab) == "3,827 Mb lost"
 }
 
 test "the charts show where a partition would overflow without the selected pass" {
@@ -38,7 +38,7 @@ test "without the last pass, three observations never leave" {
   tab = open_tab("/")
   tab.click(css("#bar-24"))
   expect tab.texts(css("#reception")) == ["It receives 10,500 of a possible 14,080 Mb."]
-  expect tab.texts(css("#inspector .headline strong")) == ["10,500 Mb left aboard"]
+  expect headline(tab) == "10,500 Mb left aboard"
   expect tab.texts(css("#setbacks button")) == ["Hellas dunes", "Syrtis Major", "Korolev ice"]
 }
 
@@ -60,10 +60,10 @@ test "a pass that another could stand in for costs only a delay, and the spare c
   expect tab.texts(css("tbody tr > :nth-child(n+4)"))
     == ["100 Mb", "Only delays", "4 h 30 min", "0 Mb", "Nothing", "–"]
 
-  tab.click(css("tbody button", text: "Pass 3"))
+  select(tab, "Pass 3")
   expect tab.texts(css("#reception")) == ["It receives 0 of a possible 200 Mb."]
 
-  tab.click(css("tbody button", text: "Pass 2"))
+  select(tab, "Pass 2")
   expect tab.texts(css("#setbacks li > *")) == ["Target 1", "4 h 30 min later"]
   expect tab.texts(css("#inspector .headline > *"))
     == ["Only delays", "The dashed lines show the recorder without it."]

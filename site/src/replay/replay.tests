@@ -1,5 +1,5 @@
 import test_tabs { css, open_tab, wait }
-import ../helpers
+import ../helpers { drawn_spans, open_plan }
 import ../rules/helpers as rules_helpers { observation, pass, plan_of }
 import ../scenarios { Scenario }
 
@@ -46,7 +46,7 @@ test "the caption names the station that has the radio, and only a dish that can
     pass(5, :madrid, 600, 660),
   ])
   plan.set_canceled(5, true)
-  tab = helpers.open_plan(plan)
+  tab = open_plan(plan)
   moments = [
     (499, "Sending camera data to Madrid", "M"),
     (500, "Sending camera data to Goldstone", "M"),
@@ -85,7 +85,7 @@ test "a press on the ruler moves the playhead there" {
   tab.pointer_up()
 
   // A pixel is about five minutes.
-  expect (helpers.drawn_spans(tab, css(".playhead"))[0].0 - 1080).abs() <= 5
+  expect (drawn_spans(tab, css(".playhead"))[0].0 - 1080).abs() <= 5
 }
 
 test "the scene shows the waves that are still on their way when the orbiter goes behind Mars" {
@@ -120,7 +120,7 @@ test "in a window of any width, each figure is on one line and clear of its labe
     largest.recorder.move_boundary(rank, amount)
   }
 
-  tab = helpers.open_plan(each(Scenario.busy.plan(), largest))
+  tab = open_plan(each(Scenario.busy.plan(), largest))
   for minute in ["47", "1940", "4320"] {
     tab.type("Playhead", minute)
     for width in [320, 360, 390, 1280] {

@@ -1,6 +1,6 @@
 import json
 import test_tabs { BrowserTab, css, open_tab }
-import ../helpers { open_activities, open_file }
+import ../helpers { open_activities, open_file, open_plan, select, store_plan }
 import ../rules/activity { Activity }
 import ../scenarios { Scenario }
 import ../rules/helpers as rules_helpers { observation, pass, plan_of }
@@ -40,7 +40,7 @@ test "every pass has a cost" {
     "600 Mb lost, 1,693 Mb left aboard", "10,500 Mb left aboard",
   ]
 
-  tab.click(css("tbody button", text: "Pass 3"))
+  select(tab, "Pass 3")
   expect tab.texts(css("#setbacks span")).has("29 h 40 min later")
   tab.click("Cancel this pass")
   expect row(tab, 3) == [
@@ -61,7 +61,7 @@ test "a delay says when data is put off until after the plan, even once the pass
     "13 h 1 min, some past day 3", "Past day 3",
   ]
 
-  tab.click(css("tbody button", text: "Pass 6"))
+  select(tab, "Pass 6")
   tab.click("Cancel this pass")
   expect row(tab, 6)[3..] == ["Canceled", "10,500 Mb left aboard", "Past day 3"]
 }
@@ -86,7 +86,7 @@ test "the passes on a second page have their costs too" {
   // Only the last pass comes after the observation.
   passes = List.filled_by(26, n => pass(n, :madrid, 60 + n * 20, 70 + n * 20))
   tab = open_tab("/")
-  tab.store(:local, "plan", json.encode(plan_of(passes + [observation(99, :radar, 540, 550)])))
+  store_plan(tab, plan_of(passes + [observation(99, :radar, 540, 550)]))
   tab.click("Pass costs")
   expect column(tab, 5) == List.filled(25, "Nothing")
   tab.click("Next page")
@@ -96,7 +96,7 @@ test "the passes on a second page have their costs too" {
 test "after showing 50 rows a page, someone can go back to 25" {
   tab = open_tab("/")
   passes = List.filled_by(30, n => pass(n, :madrid, n * 10, n * 10 + 10))
-  tab.store(:local, "plan", json.encode(plan_of(passes)))
+  store_plan(tab, plan_of(passes))
   tab.click("Pass costs")
   for size in ["50", "25"] { tab.type("Rows per page", size) }
   expect tab.count(css("tbody tr")) == 25
@@ -132,7 +132,7 @@ test "no name puts a figure out of view, in either table or a window of any widt
     // The sample's costs and delays are as long as any.
     var plan = Scenario.busy.plan()
     for activity in copy plan.activities { expect plan.put(Activity { ..activity, name }) }
-    tab.store(:local, "plan", json.encode(plan))
+    store_plan(tab, plan)
     for report in ["Arrival times", "Pass costs"] {
       tab.click(report)
       expect fits(tab) and not tab.overflows_horizontally(css("html"))
@@ -149,7 +149,7 @@ test "deadlines put no figure out of view either" {
     expect plan.put(Activity { ..it, name, needed_by: if at % 2 == 0 { 0 } else { 4319 } })
   }
 
-  tab = helpers.open_plan(plan)
+  tab = open_plan(plan)
   for report in ["Arrival times", "Pass costs"] {
     tab.click(report)
     for width in [320, 770, 780, 860, 1120, 1280] {

@@ -1,5 +1,5 @@
 import test_tabs { BrowserTab, css }
-import ../helpers { in_lane, open_activities }
+import ../helpers { drawn_spans, in_lane, open_activities }
 import ../rules/helpers as rules_helpers { observation, pass }
 
 with test_tabs
@@ -32,5 +32,5 @@ test "a bar that runs off either edge keeps its name in view, until it has gone 
 
 test "a name that's in view starts where its bar does, or just after it" {
   tab = open_activities([observation(1, :camera, 1000, 3000), observation(2, :radar, 1000, 2200)])
-  expect helpers.drawn_spans(tab, css(".name span")).map(it => it.0) == [1000, 2200]
+  expect drawn_spans(tab, css(".name span")).map(it => it.0) == [1000, 2200]
 }

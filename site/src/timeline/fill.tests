@@ -1,6 +1,5 @@
-import json
 import test_tabs { BrowserTab, css, open_tab }
-import ../helpers { in_lane, open_activities, open_plan }
+import ../helpers { in_lane, open_activities, open_plan, store_plan }
 import ../rules/activity { Rate }
 import ../rules/helpers as rules_helpers { observation, plan_of }
 import ../rules/plan { Plan }
@@ -52,12 +51,12 @@ test "in any window and at any zoom, a lane's labels can all be read, and add up
   for scale in [1, 2, 4, 8] {
     for (spacing, minutes, rate) in [(490, 10, 1), (670, 10, 9), (700, 80, 500), (900, 100, 500)] {
       plan = regular_losses(spacing / scale, minutes, rate)
-      tab.store(:local, "plan", json.encode(plan))
+      store_plan(tab, plan)
       expect read_labels(tab) == plan.activities.size * minutes * rate
     }
 
     // This is the most that a lane can lose.
-    tab.store(:local, "plan", json.encode(regular_losses(4320, 4320, 500)))
+    store_plan(tab, regular_losses(4320, 4320, 500))
     expect read_labels(tab) == 2_160_000
     if scale < 8 { tab.click("Zoom in") }
   }

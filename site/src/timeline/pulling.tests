@@ -1,5 +1,5 @@
 import test_tabs { BrowserTab, css, open_blank_tab, open_tab, wait }
-import ../helpers { Pointer, in_lane, middle_of, verdict }
+import ../helpers { Pointer, begin_drag, in_lane, middle_of, open_plan, verdict }
 import ../rules/helpers as rules_helpers { observation, plan_of }
 import ../rules/sky { Station }
 
@@ -7,7 +7,7 @@ with test_tabs
 
 test "the forecast follows a drag, which is then one step to undo" {
   tab = open_tab("/")
-  helpers.pull(tab, css("#bar-4"), 480, "Camera")
+  begin_drag(tab, css("#bar-4"), 480, "Camera")
   expect tab.count(in_lane("Camera", ".overflow")) == 0 and tab.is_disabled("Undo")
   tab.pointer_up()
   expect tab.name_of(css("#bar-4")) == "Valles Marineris, Day 2 14:00 to 17:00"
@@ -17,7 +17,7 @@ test "the forecast follows a drag, which is then one step to undo" {
 
 test "Escape abandons a drag" {
   tab = open_tab("/")
-  helpers.pull(tab, css("#bar-4"), 480, "Camera")
+  begin_drag(tab, css("#bar-4"), 480, "Camera")
   expect tab.name_of(css("#bar-4")) == "Valles Marineris, Day 2 14:00 to 17:00"
   tab.press("escape")
   tab.pointer_up()
@@ -27,18 +27,18 @@ test "Escape abandons a drag" {
 
 test "an edge stretches a bar as far as its neighbor" {
   tab = open_tab("/")
-  helpers.pull(tab, css("#bar-4 .grip.left"), -600, "Camera")
+  begin_drag(tab, css("#bar-4 .grip.left"), -600, "Camera")
   tab.pointer_up()
-  helpers.pull(tab, css("#bar-4 .grip.right"), 60, "Camera")
+  begin_drag(tab, css("#bar-4 .grip.right"), 60, "Camera")
   tab.pointer_up()
   expect tab.name_of(css("#bar-4")) == "Valles Marineris, Day 2 01:30 to 10:00"
 }
 
 test "a pass can be dragged to another station, and an observation can't" {
   tab = open_tab("/")
-  helpers.pull(tab, css("#bar-21"), -480, "Madrid")
+  begin_drag(tab, css("#bar-21"), -480, "Madrid")
   tab.pointer_up()
-  helpers.pull(tab, css("#bar-1"), 60, "Madrid")
+  begin_drag(tab, css("#bar-1"), 60, "Madrid")
   tab.pointer_up()
   expect tab.texts(in_lane("Madrid", ".name")) == ["Pass 1", "Pass 3", "Pass 5"]
   expect tab.name_of(css("#bar-21")) == "Pass 3, Day 2 02:00 to 08:00"
@@ -72,7 +72,7 @@ test "a finger's drag counts unless it's interrupted" {
 
 test "a bar that's deleted in the middle of a drag stays deleted" {
   tab = open_tab("/")
-  helpers.pull(tab, css("#bar-4"), 480, "Camera")
+  begin_drag(tab, css("#bar-4"), 480, "Camera")
   tab.press("delete")
   tab.point_at(in_lane("Camera", ".track"), 200.0, 15.0)
   tab.pointer_up()
@@ -85,7 +85,7 @@ test "a half-typed name isn't lost when its bar is dragged" {
   tab = open_tab("/")
   tab.click(css("#bar-4"))
   tab.type("Name", "Canyon")
-  helpers.pull(tab, css("#bar-4"), 480, "Camera")
+  begin_drag(tab, css("#bar-4"), 480, "Camera")
   tab.pointer_up()
   expect tab.name_of(css("#bar-4")) == "Canyon, Day 2 14:00 to 17:00"
   tab.click("Undo")
@@ -121,7 +121,7 @@ test "wherever a bar is held, pulling it past an end of the plan takes it right 
     (css("#bar-1"), false, "Day 1 00:00 to 10:00"),
     (css("#bar-1"), true, "Day 3 14:00 to 24:00"),
   )
-  tab = helpers.open_plan(plan_of([observation(1, :camera, 604, 1204)]))
+  tab = open_plan(plan_of([observation(1, :camera, 604, 1204)]))
   track = in_lane("Camera", ".track")
   beyond = if is_later { tab.bounding_box(track).width + 20.0 } else { -20.0 }
   for fraction in [0.1, 0.5, 0.9] {
@@ -138,7 +138,7 @@ fn strip_x(tab: BrowserTab) -> F64 { tab.bounding_box(css(".ruler .track")).x }
 
 // The strip is zoomed in on one bar, which is held by its middle.
 fn hold_zoomed_bar() -> BrowserTab {
-  tab = helpers.open_plan(plan_of([observation(1, :camera, 2000, 2100)]))
+  tab = open_plan(plan_of([observation(1, :camera, 2000, 2100)]))
   tab.set_frame_rate(10)
   tab.click(css("#bar-1"))
   for _ in 0..2 { tab.click("Zoom in") }
@@ -187,7 +187,7 @@ test "the strip stops scrolling when the pointer leaves the edge, or the drag en
 }
 
 test "a bar that's picked up at an edge and pulled away from it doesn't scroll the strip" {
-  tab = helpers.open_plan(plan_of([observation(1, :camera, 0, 4000)]))
+  tab = open_plan(plan_of([observation(1, :camera, 0, 4000)]))
   tab.click("Zoom in")
   (width, before) = (tab.bounding_box(css("#scroller")).width, strip_x(tab))
   tab.point_at(css("#scroller"), width - 5.0, 115.0)
@@ -223,7 +223,7 @@ test "a pass that's dragged level at the foot of the page stays at its station" 
 
 test "a pass that's dragged up a lane changes station" {
   tab = open_on_tablet()
-  helpers.pull(tab, css("#bar-20"), 90, "Goldstone")
+  begin_drag(tab, css("#bar-20"), 90, "Goldstone")
   tab.pointer_up()
   expect tab.name_of(in_lane("Goldstone", "#bar-20")) == "Pass 2, Day 1 18:30 to 23:30"
   expect verdict(tab) == "7,949 Mb lost"

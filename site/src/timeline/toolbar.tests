@@ -1,5 +1,5 @@
 import test_tabs { BrowserTab, css, open_blank_tab, open_tab, wait }
-import ../helpers
+import ../helpers { begin_drag, set_low_sky }
 
 with test_tabs
 
@@ -25,7 +25,7 @@ test "zooming closes in on the selection, and a drag still goes by the ruler" {
   for _ in 0..3 { tab.click("Zoom in") }
   expect is_in_view(tab, "#bar-6") and not is_in_view(tab, "#bar-5")
 
-  helpers.pull(tab, css("#bar-6"), 30, "Camera")
+  begin_drag(tab, css("#bar-6"), 30, "Camera")
   tab.pointer_up()
   expect tab.name_of(css("#bar-6")) == "Hellas dunes, Day 3 11:30 to 13:30"
 
@@ -36,7 +36,7 @@ test "zooming closes in on the selection, and a drag still goes by the ruler" {
 
 test "the low sky's entry in the legend doesn't push the zoom buttons onto another row" {
   tab = open_tab("/")
-  helpers.set_low_sky(tab, 60)
+  set_low_sky(tab, 60)
   for width in [600, 1280, 1320, 1366, 1440, 1473, 1920] {
     tab.resize(width, 800)
     expect (tab.bounding_box("Zoom in").y - tab.bounding_box("Play").y).abs() < 4.0
