@@ -1,6 +1,6 @@
 import json
 import test_tabs { css, open_tab, role }
-import ./helpers { open_file, start_from, verdict }
+import ./helpers { bar, open_file, start_from, verdict }
 import ./scenarios { Scenario }
 
 with test_tabs
@@ -59,7 +59,7 @@ test "a plan that breaks a rule is refused, whether it's opened or was saved" {
 
 test "the shortcuts rest while the help is open" {
   tab = open_tab("/")
-  tab.click(css("#bar-1"))
+  tab.click(bar("Jezero delta"))
   tab.click("Help")
   expect tab.has_text(role(:dialog), "Delete what's selected")
   tab.press("delete")
@@ -78,7 +78,7 @@ test "the opening hints and the help mention deadlines and finding a pass" {
 test "the page fits a phone" {
   tab = open_tab("/")
   tab.resize(360, 740)
-  tab.click(css("#bar-19"))
+  tab.click(bar("Pass 1"))
   for panel in ["Details", "Recorder", "Orbit", "Pass costs"] {
     tab.click(panel)
     expect not tab.overflows_horizontally(css("html"))

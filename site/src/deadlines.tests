@@ -1,8 +1,8 @@
 import json
 import test_tabs { BrowserTab, css, open_tab }
 import ./helpers {
-  begin_drag, drawn_spans, enter, headline, in_lane, open_activities, open_file, select,
-  set_deadline, verdict,
+  bar, begin_drag, column, drawn_spans, enter, headings, headline, in_lane, open_activities,
+  open_file, select, set_deadline, times_of, verdict,
 }
 import ./rules/helpers as rules_helpers { needed_by, observation, pass, plan_of }
 
@@ -28,7 +28,7 @@ test "a deadline is set, saved and undone like any edit, and only an observation
   tab.reload()
   select(tab, "Jezero delta")
   expect (tab.value("Day needed by"), tab.value("Time needed by")) == ("1", "09:00")
-  tab.press_in(css("#bar-19"), "enter")
+  tab.press_in(bar("Pass 1"), "enter")
   expect tab.is_visible("Cancel this pass") and not tab.is_visible("Time needed by")
 }
 
@@ -66,9 +66,9 @@ test "a deadline is marked in its lane, and stays put when its bar is moved or c
     pass(2, :madrid, 240, 480, rate: 40),
   ])
   expect marked_minutes(tab, "Camera") == [480] and tab.count(css(".deadline.met")) == 1
-  begin_drag(tab, css("#bar-1"), 600, "Camera")
+  begin_drag(tab, bar("Target 1"), 600, "Camera")
   tab.pointer_up()
-  expect tab.name_of(css("#bar-1")) == "Target 1, Day 1 10:00 to 11:40"
+  expect times_of(tab, "Target 1") == "Day 1 10:00 to 11:40"
   expect marked_minutes(tab, "Camera") == [480] and tab.count(css(".deadline.unmet")) == 1
 
   tab.click("Cancel this observation")
@@ -89,12 +89,12 @@ test "a file keeps its deadlines, and is refused for one that's out of range or 
 }
 
 // The arrival table's deadlines, each followed by how it stands.
-fn tabled(tab: BrowserTab) -> List<Text> { tab.texts(css("tbody tr > :nth-child(8) div > *")) }
+fn tabled(tab: BrowserTab) -> List<Text> { column(tab, "Needed by", inside: "div > *") }
 
 test "the table and the summary give each deadline, and a canceled one isn't counted" {
   set_time_limit(120s)
   tab = open_tab("/")
-  expect tab.count(css("#deadlines-met")) == 0 and tab.count(css("thead th")) == 7
+  expect tab.count(css("#deadlines-met")) == 0 and headings(tab).size == 7
   for (name, day, time, reading) in [
     ("Valles Marineris", 3, "00:00", "Missed"),
     ("Jezero delta", 1, "09:00", "33 min to spare"),
@@ -118,7 +118,7 @@ test "the table and the summary give each deadline, and a canceled one isn't cou
   }
 
   tab.click(css("#unmet button", text: "Valles Marineris"))
-  expect tab.is_focused(css("#bar-4")) and headline(tab) == "Day 2 13:27"
+  expect tab.is_focused(bar("Valles Marineris")) and headline(tab) == "Day 2 13:27"
   tab.click("Cancel this observation")
   expect tab.is_visible("Deadlines met: 2 of 3")
     and tab.texts(css("#unmet button")) == ["North polar cap"]
@@ -137,11 +137,11 @@ test "the table can be sorted by deadline, and outlasts the last of them" {
     tab.click("Clear the deadline")
   }
 
-  expect tab.count(css("thead th")) == 7 and tab.count(css("tbody tr")) == 2
+  expect headings(tab).size == 7 and tab.count(css("tbody tr")) == 2
   expect tab.count(css("#deadlines-met")) == 0
 }
 
-fn costs(tab: BrowserTab) -> List<Text> { tab.texts(css("tbody tr > :nth-child(5)")) }
+fn costs(tab: BrowserTab) -> List<Text> { column(tab, "Cost of canceling") }
 
 // The observations that the selected pass's details blame for a missed deadline.
 fn blamed(tab: BrowserTab) -> List<Text> {
@@ -182,8 +182,8 @@ test "a missed deadline is more than a delay, unless it's missed either way" {
   select(tab, "Target 1")
   expect standing(tab) == ["Needed by Day 1 08:00", "2 h 20 min to spare"]
   tab.click("Pass costs")
-  expect tab.texts(css("tbody tr > :nth-child(n+5)"))
-    == ["1 deadline missed", "6 h 44 min", "Nothing", "–"]
+  expect costs(tab) == ["1 deadline missed", "Nothing"]
+  expect column(tab, "Longest delay if canceled") == ["6 h 44 min", "–"]
 
   enter(tab, "Time needed by", "05:39")
   expect standing(tab)[1] == "1 min late" and costs(tab) == ["Only delays", "Nothing"]

@@ -75,8 +75,32 @@ fn only_text(tab: BrowserTab, target: Str) -> Text {
   texts[0]
 }
 
+pub fn headings(tab: BrowserTab) -> List<Text> { tab.texts(css("thead th")) }
+
+// The cells under a heading of the table that's showing, or what a selector picks out inside them.
+pub fn column(tab: BrowserTab, heading: Str, inside: Str = "") -> List<Text> {
+  at = headings(tab).find(heading) else panic("the table has no such column")
+  tab.texts(css("tbody tr > :nth-child({at + 1}) {inside}".trim()))
+}
+
 // Picks out something in one lane of the timeline.
 pub fn in_lane(lane: Str, selector: Str) -> Text { css("[aria-label='{lane} lane'] {selector}") }
+
+// Picks out an activity's bar, in any lane unless one is named.
+pub fn bar(name: Str, lane: Str? = none) -> Text {
+  if lane is some(label) { in_lane(label, bar_selector(name)) } else { css(bar_selector(name)) }
+}
+
+pub fn left_grip(name: Str) -> Text { css("{bar_selector(name)} .grip.left") }
+pub fn right_grip(name: Str) -> Text { css("{bar_selector(name)} .grip.right") }
+
+fn bar_selector(name: Str) -> Text { ".bar[aria-label^='{name}, ']" }
+
+// The times that an activity's bar gives, such as "Day 1 01:00 to 03:00".
+pub fn times_of(tab: BrowserTab, name: Str, lane: Str? = none) -> Text {
+  tab.name_of(bar(name, lane: lane)).strip_prefix("{name}, ")
+    else panic("it was found by that name")
+}
 
 // Measures where things are drawn against the ruler, as the minutes when each starts and ends.
 pub fn drawn_spans(tab: BrowserTab, target: Str) -> List<(Int, Int)> {

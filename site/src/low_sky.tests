@@ -1,7 +1,8 @@
 import json
 import test_tabs { BrowserTab, css, open_tab }
 import ./helpers {
-  drawn_spans, enter, headline, in_lane, open_activities, open_file, set_low_sky, verdict,
+  bar, column, drawn_spans, enter, headline, in_lane, open_activities, open_file, set_low_sky,
+  verdict,
 }
 import ./rules/activity { Activity }
 import ./rules/helpers as rules_helpers { observation, pass }
@@ -16,46 +17,46 @@ fn open_camera_and(passes: [Activity]) -> BrowserTab {
   open_activities([observation(1, :camera, 0, 100, rate: 40)] + passes)
 }
 
-fn arrival(tab: BrowserTab, id: Int) -> Text {
-  tab.press_in(css("#bar-{id}"), "enter")
+fn arrival(tab: BrowserTab, name: Str) -> Text {
+  tab.press_in(bar(name), "enter")
   headline(tab)
 }
 
-fn reception(tab: BrowserTab, id: Int) -> Text {
-  tab.press_in(css("#bar-{id}"), "enter")
+fn reception(tab: BrowserTab, name: Str) -> Text {
+  tab.press_in(bar(name), "enter")
   tab.texts(css("#reception"))[0]
 }
 
 test "a low sky leaves data aboard, is one step to undo, and a longer pass makes up for it" {
   tab = open_camera_and([pass(2, :madrid, 60, 180, rate: 40)])
-  expect arrival(tab, 1) == "Day 1 02:40"
+  expect arrival(tab, "Target 1") == "Day 1 02:40"
   set_low_sky(tab, 60)
   expect verdict(tab) == "640 Mb left aboard"
-  expect reception(tab, 2) == "It receives 3,360 of a possible 3,360 Mb."
+  expect reception(tab, "Pass 2") == "It receives 3,360 of a possible 3,360 Mb."
   expect tab.attribute(css(".possible"), "points") == "46,0 46,20 106,20 106,40 160,40 160,0"
 
   tab.click("Undo")
   expect verdict(tab) == "It all gets home" and tab.is_disabled("Undo")
   tab.click("Redo")
   enter(tab, "Minutes", "240")
-  expect reception(tab, 2) == "It receives 4,000 of a possible 6,400 Mb."
-  expect arrival(tab, 1) == "Day 1 04:00"
+  expect reception(tab, "Pass 2") == "It receives 4,000 of a possible 6,400 Mb."
+  expect arrival(tab, "Target 1") == "Day 1 04:00"
 }
 
 test "half a rate is rounded up, and the field keeps the rate that was typed" {
   tab = open_camera_and([pass(2, :madrid, 60, 120)])
   set_low_sky(tab, 60)
-  tab.press_in(css("#bar-2"), "enter")
+  tab.press_in(bar("Pass 2"), "enter")
   for (rate, half, total) in [("41", 21, "1,260"), ("1", 1, "60"), ("40", 20, "1,200")] {
     enter(tab, "Mb/min", rate)
-    expect reception(tab, 2) == "It receives {total} of a possible {total} Mb."
+    expect reception(tab, "Pass 2") == "It receives {total} of a possible {total} Mb."
     expect tab.value("Mb/min") == rate and tab.is_visible("Up to {half} Mb/min")
   }
 
   // The low minutes are those on Earth, so the light time doesn't move them.
   tab.click("Orbit")
   tab.type("Light time to Earth", "22")
-  expect reception(tab, 2) == "It receives 1,200 of a possible 1,200 Mb."
+  expect reception(tab, "Pass 2") == "It receives 1,200 of a possible 1,200 Mb."
 }
 
 test "a pass is halved before Mars sets" {
@@ -64,9 +65,9 @@ test "a pass is halved before Mars sets" {
     (pass(2, :canberra, 30, 120, rate: 40), "3,600", "2,400"),
   )
   tab = open_camera_and([only])
-  expect reception(tab, 2) == "It receives {whole} of a possible {whole} Mb."
+  expect reception(tab, "Pass 2") == "It receives {whole} of a possible {whole} Mb."
   set_low_sky(tab, 60)
-  expect reception(tab, 2) == "It receives {halved} of a possible {halved} Mb."
+  expect reception(tab, "Pass 2") == "It receives {halved} of a possible {halved} Mb."
 }
 
 test "each station's low minutes are shaded, and the legend explains them while there are any" {
@@ -79,8 +80,8 @@ test "each station's low minutes are shaded, and the legend explains them while 
 
   // The shading shows above and below a pass too.
   band = tab.bounding_boxes(in_lane("Canberra", ".low-sky"))[0]
-  bar = tab.bounding_box(css("#bar-2"))
-  expect band.y < bar.y - 4.0 and band.y + band.height > bar.y + bar.height + 4.0
+  box = tab.bounding_box(bar("Pass 2"))
+  expect band.y < box.y - 4.0 and band.y + band.height > box.y + box.height + 4.0
 
   for (minutes, bands) in [(1, 18), (0, 0)] {
     set_low_sky(tab, minutes)
@@ -104,10 +105,10 @@ test "the caption names the station that's fastest after halving" {
 fn expect_lowest_sample(tab: BrowserTab) {
   tab.click("Orbit")
   expect tab.value("Low sky") == "120" and verdict(tab) == "3,827 Mb lost"
-  expect arrival(tab, 13) == "Day 2 23:44" and tab.value("Name") == "Utopia ice"
+  expect arrival(tab, "Utopia ice") == "Day 2 23:44" and tab.value("Name") == "Utopia ice"
   tab.click("Pass costs")
-  expect tab.texts(css("tbody tr > :nth-child(4)"))[2..5] == ["19,840 Mb", "8,080 Mb", "7,313 Mb"]
-  expect tab.texts(css("tbody b"))[0] == "9,002 Mb lost"
+  expect column(tab, "Receives")[2..5] == ["19,840 Mb", "8,080 Mb", "7,313 Mb"]
+  expect column(tab, "Cost of canceling")[0] == "9,002 Mb lost"
 }
 
 test "the sample's figures under the lowest sky survive a reload and a download" {

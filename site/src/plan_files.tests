@@ -1,6 +1,6 @@
 import json
 import test_tabs { BrowserTab, css, open_tab }
-import ./helpers { open_file, open_plan, saved_plan, start_from, store_plan }
+import ./helpers { bar, open_file, open_plan, saved_plan, start_from, store_plan }
 import ./rules/activity { Activity }
 import ./rules/helpers as rules_helpers { observation, plan_of }
 import ./scenarios { Scenario }
@@ -10,7 +10,7 @@ with test_tabs
 const question = "Replace this plan?"
 
 fn cancel_pass_1(tab: BrowserTab) {
-  tab.click(css("#bar-19"))
+  tab.click(bar("Pass 1"))
   tab.click("Cancel this pass")
 }
 
@@ -123,7 +123,7 @@ test "a yes doesn't replace what another tab has saved since the question, heard
 test "another tab's change counts even if it has been undone" {
   (first, second) = (open_plan(own_plans()[3]), open_tab("/"))
   start_from(first, :far)
-  for key in ["right", "ctrl+z"] { second.press_in(css("#bar-1"), key) }
+  for key in ["right", "ctrl+z"] { second.press_in(bar("Target 1"), key) }
   first.click("Replace")
   expect saved_plan(first) == own_plans()[3]
 }
@@ -147,7 +147,7 @@ test "a blank name in a save is read as Unnamed, so the same file is the same pl
   open_file(tab, json.encode(plan))
   expect not tab.is_visible(question) and tab.is_disabled("Undo")
 
-  tab.press_in(css("#bar-1"), "right")
+  tab.press_in(bar("Unnamed"), "right")
   expect saved_plan(tab).activities
     == [Activity { ..observation(1, :radar, 10, 20), name: "Unnamed" }]
 }

@@ -1,5 +1,7 @@
 import test_tabs { BrowserTab, css, open_blank_tab, open_tab, wait }
-import ./helpers { Pointer, in_lane, middle_of, open_plan, saved_text, set_deadline, verdict }
+import ./helpers {
+  Pointer, bar, in_lane, middle_of, open_plan, saved_text, set_deadline, times_of, verdict,
+}
 import ./rules/recorder { Instrument }
 import ./rules/sky { Station }
 import ./scenarios { Scenario }
@@ -9,7 +11,7 @@ with test_tabs
 test "a double click on an answer only answers the question" {
   (answer, outcome) = each(("Keep this plan", "11,869 Mb lost"), ("Replace", "22,960 Mb lost"))
   tab = open_tab("/")
-  for target in [css("#bar-19"), "Cancel this pass", "Start from", "Mars at its farthest"] {
+  for target in [bar("Pass 1"), "Cancel this pass", "Start from", "Mars at its farthest"] {
     tab.click(target)
   }
 
@@ -24,7 +26,7 @@ test "a double click in a menu or the help adds nothing to the lane behind, but 
   tab.click("Add")
   tab.double_click("Madrid pass")
   expect tab.count(css(".bar")) == 25 and verdict(tab) == "3,200 Mb lost"
-  expect tab.name_of(in_lane("Madrid", "#bar-25")) == "Pass 7, Day 1 10:00 to 14:00"
+  expect times_of(tab, "Pass 7", lane: "Madrid") == "Day 1 10:00 to 14:00"
   tab.click("Undo")
   expect verdict(tab) == "3,827 Mb lost"
 
@@ -36,7 +38,7 @@ test "a double click in a menu or the help adds nothing to the lane behind, but 
   tab.point_at(lane, tab.bounding_box(lane).width * 3905.0 / 4320.0, 40.0)
   tab.double_click(lane)
   expect tab.count(css(".bar")) == 25
-  expect tab.name_of(in_lane("Camera", "#bar-25")) == "Observation 1, Day 3 17:00 to 19:00"
+  expect times_of(tab, "Observation 1", lane: "Camera") == "Day 3 17:00 to 19:00"
 }
 
 // The way to each dialog's button and each menu's item.
@@ -90,7 +92,7 @@ fn open_phone() -> BrowserTab {
 
 test "one click after typing a deadline sets it and finds a pass" {
   tab = open_tab("/")
-  tab.click(css("#bar-4"))
+  tab.click(bar("Valles Marineris"))
   tab.type("Time needed by", "20:00")
   tab.hover("Find a pass")
   tab.pointer_down()
@@ -104,7 +106,7 @@ test "one click after typing a deadline sets it and finds a pass" {
 
 test "one tap after typing a deadline sets it and cancels the observation" {
   tab = open_phone()
-  tab.tap(css("#bar-4"))
+  tab.tap(bar("Valles Marineris"))
   tab.type("Time needed by", "20:00")
 
   // With the verdict in view, its new lines push the button down.
@@ -122,9 +124,9 @@ fn press_after_typing(
   pointer: Pointer,
   is_entered: Bool,
 ) -> (Text, Text?, Bool) {
-  (bar, field, text, control) = entry
+  (name, field, text, control) = entry
   tab.resize(1024, 1366)
-  for target in ["Pass costs", css(bar)] { tab.click(target) }
+  for target in ["Pass costs", bar(name)] { tab.click(target) }
   tab.type(field, text)
   if is_entered { tab.press("enter") }
   tab.scroll_by(css("#summary"), 0.0, 9000.0)
@@ -141,14 +143,14 @@ test "a press after typing does what it would after Enter, wherever the saving m
   pointer = each(Pointer.mouse, Pointer.finger)
   deadline = "Time needed by"
   entry = each(
-    ("#bar-4", deadline, "20:00", "Find a pass"),
-    ("#bar-4", deadline, "20:00", "Delete"),
-    ("#bar-4", deadline, "20:00", "Orbit"),
-    ("#bar-4", deadline, "20:00", css("label", text: "Minutes")),
-    ("#bar-4", deadline, "20:00", css("tbody button", text: "Pass 3")),
-    ("#bar-4", "New pass's Mb/min", "80", "Find a pass"),
-    ("#bar-19", "Mb/min", "1", css("#bar-20")),
-    ("#bar-19", "Mb/min", "1", "Cancel this pass"),
+    ("Valles Marineris", deadline, "20:00", "Find a pass"),
+    ("Valles Marineris", deadline, "20:00", "Delete"),
+    ("Valles Marineris", deadline, "20:00", "Orbit"),
+    ("Valles Marineris", deadline, "20:00", css("label", text: "Minutes")),
+    ("Valles Marineris", deadline, "20:00", css("tbody button", text: "Pass 3")),
+    ("Valles Marineris", "New pass's Mb/min", "80", "Find a pass"),
+    ("Pass 1", "Mb/min", "1", bar("Pass 2")),
+    ("Pass 1", "Mb/min", "1", "Cancel this pass"),
   )
   expect press_after_typing(open_tab("/"), entry, pointer, false)
     == press_after_typing(open_tab("/", browser: "other"), entry, pointer, true)
@@ -168,7 +170,7 @@ test "a button that's pressed after typing works on the plan with that typing sa
 
 test "there's no search if the typing that the press saves leaves no need for a pass" {
   tab = open_tab("/")
-  tab.click(css("#bar-4"))
+  tab.click(bar("Valles Marineris"))
   tab.type("Mb/min", "1")
   tab.click("Find a pass")
   wait(100ms)

@@ -1,8 +1,8 @@
 import json
 import test_tabs { BrowserTab, css, open_tab, wait }
 import ./helpers {
-  drawn_spans, enter, in_lane, open_activities, saved_text, select, set_deadline, set_low_sky,
-  verdict,
+  bar, drawn_spans, enter, in_lane, open_activities, saved_text, select, set_deadline, set_low_sky,
+  times_of, verdict,
 }
 import ./rules/helpers as rules_helpers { needed_by, observation, pass }
 import ./scenarios { Scenario }
@@ -42,9 +42,8 @@ test "each station answers for Valles Marineris, and searching changes nothing" 
   expect find(tab)
     == ["Day 2 01:00 to 01:50: 627 Mb lost", no_offer, "Day 2 00:50 to 01:40: 627 Mb lost"]
   tab.click("Book it at Canberra")
-  tab.click(in_lane("Canberra", "#bar-25"))
-  expect tab.name_of(css("#bar-25")) == "Pass 7, Day 2 00:50 to 01:40"
-    and tab.value("Mb/min") == "80"
+  tab.click(bar("Pass 7", lane: "Canberra"))
+  expect times_of(tab, "Pass 7") == "Day 2 00:50 to 01:40" and tab.value("Mb/min") == "80"
 }
 
 test "two bookings get the whole sample home, and two Undos bring it back" {
@@ -53,8 +52,8 @@ test "two bookings get the whole sample home, and two Undos bring it back" {
   select(tab, "Valles Marineris")
   _ = find(tab)
   tab.click("Book it at Madrid")
-  expect tab.name_of(in_lane("Madrid", "#bar-25")) == "Pass 7, Day 2 01:00 to 02:40"
-  expect tab.value("Name") == "Valles Marineris" and tab.is_focused(css("#bar-4"))
+  expect times_of(tab, "Pass 7", lane: "Madrid") == "Day 2 01:00 to 02:40"
+  expect tab.value("Name") == "Valles Marineris" and tab.is_focused(bar("Valles Marineris"))
   expect tab.texts(css("#inspector .headline > *"))
     == ["Day 2 13:17", "All of it is home 7 h 17 min after recording starts."]
   expect not tab.is_visible("Find a pass") and not shows_a_search(tab)
@@ -90,7 +89,7 @@ test "an offer meets a deadline, and goes when another tab changes the plan" {
   }
 
   expect find(tab) == answers
-  other.press_in(css("#bar-19"), "enter")
+  other.press_in(bar("Pass 1"), "enter")
   other.click("Cancel this pass")
   expect not shows_a_search(tab) and tab.count(css(".bar")) == 24
 }
@@ -188,8 +187,8 @@ type Change = rate | selection | plan | other_tab
 fn change_and_restore(tab: BrowserTab, change: Change) {
   match change {
     :rate => for rate in ["41", "40"] { enter(tab, rate_field, rate) }
-    :selection => for key in ["escape", "enter"] { tab.press_in(css("#bar-1"), key) }
-    :plan => for key in ["right", "ctrl+z"] { tab.press_in(css("#bar-1"), key) }
+    :selection => for key in ["escape", "enter"] { tab.press_in(bar("Target 1"), key) }
+    :plan => for key in ["right", "ctrl+z"] { tab.press_in(bar("Target 1"), key) }
     :other_tab => {
       saved = saved_text(tab)
       for text in [saved?.replace("Target", "Site"), saved] { tab.store(:local, "plan", text) }

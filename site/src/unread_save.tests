@@ -1,6 +1,6 @@
 import json
 import test_tabs { BrowserTab, css, open_blank_tab, open_tab }
-import ./helpers { open_save, saved_text }
+import ./helpers { bar, open_save, saved_text, times_of }
 import ./scenarios { Scenario }
 
 with test_tabs
@@ -16,7 +16,7 @@ fn downloaded(tab: BrowserTab) -> Text? {
 test "a save that can't be read is offered back until it's discarded" {
   tab = open_save(`{"sky":1}`)
   expect tab.is_visible(now_warning) and tab.count(css(".bar")) == 24
-  tab.press_in(css("#bar-19"), "enter")
+  tab.press_in(bar("Pass 1"), "enter")
   tab.click("Cancel this pass")
   tab.reload()
   expect tab.is_visible(earlier_warning) and downloaded(tab) == `{"sky":1}`
@@ -26,7 +26,7 @@ test "a save that can't be read is offered back until it's discarded" {
   expect tab.count(css(".alert")) == 0 and tab.texts(css(".canceled + .name")) == ["Pass 1"]
 }
 
-fn nudge(tab: BrowserTab) { tab.press_in(css("#bar-1"), "right") }
+fn nudge(tab: BrowserTab) { tab.press_in(bar("Jezero delta"), "right") }
 
 test "any unread text comes back exactly, whatever is done meanwhile" {
   set_time_limit(120s)
@@ -87,7 +87,7 @@ test "discarding keeps the plan on show and its Undo, even if it couldn't be sav
   tab.click("Discard it")
   expect tab.is_enabled("Undo")
   tab.reload()
-  expect tab.name_of(css("#bar-1")) == "Jezero delta, Day 1 01:10 to 03:10"
+  expect times_of(tab, "Jezero delta") == "Day 1 01:10 to 03:10"
   expect tab.count(css(".alert")) == 0
 }
 
@@ -110,6 +110,6 @@ test "discarding an earlier text spares a later one that this tab hasn't warned 
   tab.click("Discard it")
 
   // An open tab goes on showing the last plan that it could read, so this isn't the sample.
-  expect tab.name_of(css("#bar-1")) == "Jezero delta, Day 1 01:10 to 03:10"
+  expect times_of(tab, "Jezero delta") == "Day 1 01:10 to 03:10"
   expect tab.is_visible(earlier_warning) and downloaded(tab) == "second"
 }

@@ -2,32 +2,33 @@ import json
 import random
 import test_tabs { BrowserTab, css, open_blank_tab, open_tab }
 import ./helpers {
-  Pointer, drawn_spans, enter, middle_of, open_file, open_plan, saved_text, store_plan, verdict,
+  Pointer, bar, column, drawn_spans, enter, middle_of, open_file, open_plan, right_grip, saved_text,
+  store_plan, times_of, verdict,
 }
 import ./rules/helpers as rules_helpers { observation, plan_of }
 import ./scenarios { Scenario }
 
 with test_tabs
 
-const unmoved = "Jezero delta, Day 1 01:00 to 03:00"
-const moved = "Jezero delta, Day 1 01:10 to 03:10"
+const unmoved = "Day 1 01:00 to 03:00"
+const moved = "Day 1 01:10 to 03:10"
 
 test "a change can be undone and redone, and outlasts a reload" {
   tab = open_tab("/")
-  tab.press_in(unmoved, "right")
+  tab.press_in(bar("Jezero delta"), "right")
   tab.press("ctrl+z")
-  expect tab.name_of(css("#bar-1")) == unmoved
+  expect times_of(tab, "Jezero delta") == unmoved
   tab.press("ctrl+shift+z")
   tab.reload()
-  expect tab.name_of(css("#bar-1")) == moved
+  expect times_of(tab, "Jezero delta") == moved
 }
 
 test "two tabs share the plan, and neither can undo the other's work" {
   (first, second) = (open_tab("/"), open_tab("/"))
-  first.press_in(css("#bar-2"), "right")
-  second.press_in(unmoved, "right")
-  expect first.name_of(css("#bar-1")) == moved and first.is_disabled("Undo")
-  expect second.name_of(css("#bar-2")) == "Olympus Mons, Day 1 11:10 to 13:40"
+  first.press_in(bar("Olympus Mons"), "right")
+  second.press_in(bar("Jezero delta"), "right")
+  expect times_of(first, "Jezero delta") == moved and first.is_disabled("Undo")
+  expect times_of(second, "Olympus Mons") == "Day 1 11:10 to 13:40"
 }
 
 test "a tab that missed another's change doesn't save over it" {
@@ -35,7 +36,7 @@ test "a tab that missed another's change doesn't save over it" {
   tab = open_plan(plan_of([ours]))
   theirs = plan_of([ours, observation(2, :camera, 0, 10)])
   store_plan(tab, theirs, is_heard: false)
-  tab.press_in(css("#bar-1"), "right")
+  tab.press_in(bar("Target 1"), "right")
   tab.reload()
   expect tab.count(css(".bar")) == 2
 }
@@ -44,7 +45,7 @@ type Edit = nudge | rename | cancel | delete | add | slide | start_over | open |
 
 fn make(tab: BrowserTab, change: Edit) {
   match change {
-    :nudge => tab.press_in(css("#bar-1"), "right")
+    :nudge => tab.press_in(bar("Target 1"), "right")
     :rename => enter(tab, "Name", "Phobos")
     :cancel => tab.click("Cancel this observation")
     :delete => tab.click("Delete")
@@ -68,7 +69,7 @@ test "no kind of edit replaces a saved plan that its tab hasn't shown" {
 
   // This leaves an observation selected, with a step to undo and one to redo.
   tab = open_plan(plan_of([observation(1, :radar, 0, 10)]))
-  for key in ["right", "right", "ctrl+z"] { tab.press_in(css("#bar-1"), key) }
+  for key in ["right", "right", "ctrl+z"] { tab.press_in(bar("Target 1"), key) }
 
   theirs = json.encode(plan_of([observation(1, :radar, 60, 70), observation(2, :camera, 0, 10)]))
   tab.store(:local, "plan", theirs, is_heard: false)
@@ -82,24 +83,24 @@ test "no kind of edit replaces a saved plan that its tab hasn't shown" {
   expect tab.is_disabled("Undo") and tab.is_disabled("Redo")
   make(tab, :nudge)
   tab.reload()
-  expect tab.name_of(css("#bar-1")) == "Target 1, Day 1 01:10 to 01:20"
+  expect times_of(tab, "Target 1") == "Day 1 01:10 to 01:20"
 }
 
 test "changes that couldn't be saved aren't mistaken for another tab's" {
   tab = open_plan(plan_of([observation(1, :radar, 0, 10)]))
   tab.set_storage_full(true)
-  for key in ["right", "right", "right", "ctrl+z"] { tab.press_in(css("#bar-1"), key) }
+  for key in ["right", "right", "right", "ctrl+z"] { tab.press_in(bar("Target 1"), key) }
   tab.set_storage_full(false)
   make(tab, :nudge)
   tab.reload()
-  expect tab.name_of(css("#bar-1")) == "Target 1, Day 1 00:30 to 00:40"
+  expect times_of(tab, "Target 1") == "Day 1 00:30 to 00:40"
 }
 
 test "planning goes on when the browser's storage is full" {
   tab = open_tab("/")
   tab.set_storage_full(true)
-  tab.press_in(unmoved, "right")
-  expect tab.name_of(css("#bar-1")) == moved
+  tab.press_in(bar("Jezero delta"), "right")
+  expect times_of(tab, "Jezero delta") == moved
 }
 
 test "a damaged save is reported" {
@@ -111,7 +112,7 @@ test "a damaged save is reported" {
 
 test "a press that changes nothing isn't a step to undo" {
   tab = open_plan(plan_of([observation(1, :radar, 0, 10)]))
-  for keys in ["left", "shift+left"] { tab.press_in(css("#bar-1"), keys) }
+  for keys in ["left", "shift+left"] { tab.press_in(bar("Target 1"), keys) }
   expect tab.is_disabled("Undo")
 }
 
@@ -127,8 +128,8 @@ fn figures(tab: BrowserTab) -> List<Text> {
 // Each control that changes the plan as it's dragged, and the panel to have open for it.
 fn draggable_controls() -> List<(Text, Text)> {
   [
-    ("Details", css("#bar-4")),
-    ("Details", css("#bar-4 .grip.right")),
+    ("Details", bar("Valles Marineris")),
+    ("Details", right_grip("Valles Marineris")),
     ("Recorder", "Camera's share"),
     ("Orbit", "Light time to Earth"),
     ("Orbit", "One orbit"),
@@ -194,7 +195,7 @@ test "Escape abandons any drag of the plan, wherever the pointer then goes" {
 
     // The control works again, even without another press.
     key = if control == "Low sky" { "right" } else { "left" }  // That slider starts at its least.
-    tab.press_in(if panel == "Details" { css("#bar-4") } else { control }, key)
+    tab.press_in(if panel == "Details" { bar("Valles Marineris") } else { control }, key)
     expect figures(tab) != before
     tab.click("Undo")
   }
@@ -211,7 +212,7 @@ test "a key that changes the plan during a slide does what it would with no slid
   )
   (sliding, plain) = (open_tab("/"), open_tab("/", browser: "plain"))
   for tab in [sliding, plain] {
-    for target in [css("#bar-4"), "Orbit"] { tab.click(target) }
+    for target in [bar("Valles Marineris"), "Orbit"] { tab.click(target) }
     tab.focus(slider)
   }
 
@@ -288,13 +289,13 @@ fn Versions.take_step(edit self, step: Step, now: Version) -> Version {
 
 fn take_step(tab: BrowserTab, step: Step) {
   match step {
-    :left | :right => tab.press_in(css("#bar-1"), step.name)
+    :left | :right => tab.press_in(bar("Target 1"), step.name)
     :cancel => {
       tab.click(css("tbody button"))
       tab.press("x")
     }
-    :undo => tab.press_in(css("#bar-1"), "ctrl+z")
-    :redo => tab.press_in(css("#bar-1"), "ctrl+shift+z")
+    :undo => tab.press_in(bar("Target 1"), "ctrl+z")
+    :redo => tab.press_in(bar("Target 1"), "ctrl+shift+z")
     :reload => tab.reload()
   }
 }
@@ -311,7 +312,7 @@ fn follows_the_model(steps: [(Bool, Step)]) {
 
     for number, tab in tabs {
       time = "{(now.start / 60).zero_pad(2)}:{(now.start % 60).zero_pad(2)}"
-      expect tab.texts(css("tbody tr > :nth-child(3)")) == ["Day 1 {time}"]
+      expect column(tab, "Starts") == ["Day 1 {time}"]
       expect verdict(tab) == if now.is_canceled { "No data yet" } else { "100 Mb left aboard" }
       expect tab.is_disabled("Undo") == versions[number].earlier.is_empty()
       expect tab.is_disabled("Redo") == versions[number].later.is_empty()

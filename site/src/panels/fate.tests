@@ -1,5 +1,5 @@
 import test_tabs { css }
-import ../helpers { open_plan, select, verdict }
+import ../helpers { column, open_plan, select, verdict }
 import ../rules/helpers as rules_helpers { observation, pass, plan_of }
 
 with test_tabs
@@ -28,17 +28,17 @@ test "each way that an observation can end is explained, and has its row in the 
     expect tab.texts(css("#inspector .headline > *")) == [headline, reason]
   }
 
-  expect tab.texts(css("tbody tr > :nth-child(4)")) == ["1,000 Mb", "3,000 Mb", "100 Mb", "0 Mb"]
-  expect tab.texts(css("tbody tr > :nth-child(5)")) == ["0 Mb", "1,000 Mb", "100 Mb", "0 Mb"]
-  expect tab.texts(css("tbody tr > :nth-child(6)")) == ["0 Mb", "2,000 Mb", "0 Mb", "0 Mb"]
-  expect tab.texts(css("tbody tr > :nth-child(7)")) == endings.map(it => Text(it.0))
+  expect column(tab, "Recorded") == ["1,000 Mb", "3,000 Mb", "100 Mb", "0 Mb"]
+  expect column(tab, "Lost") == ["0 Mb", "1,000 Mb", "100 Mb", "0 Mb"]
+  expect column(tab, "Left aboard") == ["0 Mb", "2,000 Mb", "0 Mb", "0 Mb"]
+  expect column(tab, "Reaches Earth") == endings.map(it => Text(it.0))
 }
 
 test "a canceled observation is drawn as such, and can be restored" {
   tab = open_plan(plan_of([observation(1, :radar, 0, 10), observation(2, :radar, 20, 50)]))
   select(tab, "Target 2")
   tab.click("Cancel this observation")
-  expect tab.attribute(css(".bar.canceled"), "id") == "bar-2"
+  expect tab.name_of(css(".bar.canceled")) == "Target 2, Day 1 00:20 to 00:50"
   expect verdict(tab) == "100 Mb left aboard"
 
   tab.click("Restore this observation")

@@ -1,6 +1,7 @@
 import test_tabs { BrowserTab, css, open_blank_tab, open_tab, wait }
 import ../helpers {
-  begin_drag, enter, headline, in_lane, open_plan, saved_plan, saved_text, store_plan, verdict,
+  bar, begin_drag, enter, headline, in_lane, open_plan, right_grip, saved_plan, saved_text,
+  store_plan, times_of, verdict,
 }
 import ../rules/activity { Activity }
 import ../rules/helpers as rules_helpers { observation, pass, plan_of }
@@ -23,30 +24,30 @@ test "the summary accounts for the whole plan, and leads to each overflow" {
 
 test "an observation can be set by typing" {
   tab = open_tab("/")
-  tab.click(css("#bar-1"))
+  tab.click(bar("Jezero delta"))
   enter(tab, "Name", " Phobos ")
   tab.type("Day", "3")
   enter(tab, "Minutes", "45")
   enter(tab, "Start", "23:07")
   enter(tab, "Mb/min", "100")
-  expect tab.name_of(css("#bar-1")) == "Phobos, Day 3 23:07 to 23:52"
+  expect times_of(tab, "Phobos") == "Day 3 23:07 to 23:52"
   expect tab.texts(css("#inspector dd")) == ["0 Mb", "0 Mb", "4,500 Mb", "0 Mb"]
   expect headline(tab) == "After day 3"
 }
 
 test "the limits themselves can be typed" {
   tab = open_tab("/")
-  tab.click(css("#bar-1"))
+  tab.click(bar("Jezero delta"))
   enter(tab, "Minutes", "10")
   enter(tab, "Start", "4:59")
   enter(tab, "Mb/min", "1")
-  expect tab.name_of(css("#bar-1")) == "Jezero delta, Day 1 04:59 to 05:09"
+  expect times_of(tab, "Jezero delta") == "Day 1 04:59 to 05:09"
   expect tab.texts(css("#inspector dd")) == ["10 Mb", "0 Mb", "0 Mb", "0 Mb"]
 
   tab.type("Day", "3")
   enter(tab, "Start", "23:50")
   enter(tab, "Mb/min", "500")
-  expect tab.name_of(css("#bar-1")) == "Jezero delta, Day 3 23:50 to 24:00"
+  expect times_of(tab, "Jezero delta") == "Day 3 23:50 to 24:00"
   expect tab.texts(css("#inspector dd")) == ["0 Mb", "0 Mb", "5,000 Mb", "0 Mb"]
 }
 
@@ -56,7 +57,7 @@ test "a full lane takes no new pass, and none from another station" {
   tab.click("Madrid pass")
   expect tab.is_visible("There's no room left in the Madrid lane.")
 
-  tab.click(css("#bar-2"))
+  tab.click(bar("Pass 2"))
   tab.type("Station", "Madrid")
   expect tab.is_visible("That would overlap Pass 1, Day 1 00:00 to Day 3 23:51.")
   expect tab.count(in_lane("Madrid", ".bar")) == 1 and tab.is_disabled("Undo")
@@ -81,7 +82,7 @@ test "an entry that can't be used is explained, and put back" {
     ("Name", "  ", "A name can't be blank."),
   ]
   tab = open_tab("/")
-  tab.click(css("#bar-1"))
+  tab.click(bar("Jezero delta"))
   for (field, text, reason) in mistakes {
     before = tab.value(field)
     enter(tab, field, text)
@@ -92,9 +93,9 @@ test "an entry that can't be used is explained, and put back" {
 
 test "a half-typed name goes to its own activity when another is selected" {
   tab = open_tab("/")
-  tab.click(css("#bar-1"))
+  tab.click(bar("Jezero delta"))
   tab.type("Name", "Next to x")
-  tab.click(css("#bar-2"))
+  tab.click(bar("Olympus Mons"))
   expect tab.texts(in_lane("Camera", ".name"))[..2] == ["Next to x", "Olympus Mons"]
   expect tab.value("Name") == "Olympus Mons"
 }
@@ -119,7 +120,7 @@ fn leave(tab: BrowserTab, way: Leaving, target: Str) {
 
 test "whatever is typed is kept, however a pointer goes on to something else" {
   set_time_limit(120s)
-  (other_bar, other_end) = (css("#bar-2"), css("#bar-2 .grip.right"))
+  (other_bar, other_end) = (bar("Target 2"), right_grip("Target 2"))
   (way, target) = each(
     (Leaving.click, other_bar),
     (Leaving.tap, other_bar),
@@ -136,7 +137,7 @@ test "whatever is typed is kept, however a pointer goes on to something else" {
   tab.visit("/")
   entries = [("Name", "Phobos"), ("Start", "2:00"), ("Minutes", "300"), ("Mb/min", "7")]
   for (field, text) in entries {
-    tab.click(css("#bar-1"))
+    tab.click(in_lane("Camera", ".bar"))
     tab.type(field, text)
     leave(tab, way, target)
   }
@@ -148,7 +149,7 @@ test "whatever is typed is kept, however a pointer goes on to something else" {
 test "canceling or deleting an observation frees its room in the recorder" {
   tab = open_tab("/")
   for way in ["Cancel this observation", "Delete", "x", "delete", "backspace"] {
-    tab.click(css("#bar-3"))
+    tab.click(bar("Gale crater"))
     if way is "x" | "delete" | "backspace" { tab.press(way) } else { tab.click(way) }
     expect verdict(tab) == "627 Mb lost"
     tab.click("Undo")
@@ -170,7 +171,7 @@ test "a double click adds a pass there, which can be set to bring everything hom
 
 test "after Enter, Ctrl+Z undoes the change, and after more typing it undoes just that" {
   tab = open_tab("/")
-  tab.click(css("#bar-4"))
+  tab.click(bar("Valles Marineris"))
   enter(tab, "Mb/min", "77")
   expect verdict(tab) == "10,487 Mb lost"
   tab.press("ctrl+z")
@@ -199,7 +200,7 @@ test "in each field, the undo keys act on the typing while there is some, and ot
     ("Time needed by", "20:00"),
   )
   tab = open_plan(plan_of([observation(1, :camera, 0, 200)]))
-  tab.click(css("#bar-1"))
+  tab.click(bar("Target 1"))
   first = field_and_save(tab, field)
   enter(tab, field, entry)
   second = field_and_save(tab, field)

@@ -1,5 +1,5 @@
 import test_tabs { BrowserTab, css, open_blank_tab, open_tab }
-import ../helpers { headline, in_lane, open_plan, verdict }
+import ../helpers { bar, column, headline, in_lane, open_plan, verdict }
 import ../rules/helpers as rules_helpers { plan_of }
 import ../words
 
@@ -15,7 +15,7 @@ test "the recorder's panel says how full each partition gets" {
     "Peaks at 4,183 Mb",
     "Fills up, and loses 627 Mb",
   ]
-  tab.click(css("#bar-1"))
+  tab.click(bar("Jezero delta"))
   expect tab.value("Name") == "Jezero delta"
 }
 
@@ -35,7 +35,7 @@ test "giving the camera more room saves that much of its data" {
   expect tab.is_disabled("Undo")
   for _ in 0..13 { tab.press_in("Weather's share", "left") }
   expect tab.texts(css(".usage span")) == ["0 Mb", "13,000 Mb", "6,000 Mb", "5,000 Mb"]
-  tab.click(css("#bar-16"))
+  tab.click(bar("Cloud survey"))
   expect headline(tab) == "Never"
 }
 
@@ -182,8 +182,8 @@ test "in a window of any width, a key moves a divider as little as a pointer can
 
 // Returns what Details and then "Pass costs" say that Pass 1 costs.
 fn first_pass_costs(tab: BrowserTab) -> List<Text> {
-  for target in [css("#bar-19"), "Pass costs"] { tab.click(target) }
-  costs = tab.texts(css("#inspector .headline strong, tbody tr:first-child b"))
+  for target in [bar("Pass 1"), "Pass costs"] { tab.click(target) }
+  costs = [headline(tab), column(tab, "Cost of canceling")[0]]
   tab.click("Orbit")
   costs
 }

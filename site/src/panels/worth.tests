@@ -1,5 +1,5 @@
 import test_tabs { css, open_tab }
-import ../helpers { drawn_spans, headline, in_lane, open_plan, select, verdict }
+import ../helpers { bar, column, drawn_spans, headline, in_lane, open_plan, select, verdict }
 import ../rules/helpers as rules_helpers { observation, pass, plan_of }
 
 with test_tabs
@@ -8,7 +8,7 @@ test "canceling a pass costs what the page said it would" {
   // Without pass 2, Olympus Mons's 6,000 Mb stay aboard and push out as much newer data. The
   // backlog also makes the radar wait, which costs it 522 Mb a day later.
   tab = open_tab("/")
-  tab.click(css("#bar-20"))
+  tab.click(bar("Pass 2"))
   expect headline(tab) == "6,522 Mb lost"
   expect tab.texts(css("#setbacks li > *"))[..4]
     == ["Valles Marineris", "4,000 Mb lost", "Gale crater", "2,000 Mb lost"]
@@ -24,7 +24,7 @@ test "canceling a pass costs what the page said it would" {
 
 test "the charts show where a partition would overflow without the selected pass" {
   tab = open_tab("/")
-  tab.click(css("#bar-20"))
+  tab.click(bar("Pass 2"))
   expect drawn_spans(tab, in_lane("Camera", ".threat")) == [(1480, 1530), (1800, 1900)]
   expect (tab.attribute(in_lane("Camera", ".what-if"), "points") else "").contains(
     " 810,6000 1380,6000 1480,10000 "
@@ -36,7 +36,7 @@ test "the charts show where a partition would overflow without the selected pass
 test "without the last pass, three observations never leave" {
   // Two blackouts leave 176 of its 270 minutes.
   tab = open_tab("/")
-  tab.click(css("#bar-24"))
+  tab.click(bar("Pass 6"))
   expect tab.texts(css("#reception")) == ["It receives 10,500 of a possible 14,080 Mb."]
   expect headline(tab) == "10,500 Mb left aboard"
   expect tab.texts(css("#setbacks button")) == ["Hellas dunes", "Syrtis Major", "Korolev ice"]
@@ -44,7 +44,7 @@ test "without the last pass, three observations never leave" {
 
 test "a pass that faces away from Mars is worth nothing" {
   tab = open_tab("/")
-  tab.click(css("#bar-24"))
+  tab.click(bar("Pass 6"))
   tab.type("Station", "Madrid")
   expect tab.has_text(css("#reception"), "It receives nothing.")
   expect tab.texts(css("#inspector .headline")) == ["Nothing"]
@@ -57,8 +57,9 @@ test "a pass that another could stand in for costs only a delay, and the spare c
     pass(3, :madrid, 400, 420),
   ]))
   tab.click("Pass costs")
-  expect tab.texts(css("tbody tr > :nth-child(n+4)"))
-    == ["100 Mb", "Only delays", "4 h 30 min", "0 Mb", "Nothing", "–"]
+  expect column(tab, "Receives") == ["100 Mb", "0 Mb"]
+  expect column(tab, "Cost of canceling") == ["Only delays", "Nothing"]
+  expect column(tab, "Longest delay if canceled") == ["4 h 30 min", "–"]
 
   select(tab, "Pass 3")
   expect tab.texts(css("#reception")) == ["It receives 0 of a possible 200 Mb."]

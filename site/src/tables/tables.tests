@@ -1,6 +1,8 @@
 import json
 import test_tabs { BrowserTab, css, open_tab }
-import ../helpers { open_activities, open_file, open_plan, select, store_plan }
+import ../helpers {
+  bar, column, headings, open_activities, open_file, open_plan, select, set_deadline, store_plan,
+}
 import ../rules/activity { Activity }
 import ../scenarios { Scenario }
 import ../rules/helpers as rules_helpers { observation, pass, plan_of }
@@ -11,31 +13,45 @@ fn row(tab: BrowserTab, number: Int) -> List<Text> {
   tab.texts(css("tbody tr:nth-child({number}) > *"))
 }
 
-fn column(tab: BrowserTab, number: Int) -> List<Text> {
-  tab.texts(css("tbody tr > :nth-child({number})"))
+test "each table has its columns in order, and a deadline's comes last" {
+  tab = open_tab("/")
+  set_deadline(tab, "Jezero delta", 1, "09:00")
+  expect headings(tab) == [
+    "Observation", "Instrument", "Starts", "Recorded", "Lost", "Left aboard", "Reaches Earth",
+    "Needed by",
+  ]
+  tab.click("Pass costs")
+  expect headings(tab) == [
+    "Pass",
+    "Ground station",
+    "Starts",
+    "Receives",
+    "Cost of canceling",
+    "Longest delay if canceled",
+  ]
 }
 
 test "every observation has an arrival time, and they can be sorted by it" {
   tab = open_tab("/")
-  expect column(tab, 7).count(it => it.starts_with("Day ")) == 18
+  expect column(tab, "Reaches Earth").count(it => it.starts_with("Day ")) == 18
   tab.click(css("th button", text: "Reaches Earth"))
   expect row(tab, 1)
     == ["Jezero delta", "Camera", "Day 1 01:00", "4,800 Mb", "0 Mb", "0 Mb", "Day 1 08:27"]
 
-  tab.click(css("#bar-24"))
+  tab.click(bar("Pass 6"))
   tab.press("x")
   expect row(tab, 16)
     == ["Hellas dunes", "Camera", "Day 3 11:00", "4,800 Mb", "0 Mb", "4,800 Mb", "After day 3"]
-  expect column(tab, 5).filter(it => it != "0 Mb") == ["3,200 Mb", "627 Mb"]
+  expect column(tab, "Lost").filter(it => it != "0 Mb") == ["3,200 Mb", "627 Mb"]
 }
 
 // These figures come from a separate program that queues the sample one megabit at a time.
 test "every pass has a cost" {
   tab = open_tab("/")
   tab.click("Pass costs")
-  expect column(tab, 4)
+  expect column(tab, "Receives")
     == ["9,760 Mb", "8,240 Mb", "20,800 Mb", "8,560 Mb", "5,873 Mb", "10,500 Mb"]
-  expect column(tab, 5) == [
+  expect column(tab, "Cost of canceling") == [
     "8,042 Mb lost", "6,522 Mb lost", "12,433 Mb lost, 900 Mb left aboard", "1,753 Mb lost",
     "600 Mb lost, 1,693 Mb left aboard", "10,500 Mb left aboard",
   ]
@@ -56,14 +72,15 @@ test "every pass has a cost" {
 test "a delay says when data is put off until after the plan, even once the pass is canceled" {
   tab = open_tab("/")
   tab.click("Pass costs")
-  expect column(tab, 6) == [
+  expect column(tab, "Longest delay if canceled") == [
     "29 h 6 min", "16 h 11 min", "29 h 40 min, some past day 3", "21 h 23 min",
     "13 h 1 min, some past day 3", "Past day 3",
   ]
 
   select(tab, "Pass 6")
   tab.click("Cancel this pass")
-  expect row(tab, 6)[3..] == ["Canceled", "10,500 Mb left aboard", "Past day 3"]
+  expect row(tab, 6)
+    == ["Pass 6", "Canberra", "Day 3 18:00", "Canceled", "10,500 Mb left aboard", "Past day 3"]
 }
 
 test "an observation that stays aboard is delayed, even if no more is aboard in all" {
@@ -74,12 +91,13 @@ test "an observation that stays aboard is delayed, even if no more is aboard in 
   ]
   tab = open_activities(activities)
   tab.click("Pass costs")
-  expect row(tab, 1)[4..] == ["5,000 Mb lost", "Past day 3"]
+  expect column(tab, "Cost of canceling") == ["5,000 Mb lost"]
+  expect column(tab, "Longest delay if canceled") == ["Past day 3"]
 
   // The second observation is lost without Madrid, which isn't a delay.
   later = open_activities(activities + [pass(4, :canberra, 960, 1260, rate: 40)])
   later.click("Pass costs")
-  expect column(later, 6) == ["12 h 50 min", "Past day 3"]
+  expect column(later, "Longest delay if canceled") == ["12 h 50 min", "Past day 3"]
 }
 
 test "the passes on a second page have their costs too" {
@@ -88,9 +106,9 @@ test "the passes on a second page have their costs too" {
   tab = open_tab("/")
   store_plan(tab, plan_of(passes + [observation(99, :radar, 540, 550)]))
   tab.click("Pass costs")
-  expect column(tab, 5) == List.filled(25, "Nothing")
+  expect column(tab, "Cost of canceling") == List.filled(25, "Nothing")
   tab.click("Next page")
-  expect column(tab, 5) == ["100 Mb left aboard"]
+  expect column(tab, "Cost of canceling") == ["100 Mb left aboard"]
 }
 
 test "after showing 50 rows a page, someone can go back to 25" {

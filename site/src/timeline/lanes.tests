@@ -1,6 +1,6 @@
 import test_tabs { BrowserTab, css }
 import ../rules/activity { Activity }
-import ../helpers { in_lane, open_activities }
+import ../helpers { in_lane, open_activities, times_of }
 import ../rules/helpers as rules_helpers { observation }
 
 with test_tabs
@@ -18,18 +18,18 @@ fn double_click_at(tab: BrowserTab, minute: F64, y: F64 = below_bars) {
 test "a double click fills a short gap, which Add passes over" {
   tab = open_activities([observation(1, :camera, 0, 2130), observation(2, :camera, 2190, 3600)])
   double_click_at(tab, 2160.0)
-  expect tab.name_of(css("#bar-3")) == "Observation 1, Day 2 11:30 to 12:30"
+  expect times_of(tab, "Observation 1") == "Day 2 11:30 to 12:30"
 
   tab.click("Undo")
   tab.type("Playhead", "2160")
   for target in ["Add", "Camera observation"] { tab.click(target) }
-  expect tab.name_of(css("#bar-3")) == "Observation 1, Day 3 12:00 to 14:00"
+  expect times_of(tab, "Observation 1") == "Day 3 12:00 to 14:00"
 }
 
 test "a double click stays in its gap, though the next has a nearer place" {
   tab = open_activities([observation(1, :camera, 0, 2040), observation(2, :camera, 2190, 2200)])
   double_click_at(tab, 2160.0)
-  expect tab.name_of(css("#bar-3")) == "Observation 1, Day 2 10:30 to 12:30"
+  expect times_of(tab, "Observation 1") == "Day 2 10:30 to 12:30"
 }
 
 test "a double click anywhere in a gap stays in it, right up to its edges" {
@@ -50,7 +50,7 @@ test "a double click anywhere in a gap stays in it, right up to its edges" {
     (middle, among_bars),
   ] {
     double_click_at(tab, minute, y)
-    expect tab.name_of(css("#bar-1")) == "Observation 1, {period}"
+    expect times_of(tab, "Observation 1") == "{period}"
     tab.click("Undo")
   }
 }
@@ -58,7 +58,7 @@ test "a double click anywhere in a gap stays in it, right up to its edges" {
 test "a double click below a bar, or in a gap of nine minutes, takes the nearest whole place" {
   tab = open_activities([observation(1, :camera, 0, 600), observation(2, :camera, 609, 3000)])
   double_click_at(tab, each(300.0, 604.5))
-  expect tab.name_of(css("#bar-3")) == "Observation 1, Day 3 02:00 to 04:00"
+  expect times_of(tab, "Observation 1") == "Day 3 02:00 to 04:00"
 }
 
 test "a double click on a bar adds nothing, even where it's drawn wider than its time" {

@@ -1,12 +1,12 @@
 import test_tabs { css, open_tab }
-import ../helpers { drawn_spans, in_lane }
+import ../helpers { bar, drawn_spans, in_lane, times_of }
 
 with test_tabs
 
 test "each activity is drawn in its own lane, at its own time" {
   tab = open_tab("/")
   expect tab.texts(in_lane("Madrid", ".name")) == ["Pass 1", "Pass 5"]
-  expect tab.name_of(css("#bar-3")) == "Gale crater, Day 1 23:00 to Day 2 01:30"
+  expect times_of(tab, "Gale crater") == "Day 1 23:00 to Day 2 01:30"
   expect drawn_spans(tab, in_lane("Goldstone", ".bar")) == [(2040, 2400)]
 }
 
@@ -53,7 +53,7 @@ test "the radio sends the weather first, and fills the rest of the link from the
 
 test "a partition's chart is as tall as its share, and picks out the selected observation" {
   tab = open_tab("/")
-  tab.click(css("#bar-4"))
+  tab.click(bar("Valles Marineris"))
   expect tab.attribute(in_lane("Camera", ".chart"), "viewBox") == "0 0 4320 10000"
   layer = tab.attribute(css(".layer.selected"), "points") else ""
   expect layer.starts_with("1800,6000 1900,10000 ")

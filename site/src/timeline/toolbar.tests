@@ -1,10 +1,10 @@
 import test_tabs { BrowserTab, css, open_blank_tab, open_tab, wait }
-import ../helpers { begin_drag, set_low_sky }
+import ../helpers { bar, begin_drag, set_low_sky, times_of }
 
 with test_tabs
 
-fn is_in_view(tab: BrowserTab, selector: Str) -> Bool {
-  tab.bounding_box(css(selector)).overlaps(tab.bounding_box(css("#scroller")))
+fn is_in_view(tab: BrowserTab, target: Str) -> Bool {
+  tab.bounding_box(target).overlaps(tab.bounding_box(css("#scroller")))
 }
 
 test "adding twice puts the second activity beside the first" {
@@ -21,17 +21,17 @@ test "adding twice puts the second activity beside the first" {
 
 test "zooming closes in on the selection, and a drag still goes by the ruler" {
   tab = open_tab("/")
-  tab.click(css("#bar-6"))
+  tab.click(bar("Hellas dunes"))
   for _ in 0..3 { tab.click("Zoom in") }
-  expect is_in_view(tab, "#bar-6") and not is_in_view(tab, "#bar-5")
+  expect is_in_view(tab, bar("Hellas dunes")) and not is_in_view(tab, bar("Polar avalanche"))
 
-  begin_drag(tab, css("#bar-6"), 30, "Camera")
+  begin_drag(tab, bar("Hellas dunes"), 30, "Camera")
   tab.pointer_up()
-  expect tab.name_of(css("#bar-6")) == "Hellas dunes, Day 3 11:30 to 13:30"
+  expect times_of(tab, "Hellas dunes") == "Day 3 11:30 to 13:30"
 
   tab.click("Play")
   wait(300ms)
-  expect is_in_view(tab, ".playhead")
+  expect is_in_view(tab, css(".playhead"))
 }
 
 test "the low sky's entry in the legend doesn't push the zoom buttons onto another row" {
