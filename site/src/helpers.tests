@@ -123,23 +123,54 @@ pub fn begin_drag(tab: BrowserTab, target: Str, minutes_later: Int, onto: Str) {
   wait(50ms)
 }
 
+// These are pixels from the top of a lane.
+pub const among_bars = 16.0
+pub const below_bars = 40.0
+
+// Double-clicks at a minute of a lane, this many pixels from its top.
+pub fn double_click_at(tab: BrowserTab, lane: Str, minute: F64, y: F64 = below_bars) {
+  target = in_lane(lane, ".bars")
+  tab.point_at(target, tab.bounding_box(target).width * minute / 4320.0, y)
+  tab.double_click(target)
+}
+
+pub fn scroll_to_foot(tab: BrowserTab) { tab.scroll_by(css("#summary"), 0.0, 9000.0) }
+
 pub type Pointer = mouse | finger
 
-// These take a point of the window, so the pointer stays put if the page moves under it.
+// Opens the sample, or else this plan, on a touch screen if the pointer is a finger.
+pub fn open_for(pointer: Pointer, plan: Plan? = none) -> BrowserTab {
+  tab = open_blank_tab()
+  if pointer == :finger { tab.add_touch_screen() }
+  if plan is some(own) { store_plan(tab, own) }
+  tab.visit("/")
+  tab
+}
+
+pub fn Pointer.click(self, tab: BrowserTab, target: Str) {
+  if self == :finger { tab.tap(target) } else { tab.click(target) }
+}
+
+// These two take a point from the target's top left corner.
+pub fn Pointer.down_on(self, tab: BrowserTab, target: Str, x: F64, y: F64) {
+  if self == :finger { return tab.finger_down(target, x, y) }
+  tab.point_at(target, x, y)
+  tab.pointer_down()
+}
+
+pub fn Pointer.move_on(self, tab: BrowserTab, target: Str, x: F64, y: F64) {
+  if self == :finger { tab.finger_move(target, x, y) } else { tab.point_at(target, x, y) }
+}
+
+// These two take a point of the window, so the pointer stays put if the page moves under it.
 pub fn Pointer.down(self, tab: BrowserTab, x: F64, y: F64) {
   page = tab.bounding_box(css("html"))
-  if self == :finger { return tab.finger_down(css("html"), x - page.x, y - page.y) }
-  tab.point_at(css("html"), x - page.x, y - page.y)
-  tab.pointer_down()
+  @down_on(tab, css("html"), x - page.x, y - page.y)
 }
 
 pub fn Pointer.move(self, tab: BrowserTab, x: F64, y: F64) {
   page = tab.bounding_box(css("html"))
-  match self {
-    :mouse => tab.point_at(css("html"), x - page.x, y - page.y)
-    :finger => tab.finger_move(css("html"), x - page.x, y - page.y)
-  }
-
+  @move_on(tab, css("html"), x - page.x, y - page.y)
   wait(50ms)
 }
 

@@ -1,6 +1,7 @@
-import test_tabs { BrowserTab, css, open_blank_tab, open_tab, wait }
+import test_tabs { BrowserTab, css, open_tab, wait }
 import ./helpers {
-  Pointer, bar, in_lane, middle_of, open_plan, saved_text, set_deadline, times_of, verdict,
+  Pointer, bar, double_click_at, middle_of, open_for, open_plan, saved_text, scroll_to_foot,
+  set_deadline, times_of, verdict,
 }
 import ./rules/recorder { Instrument }
 import ./rules/sky { Station }
@@ -34,9 +35,7 @@ test "a double click in a menu or the help adds nothing to the lane behind, but 
   tab.double_click("Close")
   expect tab.count(css(".bar")) == 24
 
-  lane = in_lane("Camera", ".bars")
-  tab.point_at(lane, tab.bounding_box(lane).width * 3905.0 / 4320.0, 40.0)
-  tab.double_click(lane)
+  double_click_at(tab, "Camera", 3905.0)
   expect tab.count(css(".bar")) == 25
   expect times_of(tab, "Observation 1", lane: "Camera") == "Day 3 17:00 to 19:00"
 }
@@ -82,14 +81,6 @@ test "whatever is behind a dialog's button or a menu's item, a double click does
   }
 }
 
-fn open_phone() -> BrowserTab {
-  tab = open_blank_tab()
-  tab.add_touch_screen()
-  tab.resize(390, 800)
-  tab.visit("/")
-  tab
-}
-
 test "one click after typing a deadline sets it and finds a pass" {
   tab = open_tab("/")
   tab.click(bar("Valles Marineris"))
@@ -105,7 +96,8 @@ test "one click after typing a deadline sets it and finds a pass" {
 }
 
 test "one tap after typing a deadline sets it and cancels the observation" {
-  tab = open_phone()
+  tab = open_for(:finger)
+  tab.resize(390, 800)
   tab.tap(bar("Valles Marineris"))
   tab.type("Time needed by", "20:00")
 
@@ -129,7 +121,7 @@ fn press_after_typing(
   for target in ["Pass costs", bar(name)] { tab.click(target) }
   tab.type(field, text)
   if is_entered { tab.press("enter") }
-  tab.scroll_by(css("#summary"), 0.0, 9000.0)
+  scroll_to_foot(tab)
   (x, y) = middle_of(tab, control)
   pointer.down(tab, x, y)
   wait(50ms)

@@ -1,9 +1,9 @@
 import json
 import random
-import test_tabs { BrowserTab, css, open_blank_tab, open_tab }
+import test_tabs { BrowserTab, css, open_tab }
 import ./helpers {
-  Pointer, bar, column, drawn_spans, enter, middle_of, open_file, open_plan, right_grip, saved_text,
-  store_plan, times_of, verdict,
+  Pointer, bar, column, drawn_spans, enter, middle_of, open_file, open_for, open_plan, right_grip,
+  saved_text, store_plan, times_of, verdict,
 }
 import ./rules/helpers as rules_helpers { observation, plan_of }
 import ./scenarios { Scenario }
@@ -141,9 +141,7 @@ fn draggable_controls() -> List<(Text, Text)> {
 test "however a drag ends, what's left on show is what's saved" {
   set_time_limit(120s)
   is_interrupted = each(false, true)
-  tab = open_blank_tab()
-  tab.add_touch_screen()
-  tab.visit("/")
+  tab = open_for(:finger)
   for (panel, control) in draggable_controls() {
     tab.click(panel)
     before = figures(tab)
@@ -162,35 +160,20 @@ test "however a drag ends, what's left on show is what's saved" {
 
 test "Escape abandons any drag of the plan, wherever the pointer then goes" {
   set_time_limit(120s)
-  (is_finger, (x, y)) = (each(false, true), each((60.0, 8.0), (-150.0, -90.0)))
-  tab = open_blank_tab()
-  if is_finger { tab.add_touch_screen() }
-  tab.visit("/")
+  (pointer, (x, y)) = (each(Pointer.mouse, Pointer.finger), each((60.0, 8.0), (-150.0, -90.0)))
+  tab = open_for(pointer)
   before = figures(tab)
   for (panel, control) in draggable_controls() {
     tab.click(panel)
     middle = tab.bounding_box(control).width / 2.0
-    if is_finger {
-      tab.finger_down(control, middle, 8.0)
-      tab.finger_move(control, middle + 60.0, 8.0)
-    } else {
-      tab.point_at(control, middle, 8.0)
-      tab.pointer_down()
-      tab.point_at(control, middle + 60.0, 8.0)
-    }
-
+    pointer.down_on(tab, control, middle, 8.0)
+    pointer.move_on(tab, control, middle + 60.0, 8.0)
     expect figures(tab) != before
     tab.press("escape")
     expect figures(tab) == before
 
-    if is_finger {
-      tab.finger_move(control, middle + x, y)
-      tab.finger_up()
-    } else {
-      tab.point_at(control, middle + x, y)
-      tab.pointer_up()
-    }
-
+    pointer.move_on(tab, control, middle + x, y)
+    pointer.up(tab)
     expect figures(tab) == before and tab.is_disabled("Undo")
 
     // The control works again, even without another press.

@@ -1,7 +1,7 @@
-import test_tabs { BrowserTab, css, open_blank_tab, open_tab, wait }
+import test_tabs { BrowserTab, css, open_tab, wait }
 import ../helpers {
-  bar, begin_drag, enter, headline, in_lane, open_plan, right_grip, saved_plan, saved_text,
-  store_plan, times_of, verdict,
+  Pointer, bar, enter, headline, in_lane, left_grip, middle_of, open_for, open_plan, right_grip,
+  saved_plan, saved_text, times_of, verdict,
 }
 import ../rules/activity { Activity }
 import ../rules/helpers as rules_helpers { observation, pass, plan_of }
@@ -100,46 +100,32 @@ test "a half-typed name goes to its own activity when another is selected" {
   expect tab.value("Name") == "Olympus Mons"
 }
 
-type Leaving = click | tap | mouse_drag | finger_drag
-
-fn leave(tab: BrowserTab, way: Leaving, target: Str) {
-  match way {
-    :click => tab.click(target)
-    :tap => tab.tap(target)
-    :mouse_drag => {
-      begin_drag(tab, target, 300, "Radar")
-      tab.pointer_up()
-    }
-    :finger_drag => {
-      tab.finger_down(target, 2.0, 8.0)
-      tab.finger_move(target, 60.0, 8.0)
-      tab.finger_up()
-    }
-  }
+fn drag_to_the_right(tab: BrowserTab, pointer: Pointer, target: Str) {
+  (x, y) = middle_of(tab, target)
+  pointer.down(tab, x, y)
+  pointer.move_on(tab, target, 75.0, 8.0)
+  pointer.up(tab)
 }
 
 test "whatever is typed is kept, however a pointer goes on to something else" {
   set_time_limit(120s)
-  (other_bar, other_end) = (bar("Target 2"), right_grip("Target 2"))
-  (way, target) = each(
-    (Leaving.click, other_bar),
-    (Leaving.tap, other_bar),
-    (Leaving.tap, Text("Recorder")),
-    (Leaving.tap, Text("Close details")),
-    (Leaving.mouse_drag, other_bar),
-    (Leaving.finger_drag, other_bar),
-    (Leaving.finger_drag, other_end),
+  (pointer, is_drag, target) = each(
+    (Pointer.mouse, false, bar("Target 2")),
+    (Pointer.finger, false, bar("Target 2")),
+    (Pointer.finger, false, Text("Recorder")),
+    (Pointer.finger, false, Text("Close details")),
+    (Pointer.mouse, true, bar("Target 2")),
+    (Pointer.finger, true, bar("Target 2")),
+    (Pointer.finger, true, left_grip("Target 2")),
+    (Pointer.finger, true, right_grip("Target 2")),
   )
-  tab = open_blank_tab()
-  tab.add_touch_screen()
   plan = plan_of([observation(1, :camera, 0, 200), observation(2, :radar, 300, 500)])
-  store_plan(tab, plan)
-  tab.visit("/")
+  tab = open_for(:finger, plan: plan)
   entries = [("Name", "Phobos"), ("Start", "2:00"), ("Minutes", "300"), ("Mb/min", "7")]
   for (field, text) in entries {
     tab.click(in_lane("Camera", ".bar"))
     tab.type(field, text)
-    leave(tab, way, target)
+    if is_drag { drag_to_the_right(tab, pointer, target) } else { pointer.click(tab, target) }
   }
 
   expect saved_plan(tab).activity(1)

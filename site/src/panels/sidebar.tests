@@ -1,5 +1,5 @@
-import test_tabs { BrowserTab, css, open_blank_tab, open_tab }
-import ../helpers { bar, column, headline, in_lane, open_plan, verdict }
+import test_tabs { BrowserTab, css, open_tab }
+import ../helpers { bar, column, headline, in_lane, open_for, open_plan, verdict }
 import ../rules/helpers as rules_helpers { plan_of }
 import ../words
 
@@ -82,9 +82,7 @@ test "each slider runs over just the values that an orbit can have" {
 }
 
 test "a slide that's interrupted is abandoned" {
-  tab = open_blank_tab()
-  tab.add_touch_screen()
-  tab.visit("/")
+  tab = open_for(:finger)
   tab.click("Orbit")
   tab.finger_down("Light time to Earth", 60.0, 8.0)
   tab.finger_move("Light time to Earth", 300.0, 8.0)

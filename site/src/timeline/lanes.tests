@@ -1,23 +1,13 @@
-import test_tabs { BrowserTab, css }
+import test_tabs { css }
 import ../rules/activity { Activity }
-import ../helpers { in_lane, open_activities, times_of }
+import ../helpers { among_bars, below_bars, double_click_at, open_activities, times_of }
 import ../rules/helpers as rules_helpers { observation }
 
 with test_tabs
 
-// These are pixels from the top of a lane.
-const among_bars = 16.0
-const below_bars = 40.0
-
-fn double_click_at(tab: BrowserTab, minute: F64, y: F64 = below_bars) {
-  lane = in_lane("Camera", ".bars")
-  tab.point_at(lane, tab.bounding_box(lane).width * minute / 4320.0, y)
-  tab.double_click(lane)
-}
-
 test "a double click fills a short gap, which Add passes over" {
   tab = open_activities([observation(1, :camera, 0, 2130), observation(2, :camera, 2190, 3600)])
-  double_click_at(tab, 2160.0)
+  double_click_at(tab, "Camera", 2160.0)
   expect times_of(tab, "Observation 1") == "Day 2 11:30 to 12:30"
 
   tab.click("Undo")
@@ -28,7 +18,7 @@ test "a double click fills a short gap, which Add passes over" {
 
 test "a double click stays in its gap, though the next has a nearer place" {
   tab = open_activities([observation(1, :camera, 0, 2040), observation(2, :camera, 2190, 2200)])
-  double_click_at(tab, 2160.0)
+  double_click_at(tab, "Camera", 2160.0)
   expect times_of(tab, "Observation 1") == "Day 2 10:30 to 12:30"
 }
 
@@ -49,7 +39,7 @@ test "a double click anywhere in a gap stays in it, right up to its edges" {
     (last, below_bars),
     (middle, among_bars),
   ] {
-    double_click_at(tab, minute, y)
+    double_click_at(tab, "Camera", minute, y: y)
     expect times_of(tab, "Observation 1") == "{period}"
     tab.click("Undo")
   }
@@ -57,12 +47,12 @@ test "a double click anywhere in a gap stays in it, right up to its edges" {
 
 test "a double click below a bar, or in a gap of nine minutes, takes the nearest whole place" {
   tab = open_activities([observation(1, :camera, 0, 600), observation(2, :camera, 609, 3000)])
-  double_click_at(tab, each(300.0, 604.5))
+  double_click_at(tab, "Camera", each(300.0, 604.5))
   expect times_of(tab, "Observation 1") == "Day 3 02:00 to 04:00"
 }
 
 test "a double click on a bar adds nothing, even where it's drawn wider than its time" {
   tab = open_activities([observation(1, :camera, 0, 600), observation(2, :camera, 1000, 1010)])
-  for minute in [300.0, 590.0, 1013.0] { double_click_at(tab, minute, among_bars) }
+  for minute in [300.0, 590.0, 1013.0] { double_click_at(tab, "Camera", minute, y: among_bars) }
   expect tab.count(css(".bar")) == 2
 }

@@ -1,6 +1,7 @@
 import test_tabs { BrowserTab, css, open_blank_tab, open_tab, wait }
 import ../helpers {
-  Pointer, bar, begin_drag, in_lane, left_grip, middle_of, open_plan, right_grip, times_of, verdict,
+  Pointer, bar, begin_drag, in_lane, left_grip, middle_of, open_for, open_plan, right_grip,
+  scroll_to_foot, times_of, verdict,
 }
 import ../rules/helpers as rules_helpers { observation, plan_of }
 import ../rules/sky { Station }
@@ -59,9 +60,7 @@ test "the arrows move a bar, and stretch it with Shift" {
 }
 
 test "a finger's drag counts unless it's interrupted" {
-  tab = open_blank_tab()
-  tab.add_touch_screen()
-  tab.visit("/")
+  tab = open_for(:finger)
   tab.finger_down(bar("Pass 3"), 25.0, 8.0)
   for x in [250.0, 260.0] { tab.finger_move(in_lane("Madrid", ".track"), x, 15.0) }
   expect tab.count(in_lane("Madrid", ".bar")) == 3
@@ -95,9 +94,7 @@ test "a half-typed name isn't lost when its bar is dragged" {
 }
 
 test "a half-typed name isn't lost when a finger drags another bar" {
-  tab = open_blank_tab()
-  tab.add_touch_screen()
-  tab.visit("/")
+  tab = open_for(:finger)
   tab.tap(bar("Valles Marineris"))
   tab.type("Name", "Canyon")
   tab.finger_down(bar("Pass 3"), 25.0, 8.0)
@@ -207,8 +204,6 @@ fn open_on_tablet() -> BrowserTab {
   for target in ["Pass costs", bar("Pass 1")] { tab.click(target) }
   tab
 }
-
-fn scroll_to_foot(tab: BrowserTab) { tab.scroll_by(css("#summary"), 0.0, 9000.0) }
 
 test "a pass that's dragged level at the foot of the page stays at its station" {
   pointer = each(Pointer.mouse, Pointer.finger)

@@ -1,5 +1,5 @@
-import test_tabs { BrowserTab, css, open_blank_tab, open_tab, wait }
-import ../helpers { bar, begin_drag, set_low_sky, times_of }
+import test_tabs { BrowserTab, css, open_tab, wait }
+import ../helpers { Pointer, bar, begin_drag, open_for, set_low_sky, times_of }
 
 with test_tabs
 
@@ -44,11 +44,8 @@ test "the low sky's entry in the legend doesn't push the zoom buttons onto anoth
 }
 
 test "on the narrowest phone, the speed menu has all the room that it takes in a wide window" {
-  tab = open_blank_tab()
-
   // A touch screen has larger words.
-  if each(false, true) { tab.add_touch_screen() }
-  tab.visit("/")
+  tab = open_for(each(Pointer.mouse, Pointer.finger))
   tab.type("Speed", "10 min/s")
   whole = tab.bounding_box("Speed").width
   for width in [320, 340, 359, 360, 390] {
