@@ -151,3 +151,40 @@ test "a blank name in a save is read as Unnamed, so the same file is the same pl
   expect saved_plan(tab).activities
     == [Activity { ..observation(1, :radar, 10, 20), name: "Unnamed" }]
 }
+
+test "a downloaded plan can be opened again" {
+  tab = open_tab("/")
+  start_from(tab, :far)
+  tab.click("Download this plan")
+  tab.click("Undo")
+  expect tab.is_visible("14 min to Earth")
+
+  open_file(tab, tab.downloads()[0].text())
+  expect tab.is_visible("22 min to Earth") and tab.is_visible("Up to 40 Mb/min")
+}
+
+test "a file that isn't a plan changes nothing" {
+  tab = open_tab("/")
+  open_file(tab, "[1, 2]")
+  expect tab.is_visible("That file isn't a valid plan.") and tab.is_disabled("Undo")
+}
+
+test "a plan that breaks a rule is refused, whether it's opened or was saved" {
+  (good, bad) = each(
+    (`"start":660`, `"start":179`),  // Olympus Mons would overlap Jezero delta by a minute.
+    (`"capacity":3000`, `"capacity":2999`),
+    (`"instrument":"radar","capacity"`, `"instrument":"camera","capacity"`),
+  )
+  text = json.encode(Scenario.far.plan())
+  expect text.contains(good)
+  broken = text.replace(good, bad)
+
+  tab = open_tab("/")
+  open_file(tab, broken)
+  expect tab.is_visible("That file isn't a valid plan.") and tab.is_visible("14 min to Earth")
+
+  tab.store(:local, "plan", broken)
+  tab.reload()
+  expect tab.is_visible("Your saved plan couldn't be read, so this is the sample.")
+  expect tab.is_visible("14 min to Earth")
+}

@@ -4,23 +4,9 @@ import ../helpers {
   saved_plan, saved_text, times_of, verdict,
 }
 import ../rules/activity { Activity }
-import ../rules/helpers as rules_helpers { observation, pass, plan_of }
+import ../rules/helpers as rules_helpers { observation, plan_of }
 
 with test_tabs
-
-test "the summary accounts for the whole plan, and leads to each overflow" {
-  // The four instruments record 33,600, 15,600, 11,700 and 6,660 Mb.
-  tab = open_tab("/")
-  expect tab.texts(css("#summary .verdict > *")) == ["3,827 Mb lost", "67,560 Mb recorded"]
-  expect tab.texts(css("#summary dd")) == ["63,733 Mb", "0 Mb", "0 Mb", "3,827 Mb"]
-  expect tab.texts(css("#overflows small")) == ["Day 2 03:48 to 04:30", "Day 2 07:40 to 09:00"]
-  expect tab.texts(css("#overflows .bad")) == ["627 Mb", "3,200 Mb"]
-
-  tab.click(css("#overflows button", text: "Valles Marineris"))
-  expect tab.texts(css("#inspector dd")) == ["4,000 Mb", "0 Mb", "0 Mb", "3,200 Mb"]
-  expect tab.texts(css("#inspector .headline > *"))
-    == ["Day 2 13:27", "What isn't lost is home 7 h 27 min after recording starts."]
-}
 
 test "an observation can be set by typing" {
   tab = open_tab("/")
@@ -49,26 +35,6 @@ test "the limits themselves can be typed" {
   enter(tab, "Mb/min", "500")
   expect times_of(tab, "Jezero delta") == "Day 3 23:50 to 24:00"
   expect tab.texts(css("#inspector dd")) == ["0 Mb", "0 Mb", "5,000 Mb", "0 Mb"]
-}
-
-test "a full lane takes no new pass, and none from another station" {
-  tab = open_plan(plan_of([pass(1, :madrid, 0, 4311), pass(2, :canberra, 0, 60)]))
-  tab.click("Add")
-  tab.click("Madrid pass")
-  expect tab.is_visible("There's no room left in the Madrid lane.")
-
-  tab.click(bar("Pass 2"))
-  tab.type("Station", "Madrid")
-  expect tab.is_visible("That would overlap Pass 1, Day 1 00:00 to Day 3 23:51.")
-  expect tab.count(in_lane("Madrid", ".bar")) == 1 and tab.is_disabled("Undo")
-}
-
-test "a lane with less room than a pass usually takes gets a shorter one" {
-  tab = open_plan(plan_of([pass(1, :madrid, 0, 4200)]))
-  tab.click("Add")
-  tab.click("Madrid pass")
-  expect not tab.is_visible("There's no room left in the Madrid lane.")
-  expect tab.is_focused("Pass 2, Day 3 22:00 to 24:00")
 }
 
 test "an entry that can't be used is explained, and put back" {
@@ -141,18 +107,6 @@ test "canceling or deleting an observation frees its room in the recorder" {
     tab.click("Undo")
     expect verdict(tab) == "3,827 Mb lost"
   }
-}
-
-test "a double click adds a pass there, which can be set to bring everything home" {
-  tab = open_tab("/")
-  tab.double_click(in_lane("Canberra", ".bars"))
-  expect tab.is_focused("Pass 7, Day 2 12:00 to 16:00")
-  tab.type("Station", "Madrid")
-  enter(tab, "Start", "1")
-  enter(tab, "Mb/min", "80")
-  expect verdict(tab) == "It all gets home"
-  tab.press("escape")
-  expect tab.is_visible("No partition overflows.")
 }
 
 test "after Enter, Ctrl+Z undoes the change, and after more typing it undoes just that" {

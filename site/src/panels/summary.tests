@@ -1,4 +1,4 @@
-import test_tabs { css }
+import test_tabs { css, open_tab }
 import ../helpers { open_plan, verdict }
 import ../rules/helpers as rules_helpers { observation, pass, plan_of }
 
@@ -19,4 +19,18 @@ test "only a plan that gets everything home is shown as a success" {
   expect verdict(tab) == words
   expect tab.count(css(".verdict.good")) == if color == "good" { 1 } else { 0 }
   expect tab.count(css(".verdict.bad")) == if color == "bad" { 1 } else { 0 }
+}
+
+test "the summary accounts for the whole plan, and leads to each overflow" {
+  // The four instruments record 33,600, 15,600, 11,700 and 6,660 Mb.
+  tab = open_tab("/")
+  expect tab.texts(css("#summary .verdict > *")) == ["3,827 Mb lost", "67,560 Mb recorded"]
+  expect tab.texts(css("#summary dd")) == ["63,733 Mb", "0 Mb", "0 Mb", "3,827 Mb"]
+  expect tab.texts(css("#overflows small")) == ["Day 2 03:48 to 04:30", "Day 2 07:40 to 09:00"]
+  expect tab.texts(css("#overflows .bad")) == ["627 Mb", "3,200 Mb"]
+
+  tab.click(css("#overflows button", text: "Valles Marineris"))
+  expect tab.texts(css("#inspector dd")) == ["4,000 Mb", "0 Mb", "0 Mb", "3,200 Mb"]
+  expect tab.texts(css("#inspector .headline > *"))
+    == ["Day 2 13:27", "What isn't lost is home 7 h 27 min after recording starts."]
 }

@@ -1,6 +1,8 @@
-import test_tabs { css }
+import test_tabs { css, open_tab }
 import ../rules/activity { Activity }
-import ../helpers { among_bars, below_bars, double_click_at, open_activities, times_of }
+import ../helpers {
+  among_bars, below_bars, double_click_at, enter, in_lane, open_activities, times_of, verdict,
+}
 import ../rules/helpers as rules_helpers { observation }
 
 with test_tabs
@@ -55,4 +57,16 @@ test "a double click on a bar adds nothing, even where it's drawn wider than its
   tab = open_activities([observation(1, :camera, 0, 600), observation(2, :camera, 1000, 1010)])
   for minute in [300.0, 590.0, 1013.0] { double_click_at(tab, "Camera", minute, y: among_bars) }
   expect tab.count(css(".bar")) == 2
+}
+
+test "a double click adds a pass there, which can be set to bring everything home" {
+  tab = open_tab("/")
+  tab.double_click(in_lane("Canberra", ".bars"))
+  expect tab.is_focused("Pass 7, Day 2 12:00 to 16:00")
+  tab.type("Station", "Madrid")
+  enter(tab, "Start", "1")
+  enter(tab, "Mb/min", "80")
+  expect verdict(tab) == "It all gets home"
+  tab.press("escape")
+  expect tab.is_visible("No partition overflows.")
 }

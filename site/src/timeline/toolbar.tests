@@ -1,5 +1,6 @@
 import test_tabs { BrowserTab, css, open_tab, wait }
-import ../helpers { Pointer, bar, begin_drag, open_for, set_low_sky, times_of }
+import ../helpers { Pointer, bar, begin_drag, in_lane, open_for, open_plan, set_low_sky, times_of }
+import ../rules/helpers as rules_helpers { pass, plan_of }
 
 with test_tabs
 
@@ -17,6 +18,26 @@ test "adding twice puts the second activity beside the first" {
 
   expect tab.is_visible("Observation 1, Day 3 22:00 to 24:00")
   expect tab.is_focused("Observation 2, Day 3 20:00 to 22:00")
+}
+
+test "a full lane takes no new pass, and none from another station" {
+  tab = open_plan(plan_of([pass(1, :madrid, 0, 4311), pass(2, :canberra, 0, 60)]))
+  tab.click("Add")
+  tab.click("Madrid pass")
+  expect tab.is_visible("There's no room left in the Madrid lane.")
+
+  tab.click(bar("Pass 2"))
+  tab.type("Station", "Madrid")
+  expect tab.is_visible("That would overlap Pass 1, Day 1 00:00 to Day 3 23:51.")
+  expect tab.count(in_lane("Madrid", ".bar")) == 1 and tab.is_disabled("Undo")
+}
+
+test "a lane with less room than a pass usually takes gets a shorter one" {
+  tab = open_plan(plan_of([pass(1, :madrid, 0, 4200)]))
+  tab.click("Add")
+  tab.click("Madrid pass")
+  expect not tab.is_visible("There's no room left in the Madrid lane.")
+  expect tab.is_focused("Pass 2, Day 3 22:00 to 24:00")
 }
 
 test "zooming closes in on the selection, and a drag still goes by the ruler" {
