@@ -1,8 +1,10 @@
+import json
 import test_tabs { BrowserTab, css, open_tab, wait }
 import ./helpers {
-  Pointer, bar, double_click_at, middle_of, open_for, open_plan, saved_text, scroll_to_foot,
-  set_deadline, times_of, verdict,
+  Pointer, bar, below_bars, double_click_at, in_lane, middle_of, open_for, open_plan, saved_text,
+  scroll_to_foot, set_deadline, times_of, verdict,
 }
+import ./rules/plan { Plan }
 import ./rules/recorder { Instrument }
 import ./rules/sky { Station }
 import ./scenarios { Scenario }
@@ -38,6 +40,28 @@ test "a double click in a menu or the help adds nothing to the lane behind, but 
   double_click_at(tab, "Camera", 3905.0)
   expect tab.count(css(".bar")) == 25
   expect times_of(tab, "Observation 1", lane: "Camera") == "Day 3 17:00 to 19:00"
+}
+
+test "a double click on a lane while a menu is open only closes the menu" {
+  tab = open_tab("/")
+  tab.click("Add")
+  expect tab.is_visible("Madrid pass")
+
+  // The menu's backdrop covers the lane, so this aims at a point of the window.
+  lane = tab.bounding_box(in_lane("Camera", ".bars"))
+  Pointer.mouse.move(tab, lane.x + lane.width * 3905.0 / 4320.0, lane.y + below_bars)
+  tab.double_click(css("html"))
+  expect not tab.is_visible("Madrid pass") and tab.count(css(".bar")) == 24
+}
+
+test "a double click on Undo or Redo takes two steps" {
+  tab = open_tab("/")
+  tab.click(bar("Valles Marineris"))
+  for _ in 0..3 { tab.press("right") }
+  tab.double_click("Undo")
+  expect times_of(tab, "Valles Marineris") == "Day 2 06:10 to 09:10"
+  tab.double_click("Redo")
+  expect times_of(tab, "Valles Marineris") == "Day 2 06:30 to 09:30"
 }
 
 // The way to each dialog's button and each menu's item.
@@ -167,4 +191,20 @@ test "there's no search if the typing that the press saves leaves no need for a 
   tab.click("Find a pass")
   wait(100ms)
   expect verdict(tab) == "627 Mb lost" and tab.count(css("#finder, .offer")) == 0
+}
+
+test "Escape drops what's typed, and a click on Download saves it first" {
+  tab = open_tab("/")
+  tab.click(bar("Valles Marineris"))
+  tab.type("Mb/min", "77")
+  tab.press("escape")
+  expect saved_text(tab) is none and tab.is_disabled("Undo")
+  tab.click(bar("Valles Marineris"))
+  expect tab.value("Mb/min") == "40"
+
+  tab.type("Mb/min", "77")
+  tab.click("Download this plan")
+  downloaded = json.decode<Plan>(tab.downloads()[0].text())
+  expect downloaded.activities.first_where(it => it.name == "Valles Marineris")?.rate == 77
+  expect verdict(tab) == "10,487 Mb lost"
 }

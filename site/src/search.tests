@@ -2,7 +2,7 @@ import json
 import test_tabs { BrowserTab, css, open_tab, wait }
 import ./helpers {
   bar, drawn_spans, enter, in_lane, open_activities, saved_text, select, set_deadline, set_low_sky,
-  times_of, verdict,
+  start_from, times_of, verdict,
 }
 import ./rules/helpers as rules_helpers { needed_by, observation, pass }
 import ./scenarios { Scenario }
@@ -70,6 +70,34 @@ test "two bookings get the whole sample home, and two Undos bring it back" {
 
   tab.click("Undo")
   expect saved_text(tab) == json.encode(Scenario.busy.plan()) and tab.is_disabled("Undo")
+}
+
+test "with Mars at its farthest, only Madrid can save Valles Marineris" {
+  set_time_limit(120s)
+  tab = open_tab("/")
+  start_from(tab, :far)
+  select(tab, "Valles Marineris")
+  expect find(tab) == ["Day 2 01:00 to 05:30: 14,160 Mb lost", no_offer, no_offer]
+}
+
+test "a rate that Book it saves withdraws the offers, and lasts until a reload" {
+  set_time_limit(120s)
+  tab = open_tab("/")
+  select(tab, "Valles Marineris")
+  _ = find(tab)
+  tab.type(rate_field, "80")
+  tab.click("Book it at Madrid")
+  expect not shows_a_search(tab) and tab.count(css(".bar")) == 24
+
+  select(tab, "Utopia ice")
+  expect tab.value(rate_field) == "80"
+  expect find(tab) == ["01:20 to 01:30", "08:30 to 08:50", "01:20 to 01:30"].map(
+    times => "Day 1 {times}: 3,200 Mb lost"
+  )
+
+  tab.reload()
+  select(tab, "Utopia ice")
+  expect tab.value(rate_field) == "40"
 }
 
 test "an offer meets a deadline, and goes when another tab changes the plan" {

@@ -1,7 +1,8 @@
 import json
 import test_tabs { BrowserTab, css, open_tab }
 import ../helpers {
-  bar, column, headings, open_activities, open_file, open_plan, select, set_deadline, store_plan,
+  bar, column, headings, open_activities, open_file, open_plan, select, set_deadline, start_from,
+  store_plan,
 }
 import ../rules/activity { Activity }
 import ../scenarios { Scenario }
@@ -81,6 +82,20 @@ test "a delay says when data is put off until after the plan, even once the pass
   tab.click("Cancel this pass")
   expect row(tab, 6)
     == ["Pass 6", "Canberra", "Day 3 18:00", "Canceled", "10,500 Mb left aboard", "Past day 3"]
+}
+
+test "with Mars at its farthest, Pass 3 receives half as much and costs less" {
+  tab = open_tab("/")
+  start_from(tab, :far)
+  tab.click("Pass costs")
+  expect row(tab, 3) == [
+    "Pass 3",
+    "Goldstone",
+    "Day 2 10:00",
+    "10,400 Mb",
+    "5,300 Mb lost, 5,100 Mb left aboard",
+    "22 h 21 min, some past day 3",
+  ]
 }
 
 test "an observation that stays aboard is delayed, even if no more is aboard in all" {

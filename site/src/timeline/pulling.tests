@@ -59,6 +59,15 @@ test "the arrows move a bar, and stretch it with Shift" {
   expect times_of(tab, "Jezero delta") == "Day 1 00:50 to 03:10"
 }
 
+test "an arrow key does nothing during a drag" {
+  tab = open_tab("/")
+  begin_drag(tab, bar("Valles Marineris"), 200, "Camera")
+  tab.press("right")
+  tab.pointer_up()
+  expect times_of(tab, "Valles Marineris") == "Day 2 09:20 to 12:20"
+  expect verdict(tab) == "2,109 Mb lost"
+}
+
 test "a finger's drag counts unless it's interrupted" {
   tab = open_for(:finger)
   tab.finger_down(bar("Pass 3"), 25.0, 8.0)

@@ -1,5 +1,7 @@
 import test_tabs { BrowserTab, css, open_tab, wait }
-import ../helpers { Pointer, bar, begin_drag, in_lane, open_for, open_plan, set_low_sky, times_of }
+import ../helpers {
+  Pointer, bar, begin_drag, in_lane, open_for, open_plan, set_low_sky, times_of, verdict,
+}
 import ../rules/helpers as rules_helpers { pass, plan_of }
 
 with test_tabs
@@ -18,6 +20,15 @@ test "adding twice puts the second activity beside the first" {
 
   expect tab.is_visible("Observation 1, Day 3 22:00 to 24:00")
   expect tab.is_focused("Observation 2, Day 3 20:00 to 22:00")
+}
+
+test "a new pass takes the first name that's free, and the usual length and rate" {
+  tab = open_tab("/")
+  for target in [bar("Pass 3"), "Delete"] { tab.click(target) }
+  expect verdict(tab) == "16,260 Mb lost"
+  for target in ["Add", "Goldstone pass"] { tab.click(target) }
+  expect times_of(tab, "Pass 3", lane: "Goldstone") == "Day 1 08:20 to 12:20"
+  expect tab.value("Mb/min") == "40" and verdict(tab) == "13,200 Mb lost"
 }
 
 test "a full lane takes no new pass, and none from another station" {
