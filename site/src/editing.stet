@@ -5,6 +5,7 @@ import ./rules/placing
 import ./rules/plan { Plan }
 import ./rules/sky { Station }
 import ./rules/timing { Span, plan_minutes }
+import ./saving
 import ./words
 import ./workspace
 
@@ -15,22 +16,22 @@ const time_advice = "Write a time from 00:00 to 23:59."
 
 // Adds an activity as near to `start` as there's room.
 pub fn add(lane: Lane, start: Int) {
-  placed = placing.placed(workspace.settled, new_activity(workspace.settled, lane), start)
+  placed = placing.placed(saving.settled, new_activity(saving.settled, lane), start)
     else return refuse("There's no room left in the {lane.label()} lane.")
   put_new(placed)
 }
 
 // Adds one in the gap that has the minute `pointed`. Returns false if no gap there can hold one.
 pub fn add_in_gap(lane: Lane, start: Int, pointed: Int) -> Bool {
-  activity = new_activity(workspace.settled, lane)
-  placed = placing.placed_in_gap(workspace.settled, activity, start, pointed) else return false
+  activity = new_activity(saving.settled, lane)
+  placed = placing.placed_in_gap(saving.settled, activity, start, pointed) else return false
   put_new(placed)
   true
 }
 
 // Adds a pass at just these times, and leaves the selection alone.
 pub fn add_pass(station: Station, span: Span, rate: Rate) {
-  put(Activity { ..new_activity(workspace.settled, :station(station)), span, rate })
+  put(Activity { ..new_activity(saving.settled, :station(station)), span, rate })
 }
 
 fn put_new(placed: Activity) {
@@ -57,7 +58,7 @@ fn new_activity(plan: Plan, lane: Lane) -> Activity {
 }
 
 pub fn put(activity: Activity) {
-  if workspace.settled.obstacle_to(activity) is some(other) {
+  if saving.settled.obstacle_to(activity) is some(other) {
     return refuse("That would overlap {other.name}, {words.period(other.span)}.")
   }
 

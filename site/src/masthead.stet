@@ -3,6 +3,7 @@ import uploads
 import widgets/menus
 import ./help { Help }
 import ./plan_files
+import ./saving
 import ./scenarios { Scenario }
 import ./unread_save { UnreadSave }
 import ./workspace
@@ -57,7 +58,7 @@ view PlanButtons() {
   <Tool
     label="Download this plan"
     icon={icons.download}
-    on.click={plan_files.download(workspace.settled)}
+    on.click={plan_files.download(saving.settled)}
   />
 }
 

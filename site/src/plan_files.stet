@@ -4,6 +4,7 @@ import json
 import widgets/dialog
 import widgets/toasts
 import ./rules/plan { Plan }
+import ./saving
 import ./scenarios
 import ./workspace
 
@@ -14,16 +15,16 @@ var answer: Answer? = none
 pub action start_from(incoming: Plan) {
   restart if running
 
-  if not scenarios.would_lose_work(workspace.settled, incoming) {
+  if not scenarios.would_lose_work(saving.settled, incoming) {
     _ = workspace.replace_plan(incoming)
     return
   }
 
-  outside_changes = copy workspace.outside_changes
+  outside_changes = copy saving.outside_changes
   given = await ask()
   if given == :keep { return }
-  if workspace.outside_changes != outside_changes { return workspace.report_outside_change() }
-  outgoing = copy workspace.settled
+  if saving.outside_changes != outside_changes { return saving.report_outside_change() }
+  outgoing = copy saving.settled
   if workspace.replace_plan(incoming) and given == :download_and_replace { download(outgoing) }
 }
 

@@ -113,3 +113,10 @@ test "discarding an earlier text spares a later one that this tab hasn't warned 
   expect times_of(tab, "Jezero delta") == "Day 1 01:10 to 03:10"
   expect tab.is_visible(earlier_warning) and downloaded(tab) == "second"
 }
+
+test "a damaged save is reported" {
+  tab = open_tab("/")
+  tab.store(:local, "plan", `{"sky":1}`)
+  tab.reload()
+  expect tab.is_visible(now_warning)
+}

@@ -4,6 +4,7 @@ import ../rules/activity { Activity }
 import ../rules/events
 import ../rules/forecast { Forecast }
 import ../rules/outcome { Cost }
+import ../saving
 import ../words
 import ../workspace
 
@@ -30,7 +31,7 @@ fn Row.cost(self, forecast: Forecast) -> Cost? {
 // Each cost needs a forecast of its own. So they wait until a drag is over, and are worked out only
 // for the page of rows that's showing.
 pub view Passes() {
-  live forecast = Forecast(workspace.settled)
+  live forecast = Forecast(saving.settled)
   live rows = @forecast.plan.passes().map(it => Row(@forecast, it))
   live columns = [
     column("name", "Pass", cell_class: "name"),
