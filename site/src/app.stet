@@ -9,10 +9,9 @@ import ./replay/replay { Replay }
 import ./scenarios
 import ./tables/tables { Tables }
 import ./timeline/timeline { Timeline }
-import ./workspace
 
 // A plan is replaced only if that loses no work, or the planner has agreed to it.
-claim before workspace.replace_plan(next) {
+claim before plan_files.replace_plan(next) {
   scenarios.would_lose_work(_, next) returned false
     or plan_files.ask returned :replace | :download_and_replace
 }

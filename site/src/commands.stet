@@ -2,6 +2,7 @@
 import widgets/shortcuts { Command }
 import ./editing
 import ./replay/playhead
+import ./selection
 import ./timeline/pulling
 import ./workspace
 
@@ -38,8 +39,8 @@ fn run(chosen: Action) {
     :play => playhead.play_or_pause()
     :undo => workspace.step_back()
     :redo => workspace.step_forward()
-    :cancel => editing.cancel_or_restore(workspace.selected else return)
-    :delete => editing.delete(workspace.selected?.id else return)
-    :deselect => workspace.select(none)
+    :cancel => editing.cancel_or_restore(selection.activity else return)
+    :delete => editing.delete(selection.activity?.id else return)
+    :deselect => selection.select(none)
   }
 }

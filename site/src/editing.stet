@@ -6,6 +6,7 @@ import ./rules/plan { Plan }
 import ./rules/sky { Station }
 import ./rules/timing { Span, plan_minutes }
 import ./saving
+import ./selection
 import ./words
 import ./workspace
 
@@ -36,7 +37,7 @@ pub fn add_pass(station: Station, span: Span, rate: Rate) {
 
 fn put_new(placed: Activity) {
   put(placed)
-  workspace.select(placed.id)
+  selection.select(placed.id)
   Window.focus("bar-{placed.id}")
 }
 
@@ -114,7 +115,7 @@ pub fn cancel_or_restore(activity: Activity) {
 
 pub fn delete(id: Int) {
   workspace.change(plan => plan.remove(id))
-  workspace.select(none)
+  selection.select(none)
 }
 
 fn refuse(reason: Str) { toasts.show(reason, kind: :warning) }

@@ -6,6 +6,7 @@ import widgets/toasts
 import ./rules/plan { Plan }
 import ./saving
 import ./scenarios
+import ./selection
 import ./workspace
 
 pub type Answer = keep | replace | download_and_replace
@@ -16,7 +17,7 @@ pub action start_from(incoming: Plan) {
   restart if running
 
   if not scenarios.would_lose_work(saving.settled, incoming) {
-    _ = workspace.replace_plan(incoming)
+    _ = replace_plan(incoming)
     return
   }
 
@@ -25,7 +26,15 @@ pub action start_from(incoming: Plan) {
   if given == :keep { return }
   if saving.outside_changes != outside_changes { return saving.report_outside_change() }
   outgoing = copy saving.settled
-  if workspace.replace_plan(incoming) and given == :download_and_replace { download(outgoing) }
+  if replace_plan(incoming) and given == :download_and_replace { download(outgoing) }
+}
+
+// Puts a whole new plan in place of this one. Returns whether that changed it.
+fn replace_plan(next: Plan) -> Bool {
+  selection.select(none)
+  is_changed = workspace.commit(next)
+  if is_changed { toasts.show("Undo brings back the plan that you had.") }
+  is_changed
 }
 
 fn ask() -> Answer {

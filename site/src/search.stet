@@ -6,6 +6,7 @@ import ./rules/activity { Activity, Rate }
 import ./rules/plan { Plan }
 import ./rules/rescue { Offer }
 import ./rules/sky { Station }
+import ./selection
 import ./workspace
 
 // It has no offers until the search is over.
@@ -16,7 +17,7 @@ var latest: Search? = none
 
 live is_current = @latest is some(it)
   and it.rate == @rate
-  and it.observation == workspace.selected
+  and it.observation == selection.activity
   and it.plan == workspace.plan
 
 pub live offers = if @is_current { @latest?.offers } else { none }
@@ -28,7 +29,7 @@ pub action start() {
   restart if running
 
   // The press that asks for this may have saved a field, and so ended the need.
-  observation = workspace.selected else return
+  observation = selection.activity else return
   if not rescue.is_needed(workspace.forecast, observation) { return }
 
   search = Search { plan: workspace.plan, observation, rate: @rate }
@@ -52,5 +53,5 @@ pub fn book(station: Station) {
   editing.add_pass(station, offer.span, @rate)
 
   // The button that had the focus has gone.
-  if workspace.selected is some(observation) { Window.focus("bar-{observation.id}") }
+  if selection.activity is some(observation) { Window.focus("bar-{observation.id}") }
 }

@@ -1,18 +1,9 @@
-// The plan that's being worked on, which is saved at each change, and what's selected in it.
+// The plan that's being worked on, which is saved at each change.
 import extra/undo
-import widgets/toasts
-import ./rules/activity { Activity }
 import ./rules/events
 import ./rules/forecast { Forecast }
-import ./rules/outcome { Cost }
 import ./rules/plan { Plan }
 import ./saving
-
-pub table Panel | label: Str {
-  details       | "Details"
-  recorder      | "Recorder"
-  orbit         | "Orbit"
-}
 
 var history = undo.History<Plan>.new()
 
@@ -26,50 +17,14 @@ var draft: Plan? = none
 // This rises whenever a drag's preview is kept, dropped or overtaken by another change.
 pub var previews_ended = 0
 
-var selected_id: Int? = none
-pub var panel = Panel.details
-
 pub live plan = @draft else saving.settled
 pub live forecast = Forecast(@plan)
 pub live overflows = events.overflows(@forecast)
-pub live selected = if @selected_id is some(id) { @plan.activity(id) } else { none }
 pub live can_undo = not @is_history_void and @history.can_undo()
 pub live can_redo = not @is_history_void and @history.can_redo()
 
-// The forecast if the selected pass were canceled, or restored if it's canceled now.
-pub live alternative: Forecast? = if @selected is some(pass) and pass.is_pass() {
-  outcome.alternative(@forecast, pass)
-} else {
-  none
-}
-
-pub live selected_cost: Cost? = if @selected is some(pass) and @alternative is some(other) {
-  outcome.cost_of(pass, @forecast, other)
-} else {
-  none
-}
-
-pub fn show_panel(chosen: Panel) {
-  // A slider or a divider that goes with its panel will never be let go.
-  if chosen != @panel { drop_preview() }
-  @panel = chosen
-}
-
-pub fn select(id: Int?) {
-  @selected_id = id
-  if id is not none { show_panel(:details) }
-}
-
-// Selects an activity from a list, and takes the person to its bar.
-pub fn point_out(id: Int) {
-  select(id)
-  Window.focus("bar-{id}")
-}
-
-pub fn is_selected(activity: Activity) -> Bool { @selected_id == activity.id }
-
 // Makes `next` the plan, as one step for Undo. Returns whether there was such a step.
-fn commit(next: Plan) -> Bool {
+pub fn commit(next: Plan) -> Bool {
   before = copy saving.settled
   is_changed = next != before and saving.save(next)
   if is_changed { record(before) }
@@ -84,14 +39,6 @@ fn record(before: Plan) {
   }
 
   @history.record(before)
-}
-
-// Puts a whole new plan in place of this one. Returns whether that changed it.
-pub fn replace_plan(next: Plan) -> Bool {
-  select(none)
-  is_changed = commit(next)
-  if is_changed { toasts.show("Undo brings back the plan that you had.") }
-  is_changed
 }
 
 pub fn change(make_change: fn(edit Plan)) {

@@ -6,8 +6,8 @@ import ../editing
 import ../rules/activity { Activity }
 import ../rules/sky { Station }
 import ../rules/timing { plan_days }
+import ../selection
 import ../words
-import ../workspace
 import ./fate { Fate }
 import ./worth { Worth }
 
@@ -27,7 +27,7 @@ pub view Inspector(activity: Activity) {
       >
         <Icon name={icons.trash_2}/>
       </button>
-      <button class="ghost icon small" aria-label="Close details" on.click={workspace.select(none)}>
+      <button class="ghost icon small" aria-label="Close details" on.click={selection.select(none)}>
         <Icon name={icons.x}/>
       </button>
     </header>

@@ -1,5 +1,5 @@
 import widgets/tabs
-import ../workspace { Panel }
+import ../selection { Panel }
 import ./inspector { Inspector }
 import ./orbit_panel { OrbitPanel }
 import ./recorder_panel { RecorderPanel }
@@ -13,13 +13,13 @@ pub view Sidebar() {
         id="panels"
         aria-label="Panels"
         items={Panel.all}
-        selected={workspace.panel}
-        on.select={workspace.show_panel(value)}
+        selected={selection.panel}
+        on.select={selection.show_panel(value)}
       >
         view label(panel) { {panel.label} }
       </tabs.Tabs>
       <tabs.Panel id="panels">
-        match workspace.panel {
+        match selection.panel {
           :details => <Details/>
           :recorder => <RecorderPanel/>
           :orbit => <OrbitPanel/>
@@ -30,7 +30,7 @@ pub view Sidebar() {
 }
 
 view Details() {
-  if workspace.selected is some(activity) {
+  if selection.activity is some(activity) {
     <Inspector activity={activity} key={activity.id}/>
   } else {
     <Overflows/>

@@ -1,6 +1,7 @@
 import ../rules/deadlines
 import ../rules/timing { plan_minutes }
 import ../rules/verdict { Verdict }
+import ../selection
 import ../words
 import ../workspace
 import ./ledger_bar { LedgerBar }
@@ -38,7 +39,7 @@ view Deadlines() {
   <ul class="lines" id="unmet">
     for it in unmet key it.observation.id {
       <li class="tone-{words.tone(it.observation.lane)}">
-        <button class="link toned" on.click={workspace.point_out(it.observation.id)}>
+        <button class="link toned" on.click={selection.point_out(it.observation.id)}>
           {it.observation.name}
         </button>
         <span>{words.standing(it.standing)}</span>
@@ -54,7 +55,7 @@ pub view Overflows() {
     for i, overflow in workspace.overflows key i {
       <li class="tone-{overflow.instrument.name}">
         <div>
-          <button class="link toned" on.click={workspace.point_out(overflow.observation.id)}>
+          <button class="link toned" on.click={selection.point_out(overflow.observation.id)}>
             {overflow.observation.name}
           </button>
           <small>{words.period(overflow.span)}</small>

@@ -1,12 +1,13 @@
 import ../rules/activity { Activity }
 import ../rules/events { Reception }
 import ../rules/outcome { Setback }
+import ../selection
 import ../words
 import ../workspace
 
 // What a pass brings home, and what would happen without it.
 pub view Worth(pass: Activity) {
-  cost = workspace.selected_cost else return
+  cost = selection.cost else return
 
   if not pass.is_canceled {
     <p class="muted" id="reception">{describe(events.reception(workspace.forecast, pass))}</p>
@@ -39,7 +40,7 @@ view Line(setback: Setback) {
   observation = setback.observation
 
   <li class="tone-{words.tone(observation.lane)}">
-    <button class="link toned" on.click={workspace.point_out(observation.id)}>
+    <button class="link toned" on.click={selection.point_out(observation.id)}>
       {observation.name}
     </button>
     <span class.bad={setback.lost() > 0 or setback.misses_deadline()}>

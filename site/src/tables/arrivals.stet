@@ -4,6 +4,7 @@ import ../rules/activity { Activity }
 import ../rules/deadlines { Standing }
 import ../rules/forecast { Forecast }
 import ../rules/outcome { Outcome }
+import ../selection
 import ../words
 import ../workspace
 
@@ -66,7 +67,7 @@ pub view Arrivals() {
   >
     view cell(row, field) {
       match field {
-        "name" => <button class="link" on.click={workspace.point_out(row.id)}>{row.name}</button>
+        "name" => <button class="link" on.click={selection.point_out(row.id)}>{row.name}</button>
         "instrument" => "{row.instrument}"
         "start" => "{words.moment(row.start)}"
         "recorded" => "{words.megabits(row.recorded)}"

@@ -5,8 +5,8 @@ import ../rules/events
 import ../rules/forecast { Forecast }
 import ../rules/outcome { Cost }
 import ../saving
+import ../selection
 import ../words
-import ../workspace
 
 data Row { id: Int, name: Text, station: Text, start: Int, is_canceled: Bool, received: Int }
 
@@ -58,7 +58,7 @@ pub view Passes() {
     view cell(row, field) {
       some(some(cost)) = @costs.get(row.id) else return
       match field {
-        "name" => <button class="link" on.click={workspace.point_out(row.id)}>{row.name}</button>
+        "name" => <button class="link" on.click={selection.point_out(row.id)}>{row.name}</button>
         "station" => "{row.station}"
         "start" => "{words.moment(row.start)}"
         "received" => if row.is_canceled { "Canceled" } else { {words.megabits(row.received)} }

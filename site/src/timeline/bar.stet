@@ -1,6 +1,7 @@
 import ../rules/activity { Activity }
 import ../rules/placing
 import ../rules/timing { Span }
+import ../selection
 import ../words
 import ../workspace
 import ./pulling
@@ -15,9 +16,9 @@ pub view Bar(activity: Activity) {
     style.width="{percent(activity.span.minutes())}%"
     id="bar-{activity.id}"
     aria-label="{activity.name}, {words.period(activity.span)}"
-    aria-pressed={workspace.is_selected(activity)}
+    aria-pressed={selection.is_selected(activity)}
     class.held={pulling.held_id == activity.id}
-    on.click={workspace.select(activity.id)}
+    on.click={selection.select(activity.id)}
     // A short bar is drawn wider than its time, so the lane would take this for a click in a gap.
     on.dblclick={if event.target_is_self { event.stop_propagation() }}
     on.keydown={pulling.press_key(activity.id, event)}

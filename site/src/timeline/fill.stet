@@ -4,6 +4,7 @@ import ../rules/activity { Activity }
 import ../rules/deadlines
 import ../rules/recorder { Instrument }
 import ../rules/timing { plan_minutes }
+import ../selection
 import ../words
 import ../workspace
 import ./shapes
@@ -29,7 +30,7 @@ pub view Fill(instrument: Instrument) {
       <polygon
         class="layer"
         class.odd={position % 2 == 1}
-        class.selected={workspace.is_selected(observation)}
+        class.selected={selection.is_selected(observation)}
         points={shapes.layer(history, observation.span)}
       />
     }
@@ -65,7 +66,7 @@ fn most_minutes_in(rems: F64, scale: Int) -> Int {
 // The partition's level if the selected pass were canceled or restored, and where it would lose
 // more.
 view WhatIf(instrument: Instrument) {
-  alternative = workspace.alternative else return
+  alternative = selection.alternative else return
   actual = workspace.forecast.history(instrument)
   other = alternative.history(instrument)
 
@@ -80,7 +81,7 @@ view Arrival(observation: Activity) {
 
   <span
     class="arrival"
-    class.selected={workspace.is_selected(observation)}
+    class.selected={selection.is_selected(observation)}
     style.left="{percent(arrival)}%"
     data-tip="{observation.name} reaches Earth on {words.moment(arrival)}"
   ></span>
@@ -94,7 +95,7 @@ view Deadline(observation: Activity) {
     class="deadline"
     class.met={judged is some(:met(_))}
     class.unmet={judged is some(:late(_) | :missed)}
-    class.selected={workspace.is_selected(observation)}
+    class.selected={selection.is_selected(observation)}
     style.left="{percent(deadline)}%"
     data-tip="{observation.name} is needed by {words.moment(deadline)}"
   ></span>

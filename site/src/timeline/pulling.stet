@@ -5,6 +5,7 @@ import extra/sortable/dragging
 import ../rules/placing { Grip }
 import ../rules/plan { Plan }
 import ../rules/sky { Station }
+import ../selection
 import ../workspace
 import ./ruler
 import ./steady
@@ -42,7 +43,7 @@ action lift(hold: Hold) {
   // What's typed in a field is only kept if the focus leaves before the field is taken away.
   if document.active_element is some(focused) { focused.blur() }
   await next_draw()
-  workspace.select(hold.id)
+  selection.select(hold.id)
   follow()
 }
 
@@ -99,7 +100,7 @@ pub fn press_key(id: Int, event: KeyEvent) {
   }
 
   event.prevent_default()
-  workspace.select(id)
+  selection.select(id)
   workspace.change(
     plan => pull(edit plan, id, if event.shift { :end } else { :whole }, steps, none)
   )

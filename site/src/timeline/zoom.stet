@@ -2,7 +2,7 @@
 import page
 import ../replay/playhead
 import ../rules/timing { plan_minutes }
-import ../workspace
+import ../selection
 import ./pulling
 
 pub const max_scale = 8
@@ -19,7 +19,7 @@ pub action multiply(factor: F64) {
 
   @scale = (F64(@scale) * factor).to_int_clamped(1, max_scale)
   await next_draw()
-  bring_to(0.4, workspace.selected?.span.start else playhead.now)
+  bring_to(0.4, selection.activity?.span.start else playhead.now)
 }
 
 // Turns the page whenever the playhead plays out of view, unless that would disturb a drag.
