@@ -1,10 +1,10 @@
 // The keyboard's shortcuts.
 import widgets/shortcuts { Command }
+import ./changes
 import ./editing
 import ./replay/playhead
 import ./selection
 import ./timeline/pulling
-import ./workspace
 
 pub type Action = play | undo | redo | cancel | delete | deselect
 
@@ -37,8 +37,8 @@ fn run(chosen: Action) {
   pulling.cancel()
   match chosen {
     :play => playhead.play_or_pause()
-    :undo => workspace.step_back()
-    :redo => workspace.step_forward()
+    :undo => changes.undo()
+    :redo => changes.redo()
     :cancel => editing.cancel_or_restore(selection.activity else return)
     :delete => editing.delete(selection.activity?.id else return)
     :deselect => selection.select(none)

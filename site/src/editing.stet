@@ -1,5 +1,6 @@
 // Adding, changing and deleting single activities. Whatever is refused is explained in a toast.
 import widgets/toasts
+import ./changes
 import ./rules/activity { Activity, Lane, Rate, max_rate, shortest_activity }
 import ./rules/placing
 import ./rules/plan { Plan }
@@ -8,7 +9,6 @@ import ./rules/timing { Span, plan_minutes }
 import ./saving
 import ./selection
 import ./words
-import ./workspace
 
 const usual_observation_minutes = 120
 const usual_pass_minutes = 240
@@ -63,7 +63,7 @@ pub fn put(activity: Activity) {
     return refuse("That would overlap {other.name}, {words.period(other.span)}.")
   }
 
-  workspace.change(plan => _ = plan.put(activity))
+  changes.make(plan => _ = plan.put(activity))
 }
 
 pub fn rename(activity: Activity, name: Str) {
@@ -110,11 +110,11 @@ fn reschedule(activity: Activity, start: Int, minutes: Int) {
 }
 
 pub fn cancel_or_restore(activity: Activity) {
-  workspace.change(plan => plan.set_canceled(activity.id, not activity.is_canceled))
+  changes.make(plan => plan.set_canceled(activity.id, not activity.is_canceled))
 }
 
 pub fn delete(id: Int) {
-  workspace.change(plan => plan.remove(id))
+  changes.make(plan => plan.remove(id))
   selection.select(none)
 }
 

@@ -1,12 +1,12 @@
 import icons { Icon }
 import uploads
 import widgets/menus
+import ./changes
 import ./help { Help }
 import ./plan_files
 import ./saving
 import ./scenarios { Scenario }
 import ./unread_save { UnreadSave }
-import ./workspace
 
 pub view Masthead() {
   var shows_help = false
@@ -18,14 +18,14 @@ pub view Masthead() {
       <Tool
         label="Undo"
         icon={icons.undo_2}
-        disabled={not workspace.can_undo}
-        on.click={workspace.step_back()}
+        disabled={not changes.can_undo}
+        on.click={changes.undo()}
       />
       <Tool
         label="Redo"
         icon={icons.redo_2}
-        disabled={not workspace.can_redo}
-        on.click={workspace.step_forward()}
+        disabled={not changes.can_redo}
+        on.click={changes.redo()}
       />
       <PlanButtons/>
       <Tool label="Help" icon={icons.circle_question_mark} on.click={@shows_help = true}/>

@@ -3,11 +3,11 @@ import browser
 import json
 import widgets/dialog
 import widgets/toasts
+import ./changes
 import ./rules/plan { Plan }
 import ./saving
 import ./scenarios
 import ./selection
-import ./workspace
 
 pub type Answer = keep | replace | download_and_replace
 
@@ -32,7 +32,7 @@ pub action start_from(incoming: Plan) {
 // Puts a whole new plan in place of this one. Returns whether that changed it.
 fn replace_plan(next: Plan) -> Bool {
   selection.select(none)
-  is_changed = workspace.commit(next)
+  is_changed = changes.commit(next)
   if is_changed { toasts.show("Undo brings back the plan that you had.") }
   is_changed
 }

@@ -1,4 +1,5 @@
 // The activity that's selected, and the side panel that's showing.
+import ./preview
 import ./rules/activity { Activity }
 import ./rules/forecast { Forecast }
 import ./rules/outcome { Cost }
@@ -30,7 +31,7 @@ pub live cost: Cost? = if @activity is some(pass) and @alternative is some(other
 
 pub fn show_panel(chosen: Panel) {
   // A slider or a divider that goes with its panel will never be let go.
-  if chosen != @panel { workspace.drop_preview() }
+  if chosen != @panel { preview.end() }
   @panel = chosen
 }
 

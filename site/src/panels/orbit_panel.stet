@@ -1,3 +1,5 @@
+import ../changes
+import ../preview
 import ../words
 import ../workspace
 
@@ -9,7 +11,7 @@ pub view OrbitPanel() {
     minutes={sky.light_time}
     least={3}
     most={22}
-    on.slide={workspace.preview(plan => plan.sky.light_time = value)}
+    on.slide={preview.show(plan => plan.sky.light_time = value)}
   >
     "The orbiter sends this long before a station hears it."
   </Slider>
@@ -18,7 +20,7 @@ pub view OrbitPanel() {
     minutes={sky.period}
     least={120}
     most={480}
-    on.slide={workspace.preview(plan => plan.sky.period = value)}
+    on.slide={preview.show(plan => plan.sky.period = value)}
   >
     "The orbiter goes behind Mars at the end of each."
   </Slider>
@@ -27,7 +29,7 @@ pub view OrbitPanel() {
     minutes={sky.blackout}
     least={0}
     most={60}
-    on.slide={workspace.preview(plan => plan.sky.blackout = value)}
+    on.slide={preview.show(plan => plan.sky.blackout = value)}
   >
     "The instruments go on recording, but nothing can be sent."
   </Slider>
@@ -36,7 +38,7 @@ pub view OrbitPanel() {
     minutes={sky.low_sky}
     least={0}
     most={120}
-    on.slide={workspace.preview(plan => plan.sky.low_sky = value)}
+    on.slide={preview.show(plan => plan.sky.low_sky = value)}
   >
     "A pass gets half its rate for this long after Mars rises, and before it sets."
   </Slider>
@@ -55,8 +57,7 @@ view Slider(label: Str, minutes: Int, least: Int, most: Int, on.slide: Int, chil
   task abandon_when_overtaken {
     run while @held_from is not none
 
-    before = copy workspace.previews_ended
-    await until workspace.previews_ended != before
+    await preview.wait_for_end()
     @abandoned_slides += 1
     @held_from = none
   }
@@ -66,7 +67,7 @@ view Slider(label: Str, minutes: Int, least: Int, most: Int, on.slide: Int, chil
     run while @held_from is not none
 
     await Window.wait_for_key("Escape")
-    workspace.drop_preview()
+    preview.end()
   }
 
   <label>
@@ -80,13 +81,13 @@ view Slider(label: Str, minutes: Int, least: Int, most: Int, on.slide: Int, chil
       max={most}
       value={minutes}
       on.input={on.slide(value)}
-      on.change={workspace.keep_preview()}
+      on.change={changes.keep_preview()}
       on.focus={@has_focus = true}
       on.blur={@has_focus = false}
       on.pointerdown={@held_from = if event.button == 0 { minutes } else { none }}
       on.pointerup={@held_from = none}
       on.pointercancel={
-        workspace.drop_preview()
+        preview.end()
         @held_from = none
       }
       // The browser would step from wherever the slide has got to.
@@ -95,7 +96,7 @@ view Slider(label: Str, minutes: Int, least: Int, most: Int, on.slide: Int, chil
         step = key_step(event.key, most - least) else return
         event.prevent_default()
         on.slide((saved + step).clamp(least, most))
-        workspace.keep_preview()
+        changes.keep_preview()
       }
     />
     <small>children()</small>

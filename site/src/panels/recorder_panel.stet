@@ -2,6 +2,8 @@
 import page
 import extra/panes/divider { Divider }
 import extra/sortable { Sortable }
+import ../changes
+import ../preview
 import ../rules/recorder { Partition, recorder_size }
 import ../rules/timing { plan_minutes }
 import ../words
@@ -32,7 +34,7 @@ pub view RecorderPanel() {
     name={it => it.instrument.label}
     label="Priority"
     class="priorities"
-    on.move={workspace.change(plan => plan.recorder.reorder(value.from.index, value.to.index))}
+    on.move={changes.make(plan => plan.recorder.reorder(value.from.index, value.to.index))}
   >
     view row(partition) { <Usage partition={partition}/> }
   </Sortable>
@@ -50,7 +52,7 @@ view Boundary(rank: Size, before: Partition, after: Partition) {
     // It only hears Escape while it has the focus, which a finger doesn't give it.
     on.grab={Window.focus_match("#shares .boundary", rank)}
     on.move={move_boundary(rank, value)}
-    on.release={workspace.keep_preview()}
+    on.release={changes.keep_preview()}
   />
 }
 
@@ -62,7 +64,7 @@ fn move_boundary(rank: Size, pixels: Int) {
 
   // An arrow key counts as one pixel, which is one step however wide the bar is.
   steps = exact_steps.round().to_int_clamped(1, recorder_size) * pixels.clamp(-1, 1)
-  workspace.preview(plan => plan.recorder.move_boundary(rank, steps * share_step))
+  preview.show(plan => plan.recorder.move_boundary(rank, steps * share_step))
 }
 
 view Usage(partition: Partition) {

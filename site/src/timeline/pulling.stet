@@ -2,11 +2,12 @@
 import browser
 import page
 import extra/sortable/dragging
+import ../changes
+import ../preview
 import ../rules/placing { Grip }
 import ../rules/plan { Plan }
 import ../rules/sky { Station }
 import ../selection
-import ../workspace
 import ./ruler
 import ./steady
 import ./zoom
@@ -53,7 +54,7 @@ fn follow() {
   distance = ruler.minute_at(@drag.pointer.x) - hold.grabbed_at
   steps = (distance + step_minutes / 2).floor_div(step_minutes)
   station = station_at(@drag.pointer.y)
-  workspace.preview(plan => pull(edit plan, hold.id, hold.grip, steps, station))
+  preview.show(plan => pull(edit plan, hold.id, hold.grip, steps, station))
 }
 
 task scroll_at_edges {
@@ -80,14 +81,14 @@ fn scrolled_to() -> (Int, F64) { (ruler.minute_at(0.0), window.scroll_y) }
 fn drop() {
   hold = @held.take() else return
   steady.release()
-  workspace.keep_preview()
+  changes.keep_preview()
   Window.focus("bar-{hold.id}")
 }
 
 pub fn cancel() {
   @drag.stop()
   steady.release()
-  if @held.take() is not none { workspace.drop_preview() }
+  if @held.take() is not none { preview.end() }
 }
 
 // The arrows move an activity, and with Shift they change its length.
@@ -101,9 +102,7 @@ pub fn press_key(id: Int, event: KeyEvent) {
 
   event.prevent_default()
   selection.select(id)
-  workspace.change(
-    plan => pull(edit plan, id, if event.shift { :end } else { :whole }, steps, none)
-  )
+  changes.make(plan => pull(edit plan, id, if event.shift { :end } else { :whole }, steps, none))
 }
 
 // A pass that's held by its middle also moves to the station that it's over.
