@@ -1,5 +1,5 @@
 import test_tabs { BrowserTab, css, open_tab }
-import ../helpers { bar, column, headline, in_lane, open_for, verdict }
+import ../helpers { Pointer, bar, column, headline, in_lane, open_for, verdict }
 
 with test_tabs
 
@@ -43,6 +43,20 @@ test "a slide that's interrupted is abandoned" {
   expect tab.is_visible("22 min to Earth")
   tab.cancel_touch()
   expect tab.is_visible("14 min to Earth") and tab.value("Light time to Earth") == "14"
+}
+
+test "a slide that's abandoned leaves the focus where it was, and stops even if it hadn't moved" {
+  (pointer, key) = (each(Pointer.mouse, Pointer.finger), each("escape", "ctrl+z"))
+  tab = open_for(pointer)
+  tab.click("Orbit")
+  tab.focus("One orbit")
+  pointer.down_on(tab, "Low sky", 8.0, 8.0)
+  focused = tab.name_of(css(":focus"))
+  tab.press(key)
+  pointer.move_on(tab, "Low sky", 100.0, 8.0)
+  expect tab.is_focused(focused)
+  pointer.up(tab)
+  expect tab.value("Low sky") == "0" and tab.is_disabled("Undo")
 }
 
 test "Escape abandons a slide, and the next works as usual" {
