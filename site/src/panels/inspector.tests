@@ -1,9 +1,5 @@
 import test_tabs { BrowserTab, css, open_tab, wait }
-import ../helpers {
-  Pointer, bar, enter, headline, in_lane, left_grip, middle_of, open_for, open_plan, right_grip,
-  saved_plan, saved_text, times_of, verdict,
-}
-import ../rules/activity { Activity }
+import ../helpers { bar, enter, headline, open_plan, saved_text, times_of, verdict }
 import ../rules/helpers as rules_helpers { observation, plan_of }
 
 with test_tabs
@@ -55,47 +51,6 @@ test "an entry that can't be used is explained, and put back" {
     expect tab.is_visible(reason) and tab.value(field) == before and tab.is_disabled("Undo")
     wait(10s)
   }
-}
-
-test "a half-typed name goes to its own activity when another is selected" {
-  tab = open_tab("/")
-  tab.click(bar("Jezero delta"))
-  tab.type("Name", "Next to x")
-  tab.click(bar("Olympus Mons"))
-  expect tab.texts(in_lane("Camera", ".name"))[..2] == ["Next to x", "Olympus Mons"]
-  expect tab.value("Name") == "Olympus Mons"
-}
-
-fn drag_to_the_right(tab: BrowserTab, pointer: Pointer, target: Str) {
-  (x, y) = middle_of(tab, target)
-  pointer.down(tab, x, y)
-  pointer.move_on(tab, target, 75.0, 8.0)
-  pointer.up(tab)
-}
-
-test "whatever is typed is kept, however a pointer goes on to something else" {
-  set_time_limit(120s)
-  (pointer, is_drag, target) = each(
-    (Pointer.mouse, false, bar("Target 2")),
-    (Pointer.finger, false, bar("Target 2")),
-    (Pointer.finger, false, Text("Recorder")),
-    (Pointer.finger, false, Text("Close details")),
-    (Pointer.mouse, true, bar("Target 2")),
-    (Pointer.finger, true, bar("Target 2")),
-    (Pointer.finger, true, left_grip("Target 2")),
-    (Pointer.finger, true, right_grip("Target 2")),
-  )
-  plan = plan_of([observation(1, :camera, 0, 200), observation(2, :radar, 300, 500)])
-  tab = open_for(:finger, plan: plan)
-  entries = [("Name", "Phobos"), ("Start", "2:00"), ("Minutes", "300"), ("Mb/min", "7")]
-  for (field, text) in entries {
-    tab.click(in_lane("Camera", ".bar"))
-    tab.type(field, text)
-    if is_drag { drag_to_the_right(tab, pointer, target) } else { pointer.click(tab, target) }
-  }
-
-  expect saved_plan(tab).activity(1)
-    == Activity { ..observation(1, :camera, 120, 420, 7), name: "Phobos" }
 }
 
 test "canceling or deleting an observation frees its room in the recorder" {

@@ -8,6 +8,7 @@ import ../rules/placing { Grip }
 import ../rules/plan { Plan }
 import ../rules/sky { Station }
 import ../selection
+import ../typing
 import ./ruler
 import ./steady
 import ./zoom
@@ -40,10 +41,7 @@ action lift(hold: Hold) {
 
   @held = hold
   steady.hold()
-
-  // What's typed in a field is only kept if the focus leaves before the field is taken away.
-  if document.active_element is some(focused) { focused.blur() }
-  await next_draw()
+  await typing.leave_field_for_drag()
   selection.select(hold.id)
   follow()
 }

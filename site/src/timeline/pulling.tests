@@ -91,27 +91,6 @@ test "a bar that's deleted in the middle of a drag stays deleted" {
   expect times_of(tab, "Valles Marineris") == "Day 2 06:00 to 09:00"
 }
 
-test "a half-typed name isn't lost when its bar is dragged" {
-  tab = open_tab("/")
-  tab.click(bar("Valles Marineris"))
-  tab.type("Name", "Canyon")
-  begin_drag(tab, bar("Valles Marineris"), 480, "Camera")
-  tab.pointer_up()
-  expect times_of(tab, "Canyon") == "Day 2 14:00 to 17:00"
-  tab.click("Undo")
-  expect times_of(tab, "Canyon") == "Day 2 06:00 to 09:00"
-}
-
-test "a half-typed name isn't lost when a finger drags another bar" {
-  tab = open_for(:finger)
-  tab.tap(bar("Valles Marineris"))
-  tab.type("Name", "Canyon")
-  tab.finger_down(bar("Pass 3"), 25.0, 8.0)
-  tab.finger_move(in_lane("Madrid", ".track"), 260.0, 15.0)
-  tab.finger_up()
-  expect times_of(tab, "Canyon") == "Day 2 06:00 to 09:00"
-}
-
 test "a bar that's held just outside its start can be stretched to the start of the plan" {
   tab = open_tab("/")
   tab.point_at(left_grip("Jezero delta"), 0.5, 8.0)

@@ -1,6 +1,5 @@
-// A press acts on what the planner pressed, and never on what the page then puts under the pointer.
+// The second half of a double click or tap does nothing if the first has taken its target away.
 import browser
-import page
 
 type Press { target: Element, event: MouseEvent }
 
@@ -15,7 +14,7 @@ var first: Press? = none
 var is_stray = false
 
 // Stet drops a stray click on a button, but not a stray press on a lane, a slider or a divider.
-task drop_stray_presses {
+pub fn listen() {
   window.on_pointerdown(_ => @is_stray = false, capture: true)
   window.on_mousedown(event => begin(event), capture: true)
   window.on_click(event => drop_if_stray(event), capture: true)
@@ -43,30 +42,4 @@ fn drop_if_stray(event: MouseEvent) {
   if not @is_stray or event.detail < 2 { return }
   event.prevent_default()
   event.stop_immediate_propagation()
-}
-
-// What's being pressed, while the focus is kept in a text field.
-var awaiting_focus: HTMLElement? = none
-
-// Leaving a field saves it, which can move a control before its press is over. So the focus only
-// moves with the click, just before the control hears of that.
-task leave_fields_at_click {
-  window.on_mousedown(event => keep_focus(event), capture: true)
-  window.on_click(
-    _ => if @awaiting_focus.take() is some(control) {
-      control.focus(prevent_scroll: true, focus_visible: false)
-    },
-    capture: true,
-  )
-}
-
-fn keep_focus(event: MouseEvent) {
-  @awaiting_focus = none
-  if event.button != 0 or not page.exists("input:read-write:focus") { return }
-
-  // A field is worked by the press itself, and needs no click.
-  control = event.target_element?.closest("input, select, button, label") else return
-  if control.matches("input, select") { return }
-  event.prevent_default()
-  @awaiting_focus = control.as<HTMLElement>()
 }

@@ -1,109 +1,14 @@
 import json
 import test_tabs { BrowserTab, css, open_tab, wait }
 import ./helpers {
-  Pointer, bar, below_bars, double_click_at, in_lane, middle_of, open_for, open_plan, saved_text,
-  scroll_to_foot, set_deadline, times_of, verdict,
+  Pointer, bar, begin_drag, in_lane, left_grip, middle_of, open_for, right_grip, saved_plan,
+  saved_text, scroll_to_foot, set_deadline, times_of, verdict,
 }
+import ./rules/activity { Activity }
+import ./rules/helpers as rules_helpers { observation, plan_of }
 import ./rules/plan { Plan }
-import ./rules/recorder { Instrument }
-import ./rules/sky { Station }
-import ./scenarios { Scenario }
 
 with test_tabs
-
-test "a double click on an answer only answers the question" {
-  (answer, outcome) = each(("Keep this plan", "11,869 Mb lost"), ("Replace", "22,960 Mb lost"))
-  tab = open_tab("/")
-  for target in [bar("Pass 1"), "Cancel this pass", "Start from", "Mars at its farthest"] {
-    tab.click(target)
-  }
-
-  tab.double_click(answer)
-  expect tab.count(css(".bar")) == 24 and verdict(tab) == outcome
-  if answer == "Replace" { tab.click("Undo") }
-  expect verdict(tab) == "11,869 Mb lost"
-}
-
-test "a double click in a menu or the help adds nothing to the lane behind, but one in a lane does" {
-  tab = open_tab("/")
-  tab.click("Add")
-  tab.double_click("Madrid pass")
-  expect tab.count(css(".bar")) == 25 and verdict(tab) == "3,200 Mb lost"
-  expect times_of(tab, "Pass 7", lane: "Madrid") == "Day 1 10:00 to 14:00"
-  tab.click("Undo")
-  expect verdict(tab) == "3,827 Mb lost"
-
-  tab.click("Help")
-  tab.double_click("Close")
-  expect tab.count(css(".bar")) == 24
-
-  double_click_at(tab, "Camera", 3905.0)
-  expect tab.count(css(".bar")) == 25
-  expect times_of(tab, "Observation 1", lane: "Camera") == "Day 3 17:00 to 19:00"
-}
-
-test "a double click on a lane while a menu is open only closes the menu" {
-  tab = open_tab("/")
-  tab.click("Add")
-  expect tab.is_visible("Madrid pass")
-
-  // The menu's backdrop covers the lane, so this aims at a point of the window.
-  lane = tab.bounding_box(in_lane("Camera", ".bars"))
-  Pointer.mouse.move(tab, lane.x + lane.width * 3905.0 / 4320.0, lane.y + below_bars)
-  tab.double_click(css("html"))
-  expect not tab.is_visible("Madrid pass") and tab.count(css(".bar")) == 24
-}
-
-test "a double click on Undo or Redo takes two steps" {
-  tab = open_tab("/")
-  tab.click(bar("Valles Marineris"))
-  for _ in 0..3 { tab.press("right") }
-  tab.double_click("Undo")
-  expect times_of(tab, "Valles Marineris") == "Day 2 06:10 to 09:10"
-  tab.double_click("Redo")
-  expect times_of(tab, "Valles Marineris") == "Day 2 06:30 to 09:30"
-}
-
-// The way to each dialog's button and each menu's item.
-fn routes_to_buttons_that_close() -> List<List<Text>> {
-  var routes: List<List<Text>> = [["Help", "Close"]]
-  for scenario in Scenario.all { routes.push(["Start from", scenario.label]) }
-  for answer in ["Keep this plan", "Replace", "Download and replace"] {
-    routes.push(["Start from", "Mars at its farthest", answer])
-  }
-
-  for instrument in Instrument.all { routes.push(["Add", "{instrument.label} observation"]) }
-  for station in Station.all { routes.push(["Add", "{station.label} pass"]) }
-  routes
-}
-
-test "whatever is behind a dialog's button or a menu's item, a double click does what one click does" {
-  set_time_limit(120s)
-
-  // The first window has lanes behind the dialogs, and the others have Orbit's sliders.
-  (width, height) = each((1280, 800), (1024, 1330), (1024, 1950))
-  var plan = Scenario.busy.plan()
-  plan.set_canceled(19, true)
-  tab = open_plan(plan)
-  tab.resize(width, height)
-  before = saved_text(tab)
-  for route in routes_to_buttons_that_close() {
-    var results = List<Text?>()
-    for is_double in [false, true] {
-      tab.click("Orbit")
-      last = route.size - 1
-      for target in route[..last] { tab.click(target) }
-      if is_double { tab.double_click(route[last]) } else { tab.click(route[last]) }
-      results.push(saved_text(tab))
-
-      if tab.is_visible("Keep this plan") { tab.click("Keep this plan") }
-      if tab.is_enabled("Undo") { tab.click("Undo") }
-      expect saved_text(tab) == before
-    }
-
-    expect results[1] == results[0]
-  }
-}
 
 test "one click after typing a deadline sets it and finds a pass" {
   tab = open_tab("/")
@@ -207,4 +112,66 @@ test "Escape drops what's typed, and a click on Download saves it first" {
   downloaded = json.decode<Plan>(tab.downloads()[0].text())
   expect downloaded.activities.first_where(it => it.name == "Valles Marineris")?.rate == 77
   expect verdict(tab) == "10,487 Mb lost"
+}
+
+test "a half-typed name goes to its own activity when another is selected" {
+  tab = open_tab("/")
+  tab.click(bar("Jezero delta"))
+  tab.type("Name", "Next to x")
+  tab.click(bar("Olympus Mons"))
+  expect tab.texts(in_lane("Camera", ".name"))[..2] == ["Next to x", "Olympus Mons"]
+  expect tab.value("Name") == "Olympus Mons"
+}
+
+fn drag_to_the_right(tab: BrowserTab, pointer: Pointer, target: Str) {
+  (x, y) = middle_of(tab, target)
+  pointer.down(tab, x, y)
+  pointer.move_on(tab, target, 75.0, 8.0)
+  pointer.up(tab)
+}
+
+test "whatever is typed is kept, however a pointer goes on to something else" {
+  set_time_limit(120s)
+  (pointer, is_drag, target) = each(
+    (Pointer.mouse, false, bar("Target 2")),
+    (Pointer.finger, false, bar("Target 2")),
+    (Pointer.finger, false, Text("Recorder")),
+    (Pointer.finger, false, Text("Close details")),
+    (Pointer.mouse, true, bar("Target 2")),
+    (Pointer.finger, true, bar("Target 2")),
+    (Pointer.finger, true, left_grip("Target 2")),
+    (Pointer.finger, true, right_grip("Target 2")),
+  )
+  plan = plan_of([observation(1, :camera, 0, 200), observation(2, :radar, 300, 500)])
+  tab = open_for(:finger, plan: plan)
+  entries = [("Name", "Phobos"), ("Start", "2:00"), ("Minutes", "300"), ("Mb/min", "7")]
+  for (field, text) in entries {
+    tab.click(in_lane("Camera", ".bar"))
+    tab.type(field, text)
+    if is_drag { drag_to_the_right(tab, pointer, target) } else { pointer.click(tab, target) }
+  }
+
+  expect saved_plan(tab).activity(1)
+    == Activity { ..observation(1, :camera, 120, 420, 7), name: "Phobos" }
+}
+
+test "a half-typed name isn't lost when its bar is dragged" {
+  tab = open_tab("/")
+  tab.click(bar("Valles Marineris"))
+  tab.type("Name", "Canyon")
+  begin_drag(tab, bar("Valles Marineris"), 480, "Camera")
+  tab.pointer_up()
+  expect times_of(tab, "Canyon") == "Day 2 14:00 to 17:00"
+  tab.click("Undo")
+  expect times_of(tab, "Canyon") == "Day 2 06:00 to 09:00"
+}
+
+test "a half-typed name isn't lost when a finger drags another bar" {
+  tab = open_for(:finger)
+  tab.tap(bar("Valles Marineris"))
+  tab.type("Name", "Canyon")
+  tab.finger_down(bar("Pass 3"), 25.0, 8.0)
+  tab.finger_move(in_lane("Madrid", ".track"), 260.0, 15.0)
+  tab.finger_up()
+  expect times_of(tab, "Canyon") == "Day 2 06:00 to 09:00"
 }
