@@ -15,7 +15,8 @@ import ./zoom
 
 const step_minutes = 10
 
-type Hold { id: Int, grip: Grip, grabbed_at: Int, grabbed_x: F64 }
+// The bar in the hand, the part that it's held by, and where the pointer was when it took hold.
+type Hold { id: Int, grip: Grip, grabbed_minute: Int, grabbed_x: F64 }
 
 var held: Hold? = none
 
@@ -30,7 +31,7 @@ pub live held_id = @held?.id
 
 pub fn press(id: Int, grip: Grip, event: PointerEvent) {
   @drag.begin(
-    Hold { id, grip, grabbed_at: ruler.minute_at(event.client_x), grabbed_x: event.client_x },
+    Hold { id, grip, grabbed_minute: ruler.minute_at(event.client_x), grabbed_x: event.client_x },
     event.handle,
     on_handle: true,
   )
@@ -40,52 +41,66 @@ action lift(hold: Hold) {
   restart if running
 
   @held = hold
-  steady.hold()
+  steady.pin_lanes()
   await typing.leave_field_for_drag()
   selection.select(hold.id)
   follow()
 }
 
+// Previews the bar at the pointer.
 fn follow() {
   hold = @held else return
-  steady.hold()
-  distance = ruler.minute_at(@drag.pointer.x) - hold.grabbed_at
+  steady.pin_lanes()
+  distance = ruler.minute_at(@drag.pointer.x) - hold.grabbed_minute
   steps = (distance + step_minutes / 2).floor_div(step_minutes)
   station = station_at(@drag.pointer.y)
   preview.show(plan => pull(edit plan, hold.id, hold.grip, steps, station))
+}
+
+// How far the strip and the page have been scrolled.
+type Scroll { minute_at_left: Int, page_y: F64 }
+
+fn Scroll.now() -> Scroll {
+  Scroll { minute_at_left: ruler.minute_at(0.0), page_y: window.scroll_y }
+}
+
+// The strip or the page may be scrolled under a pointer that's still.
+task follow_scrolling {
+  run while @held is not none
+
+  _ = await Window.next_frame()
+  var last_scroll = Scroll.now()
+  loop {
+    _ = await Window.next_frame()
+    scroll = Scroll.now()
+    if scroll != last_scroll { follow() }
+    last_scroll = scroll
+  }
 }
 
 task scroll_at_edges {
   run while @held is some(hold)
 
   var last_frame = await Window.next_frame()
-  var last_origin = scrolled_to()
   loop {
     frame = await Window.next_frame()
-    steady.hold()
-
-    // The strip or the page may have been scrolled under a pointer that's still.
-    origin = scrolled_to()
-    if origin != last_origin { follow() }
 
     // A hidden tab gets no frames, and shouldn't leap ahead when it comes back.
     zoom.scroll_near_edge(@drag.pointer.x, hold.grabbed_x, min(frame - last_frame, 100.0) / 1000.0)
-    (last_frame, last_origin) = (frame, origin)
+    last_frame = frame
   }
 }
 
-fn scrolled_to() -> (Int, F64) { (ruler.minute_at(0.0), window.scroll_y) }
-
 fn drop() {
   hold = @held.take() else return
-  steady.release()
+  steady.unpin_lanes()
   changes.keep_preview()
   Window.focus("bar-{hold.id}")
 }
 
 pub fn cancel() {
   @drag.stop()
-  steady.release()
+  steady.unpin_lanes()
   if @held.take() is not none { preview.end() }
 }
 
