@@ -1,6 +1,6 @@
 import ../rules/activity { Activity }
-import ../rules/events { Reception }
 import ../rules/outcome { Setback }
+import ../rules/reception { Reception, reception }
 import ../selection
 import ../words
 import ../workspace
@@ -10,7 +10,7 @@ pub view Worth(pass: Activity) {
   cost = selection.cost else return
 
   if not pass.is_canceled {
-    <p class="muted" id="reception">{describe(events.reception(workspace.forecast, pass))}</p>
+    <p class="muted" id="reception">{describe(reception(workspace.forecast, pass))}</p>
   }
   <h3 class="eyebrow ruled">
     if pass.is_canceled { "Canceling it has cost" } else { "Canceling it would cost" }
@@ -28,12 +28,12 @@ pub view Worth(pass: Activity) {
   </ul>
 }
 
-fn describe(reception: Reception) -> Text {
-  if reception.possible == 0 {
+fn describe(heard: Reception) -> Text {
+  if heard.possible == 0 {
     return "It receives nothing. It needs Mars above its horizon, the orbiter in view, and no other pass using the radio."
   }
 
-  "It receives {reception.received.with_commas()} of a possible {words.megabits(reception.possible)}."
+  "It receives {heard.received.with_commas()} of a possible {words.megabits(heard.possible)}."
 }
 
 view Line(setback: Setback) {

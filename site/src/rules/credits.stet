@@ -1,5 +1,5 @@
 // Which pass is credited with what's sent.
-part of events
+part of reception
 
 // Whether this pass gets what the orbiter sends during `minute`.
 spec fn has_the_radio(plan: Plan, pass: Activity, minute: Int) -> Bool {

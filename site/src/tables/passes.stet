@@ -1,9 +1,9 @@
 import fields
 import extra/data_table { column }
 import ../rules/activity { Activity }
-import ../rules/events
 import ../rules/forecast { Forecast }
 import ../rules/outcome { Cost }
+import ../rules/reception { reception }
 import ../saving
 import ../selection
 import ../words
@@ -19,7 +19,7 @@ fn Row.new(forecast: Forecast, pass: Activity) -> Row {
     station: pass.lane.label(),
     start: pass.span.start,
     is_canceled: pass.is_canceled,
-    received: events.reception(forecast, pass).received,
+    received: reception(forecast, pass).received,
   }
 }
 

@@ -1,7 +1,7 @@
 // The rows that hold observations and passes.
 import ../editing
 import ../rules/activity { Lane }
-import ../rules/events
+import ../rules/reception { reception }
 import ../rules/recorder { Partition }
 import ../rules/sky { Station }
 import ../search
@@ -39,7 +39,7 @@ pub view StationLane(station: Station) {
   live below_horizon = station.below_horizon()
   live low_spans = @sky.low_spans(station)
   live passes = workspace.plan.activities.filter(it => it.lane == :station(station))
-  live receiving = @passes.flat_map(pass => events.reception(workspace.forecast, pass).spans)
+  live receiving = @passes.flat_map(pass => reception(workspace.forecast, pass).spans)
 
   <Track
     class="station tone-earth"

@@ -1,6 +1,6 @@
 // The outlines that the charts draw, as SVG points. Across is minutes, and up is megabits.
-import ../rules/events { Overflow }
 import ../rules/history { History }
+import ../rules/overflow { Overflow }
 import ../rules/timing { Span, plan_minutes, whole_plan }
 
 type Point = (Int, Int)

@@ -25,14 +25,14 @@ test "overflows that are close together share a label" {
     observation(2, :weather, 50, 60),
     observation(3, :weather, 500, 520),
   ])
-  labels = loss_labels(events.overflows(Forecast(plan)), 100)
+  labels = loss_labels(overflow.overflows(Forecast(plan)), 100)
   expect labels == [LossLabel { minute: 60, lost: 1100 }, LossLabel { minute: 520, lost: 200 }]
 }
 
 test "a label that's held inside the end of the plan takes in the one that it would cover" {
   plan =
     plan_of([observation(1, :weather, 4100, 4140, rate: 100), observation(2, :weather, 4300, 4320)])
-  overflows = events.overflows(Forecast(plan))
+  overflows = overflow.overflows(Forecast(plan))
   expect loss_labels(overflows, 90).map(it => it.lost) == [1000, 200]
   expect loss_labels(overflows, 91) == [LossLabel { minute: 4320, lost: 1200 }]
 }

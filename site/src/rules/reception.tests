@@ -1,27 +1,6 @@
 import ./helpers { Sketch, observation, pass, plan_of, sketched_plan, with_low_sky }
 import ./sky { Sky }
 
-test "an overflow pauses while a pass keeps up with it" {
-  // The 3,000 Mb partition is full at minute 30, and the orbiter sends from 60 to 80.
-  forecast = Forecast(plan_of([
-    observation(1, :weather, 0, 90, rate: 100),
-    pass(2, :madrid, 70, 90, rate: 100),
-  ]))
-  expect overflows(forecast).map(it => (it.span.start, it.span.end, it.lost))
-    == [(30, 60, 3000), (80, 90, 1000)]
-}
-
-test "overflows are listed by when they start, and not by when they were added" {
-  // The 5,000 Mb partition is full at minute 50, and the 3,000 Mb one at minute 30.
-  forecast = Forecast(plan_of([
-    observation(1, :radar, 0, 60, rate: 100),
-    observation(2, :weather, 0, 40, rate: 100),
-    observation(3, :weather, 40, 55),
-  ]))
-  expect overflows(forecast).map(it => (it.observation.id, it.span.start, it.span.end, it.lost))
-    == [(2, 30, 40, 1000), (3, 40, 55, 150), (1, 50, 60, 1000)]
-}
-
 test "of two passes that overlap, only the faster is credited" {
   (slow, fast) = (pass(2, :madrid, 500, 560, rate: 30), pass(3, :goldstone, 540, 590, rate: 50))
   forecast = Forecast(plan_of([observation(1, :camera, 0, 20, rate: 100), slow, fast]))
@@ -78,13 +57,9 @@ test "a pass receives until the plan's last minute" {
   expect Forecast(plan).arrival(last) == 4320
 }
 
-test "the overflows add up to what's lost, and the passes to what's delivered" (
-  sky: Sky,
-  sketches: [Sketch; 12],
-) {
+test "what the passes receive adds up to what's delivered" (sky: Sky, sketches: [Sketch; 12]) {
   forecast = Forecast(sketched_plan(sky, sketches))
   total = forecast.total(plan_minutes)
-  expect overflows(forecast).sum(it => it.lost) == total.lost
   expect forecast.plan.passes().sum(it => reception(forecast, it).received) == total.delivered
   expect total.in_flight == 0
 }
