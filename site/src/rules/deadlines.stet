@@ -3,8 +3,9 @@ import ./activity { Activity }
 import ./forecast {
   Forecast, arrives_when_it_is_home, every_megabit_is_accounted_for, nothing_ends_in_flight,
 }
-import ./outcome { Outcome, has_slower_link, same_link_same_histories }
+import ./outcome { Outcome }
 import ./plan { Plan }
+import ./slower_link { has_slower_link, same_link_same_histories }
 import ./timing { Minute, plan_minutes }
 
 // A deadline is met with some minutes to spare, or the data is some minutes late, or some of it

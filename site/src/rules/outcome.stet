@@ -5,11 +5,12 @@ import ./forecast {
   Forecast, arrives_when_it_is_home, every_megabit_is_accounted_for, nothing_ends_in_flight,
   totals_add_up, totals_follow_the_recorder,
 }
-import ./history { History }
 import ./ledger { Ledger, Place }
 import ./plan { is_with_canceled }
-import ./sky { LightTime, Sky }
-import ./timing { Minute, Span, plan_minutes }
+import ./slower_link {
+  every_partition_is_offered_less, falls_behind, has_slower_link, slower_link_never_helps,
+}
+import ./timing { Minute, plan_minutes }
 
 part costs
 part harm

@@ -4,9 +4,9 @@ import ./deadlines { is_home_by, met_means_landed, standing }
 import ./forecast {
   Forecast, arrives_when_it_is_home, every_megabit_is_accounted_for, nothing_ends_in_flight,
 }
-import ./outcome { has_slower_link, same_link_same_histories, slower_link_never_helps }
 import ./plan { Plan }
 import ./sky { Station }
+import ./slower_link { has_slower_link, same_link_same_histories, slower_link_never_helps }
 import ./timing { Minute, Span, plan_minutes }
 import ./verdict { Verdict }
 
