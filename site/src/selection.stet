@@ -1,8 +1,8 @@
 // The activity that's selected, and the side panel that's showing.
 import ./preview
 import ./rules/activity { Activity }
+import ./rules/costs { Cost }
 import ./rules/forecast { Forecast }
-import ./rules/outcome { Cost }
 import ./workspace
 
 pub table Panel | label: Str {
@@ -18,13 +18,13 @@ pub live activity = if @selected_id is some(id) { workspace.plan.activity(id) } 
 
 // The forecast if the selected pass were canceled, or restored if it's canceled now.
 pub live alternative: Forecast? = if @activity is some(pass) and pass.is_pass() {
-  outcome.alternative(workspace.forecast, pass)
+  costs.alternative(workspace.forecast, pass)
 } else {
   none
 }
 
 pub live cost: Cost? = if @activity is some(pass) and @alternative is some(other) {
-  outcome.cost_of(pass, workspace.forecast, other)
+  costs.cost_of(pass, workspace.forecast, other)
 } else {
   none
 }

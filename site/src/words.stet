@@ -1,8 +1,9 @@
 // How times and amounts are written on the page.
 import ./rules/activity { Activity, Lane }
+import ./rules/costs { Cost, Setback }
 import ./rules/deadlines { Standing }
 import ./rules/forecast { Forecast }
-import ./rules/outcome { Cost, Outcome, Setback }
+import ./rules/outcome { Outcome }
 import ./rules/timing { Span, minutes_per_day, plan_days, plan_minutes }
 import ./rules/verdict as verdicts { Verdict }
 
@@ -93,7 +94,7 @@ pub proof fn no_delay_is_hidden(
   pass: Activity,
   observation: Activity,
 ) {
-  require outcome.cost_of(pass, current, other) returns _
+  require costs.cost_of(pass, current, other) returns _
 
   spec flown = if pass.is_canceled { other } else { current }
   spec canceled = if pass.is_canceled { current } else { other }
@@ -102,15 +103,10 @@ pub proof fn no_delay_is_hidden(
 
   claim if canceled.ledger(observation, plan_minutes).stored
       > flown.ledger(observation, plan_minutes).stored {
-    longest_delay(outcome.cost_of(pass, current, other)) != "–"
+    longest_delay(costs.cost_of(pass, current, other)) != "–"
   }
 
-  outcome.more_aboard_is_a_delay(
-    outcome.cost_of(pass, current, other),
-    flown,
-    canceled,
-    observation,
-  )
+  costs.more_aboard_is_a_delay(costs.cost_of(pass, current, other), flown, canceled, observation)
 }
 
 pub fn setback(change: Setback) -> Text {

@@ -1,5 +1,5 @@
 import ../rules/activity { Activity }
-import ../rules/outcome { Setback }
+import ../rules/costs { Setback }
 import ../rules/reception { Reception, reception }
 import ../selection
 import ../words

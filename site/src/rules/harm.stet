@@ -1,5 +1,5 @@
 // Canceling a pass never helps. The page relies on that, since it has no words for a negative cost.
-part of outcome
+part of costs
 
 // This is the cost as the page works it out, whether or not the pass has been canceled already.
 pub proof fn canceling_never_helps(current: Forecast, other: Forecast, pass: Activity, cost: Cost) {

@@ -1,8 +1,8 @@
 import fields
 import extra/data_table { column }
 import ../rules/activity { Activity }
+import ../rules/costs { Cost }
 import ../rules/forecast { Forecast }
-import ../rules/outcome { Cost }
 import ../rules/reception { reception }
 import ../saving
 import ../selection
@@ -25,7 +25,7 @@ fn Row.new(forecast: Forecast, pass: Activity) -> Row {
 
 fn Row.cost(self, forecast: Forecast) -> Cost? {
   pass = try forecast.plan.activity(@id)
-  outcome.cost_of(pass, forecast, outcome.alternative(forecast, pass))
+  costs.cost_of(pass, forecast, costs.alternative(forecast, pass))
 }
 
 // Each cost needs a forecast of its own. So they wait until a drag is over, and are worked out only
@@ -48,7 +48,7 @@ pub view Passes() {
     ),
   ]
   live table = data_table.table(@rows, row => "{row.id}", @columns, default_sort: "start")
-  live costs = Map.of(@table.page, row => (row.record.id, row.record.cost(@forecast)))
+  live shown_costs = Map.of(@table.page, row => (row.record.id, row.record.cost(@forecast)))
 
   <data_table.Table
     table={@table}
@@ -56,7 +56,7 @@ pub view Passes() {
     empty="There are no passes. Double-click a station's lane to add one."
   >
     view cell(row, field) {
-      some(some(cost)) = @costs.get(row.id) else return
+      some(some(cost)) = @shown_costs.get(row.id) else return
       match field {
         "name" => <button class="link" on.click={selection.point_out(row.id)}>{row.name}</button>
         "station" => "{row.station}"
