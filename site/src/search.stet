@@ -1,10 +1,10 @@
-// The search for a pass that saves the selected observation, and the offers that it finds.
+// Runs the search for a pass that saves the selected observation, and keeps the offers it finds.
 import worker
 import widgets/toasts
 import ./editing
 import ./rules/activity { Activity, Rate }
+import ./rules/pass_search { Offer }
 import ./rules/plan { Plan }
-import ./rules/rescue { Offer }
 import ./rules/sky { Station }
 import ./selection
 import ./workspace
@@ -30,11 +30,11 @@ pub action start() {
 
   // The press that asks for this may have saved a field, and so ended the need.
   observation = selection.activity else return
-  if not rescue.is_needed(workspace.forecast, observation) { return }
+  if not pass_search.is_needed(workspace.forecast, observation) { return }
 
   search = Search { plan: workspace.plan, observation, rate: @rate }
   @latest = search
-  found = await worker.run(() => rescue.offers(search.plan, search.observation, search.rate))
+  found = await worker.run(() => pass_search.offers(search.plan, search.observation, search.rate))
     else return toasts.show("The search couldn't start. Check your connection.", kind: :error)
   @latest = Search { ..search, offers: found }
   Window.scroll_into_view("offers")

@@ -93,9 +93,10 @@ test "there's no search if the typing that the press saves leaves no need for a 
   tab = open_tab("/")
   tab.click(bar("Valles Marineris"))
   tab.type("Mb/min", "1")
+  expect tab.count(css("#search-form")) == 1
   tab.click("Find a pass")
   wait(100ms)
-  expect verdict(tab) == "627 Mb lost" and tab.count(css("#finder, .offer")) == 0
+  expect verdict(tab) == "627 Mb lost" and tab.count(css("#search-form, .offer")) == 0
 }
 
 test "Escape drops what's typed, and a click on Download saves it first" {

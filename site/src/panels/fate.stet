@@ -1,11 +1,11 @@
 import ../rules/activity { Activity }
 import ../rules/deadlines { Standing }
 import ../rules/outcome { Outcome }
-import ../rules/rescue
+import ../rules/pass_search
 import ../words
 import ../workspace
-import ./finder { Finder }
 import ./ledger_bar { LedgerBar }
+import ./search_form { SearchForm }
 
 // What becomes of one observation.
 pub view Fate(observation: Activity) {
@@ -23,7 +23,7 @@ pub view Fate(observation: Activity) {
       </b>
     </p>
   }
-  if rescue.is_needed(workspace.forecast, observation) { <Finder/> }
+  if pass_search.is_needed(workspace.forecast, observation) { <SearchForm/> }
   <LedgerBar ledger={ending.ledger}/>
 }
 

@@ -1,12 +1,12 @@
 import icons { Icon }
-import ../rules/rescue { Offer }
+import ../rules/pass_search { Offer }
 import ../rules/sky { Station }
 import ../search
 import ../words
 
 // Asks each station for a pass that would save the selected observation.
-pub view Finder() {
-  <div id="finder">
+pub view SearchForm() {
+  <div id="search-form">
     <div class="ask">
       <button class="primary" aria-busy={search.start.running} on.click={search.start()}>
         <Icon name={icons.search}/>"Find a pass"

@@ -1,4 +1,4 @@
-// Finding the one new pass that gets an observation home in time.
+// The search behind "Find a pass", for the one new pass that gets an observation home in time.
 import ./activity { Activity, Rate }
 import ./deadlines { is_home_by, met_means_landed, standing }
 import ./forecast {
@@ -10,7 +10,7 @@ import ./slower_link { has_slower_link, same_link_same_histories, slower_link_ne
 import ./timing { Minute, Span, plan_minutes }
 import ./verdict { Verdict }
 
-part booking
+part pass_search_proofs
 
 // An offered pass starts and ends on a multiple of this many minutes.
 const step = 10

@@ -1,5 +1,5 @@
 // What's proved about an offer, in a planner's terms.
-part of rescue
+part of pass_search
 
 // A new pass may have these times.
 spec fn is_allowed(plan: Plan, station: Station, span: Span) -> Bool {
