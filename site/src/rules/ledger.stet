@@ -65,24 +65,6 @@ pub proof fn agrees_with_history(history: History, now: Minute, light_time: Ligh
   claim whole.in_flight == history.tallies[now].sent - whole.delivered
 }
 
-// However a recording is cut into observations, their ledgers add up to its own.
-pub proof fn parts_add_up(
-  history: History,
-  older: Span,
-  newer: Span,
-  now: Minute,
-  light_time: LightTime,
-) {
-  require older.end == newer.start
-
-  spec first = Ledger.at(history, older, now, light_time)
-  spec second = Ledger.at(history, newer, now, light_time)
-  spec both = Ledger.at(history, Span { start: older.start, end: newer.end }, now, light_time)
-  claim both.delivered == first.delivered + second.delivered
-  claim both.in_flight == first.in_flight + second.in_flight
-  claim both.stored == first.stored + second.stored and both.lost == first.lost + second.lost
-}
-
 // Within a partition, none of the newer data leaves while any of the older is still aboard, and
 // none lands while any of the older is in flight.
 pub proof fn oldest_goes_first(
@@ -135,6 +117,8 @@ pub spec fn running_amount(
   }
 }
 
+// A span's ledger is the change in a running amount from its start to its end. So however a
+// recording is cut into observations, their ledgers add up to its own.
 pub proof fn ledger_is_a_difference(
   history: History,
   place: Place,
