@@ -38,7 +38,7 @@ pub fn add_pass(station: Station, span: Span, rate: Rate) {
 fn put_new(placed: Activity) {
   put(placed)
   selection.select(placed.id)
-  Window.focus("bar-{placed.id}")
+  selection.focus_bar(placed.id)
 }
 
 fn new_activity(plan: Plan, lane: Lane) -> Activity {

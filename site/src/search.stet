@@ -53,5 +53,5 @@ pub fn book(station: Station) {
   editing.add_pass(station, offer.span, @rate)
 
   // The button that had the focus has gone.
-  if selection.activity is some(observation) { Window.focus("bar-{observation.id}") }
+  if selection.activity is some(observation) { selection.focus_bar(observation.id) }
 }

@@ -43,7 +43,12 @@ pub fn select(id: Int?) {
 // Selects an activity from a list, and takes the person to its bar.
 pub fn point_out(id: Int) {
   select(id)
-  Window.focus("bar-{id}")
+  focus_bar(id)
 }
+
+pub fn focus_bar(id: Int) { Window.focus(bar_id(id)) }
+
+// The id of the element that draws an activity.
+pub fn bar_id(id: Int) -> HtmlName { "bar-{id}" }
 
 pub fn is_selected(candidate: Activity) -> Bool { @selected_id == candidate.id }

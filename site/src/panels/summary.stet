@@ -1,10 +1,10 @@
 import ../rules/deadlines
 import ../rules/timing { plan_minutes }
 import ../rules/verdict { Verdict }
-import ../selection
 import ../words
 import ../workspace
 import ./ledger_bar { LedgerBar }
+import ./observation_line { ObservationLine }
 
 // How the whole plan ends.
 pub view Summary() {
@@ -38,12 +38,9 @@ view Deadlines() {
   </p>
   <ul class="lines" id="unmet">
     for it in unmet key it.observation.id {
-      <li class="tone-{words.tone(it.observation.lane)}">
-        <button class="link toned" on.click={selection.point_out(it.observation.id)}>
-          {it.observation.name}
-        </button>
+      <ObservationLine observation={it.observation}>
         <span>{words.standing(it.standing)}</span>
-      </li>
+      </ObservationLine>
     }
   </ul>
 }
@@ -53,15 +50,9 @@ pub view Overflows() {
   if workspace.overflows.is_empty() { <p>"No partition overflows."</p> }
   <ul class="lines" id="overflows">
     for i, overflow in workspace.overflows key i {
-      <li class="tone-{overflow.instrument.name}">
-        <div>
-          <button class="link toned" on.click={selection.point_out(overflow.observation.id)}>
-            {overflow.observation.name}
-          </button>
-          <small>{words.period(overflow.span)}</small>
-        </div>
+      <ObservationLine observation={overflow.observation} note={words.period(overflow.span)}>
         <span class="bad">{words.megabits(overflow.lost)}</span>
-      </li>
+      </ObservationLine>
     }
   </ul>
 }

@@ -4,6 +4,7 @@ import ../rules/reception { Reception, reception }
 import ../selection
 import ../words
 import ../workspace
+import ./observation_line { ObservationLine }
 
 // What a pass brings home, and what would happen without it.
 pub view Worth(pass: Activity) {
@@ -37,14 +38,9 @@ fn describe(heard: Reception) -> Text {
 }
 
 view Line(setback: Setback) {
-  observation = setback.observation
-
-  <li class="tone-{words.tone(observation.lane)}">
-    <button class="link toned" on.click={selection.point_out(observation.id)}>
-      {observation.name}
-    </button>
+  <ObservationLine observation={setback.observation}>
     <span class.bad={setback.lost() > 0 or setback.misses_deadline()}>
       {words.setback(setback)}
     </span>
-  </li>
+  </ObservationLine>
 }

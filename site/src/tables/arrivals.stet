@@ -75,8 +75,9 @@ pub view Arrivals() {
           {words.megabits(row.lost)}
         </span>
         "stored" => <span class.muted={row.stored == 0}>{words.megabits(row.stored)}</span>
+        "arrival" => <b>{row.arrival_text}</b>
         "needed_by" => <Deadline row={row}/>
-        else => <b>{row.arrival_text}</b>
+        else => return  // Every column is named above.
       }
     }
   </data_table.Table>

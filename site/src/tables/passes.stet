@@ -63,7 +63,8 @@ pub view Passes() {
         "start" => "{words.moment(row.start)}"
         "received" => if row.is_canceled { "Canceled" } else { {words.megabits(row.received)} }
         "cost" => <b>{words.cost(cost)}</b>
-        else => "{words.longest_delay(cost)}"
+        "delay" => "{words.longest_delay(cost)}"
+        else => return  // Every column is named above.
       }
     }
   </data_table.Table>

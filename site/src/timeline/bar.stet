@@ -14,7 +14,7 @@ pub view Bar(activity: Activity) {
     class.canceled={activity.is_canceled}
     style.left="{percent(activity.span.start)}%"
     style.width="{percent(activity.span.minutes())}%"
-    id="bar-{activity.id}"
+    id={selection.bar_id(activity.id)}
     aria-label="{activity.name}, {words.period(activity.span)}"
     aria-pressed={selection.is_selected(activity)}
     class.held={pulling.held_id == activity.id}

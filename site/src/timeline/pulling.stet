@@ -95,7 +95,7 @@ fn drop() {
   hold = @held.take() else return
   steady.unpin_lanes()
   changes.keep_preview()
-  Window.focus("bar-{hold.id}")
+  selection.focus_bar(hold.id)
 }
 
 pub fn cancel() {
