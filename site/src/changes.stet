@@ -40,18 +40,12 @@ fn record(before: Plan) {
   @history.record(before)
 }
 
-pub fn undo() { retrace(:back) }
-pub fn redo() { retrace(:forward) }
+pub fn undo() { retrace(plan => @can_undo and @history.undo(edit plan)) }
+pub fn redo() { retrace(plan => @can_redo and @history.redo(edit plan)) }
 
-type Direction = back | forward
-
-fn retrace(direction: Direction) {
+// `step` returns whether it moved the plan along the history.
+fn retrace(step: fn(edit Plan) -> Bool) {
   var next = copy saving.settled
-  has_moved = match direction {
-    :back => @can_undo and @history.undo(edit next)
-    :forward => @can_redo and @history.redo(edit next)
-  }
-
-  if has_moved { _ = saving.save(next) }
+  if step(edit next) { _ = saving.save(next) }
   preview.end()
 }
